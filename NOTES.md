@@ -1,0 +1,17 @@
+# Notes
+
+## Open questions
+SPEC.md leaves these open. Each says what the program does for now.
+
+- **Do drivers count as "someone there"?** Yes, for their own van: a driver may plug into a free charger on returning, and unplugs on leaving. Every other change takes the attendant.
+- **Who goes short when not every van can be charged?** As few vans as possible, and then by as little energy as possible. So one van may be far short, where all could have been a little short. No route outranks another.
+- **What if the building alone is over the limit?** No plan could keep the limit, so the night is refused.
+- **How long does a plug change take?** It's taken to be done as its quarter hour starts. The manager can limit the changes in one quarter hour, and ask for a reserve to cover lost minutes.
+- **Can a charger be set to any power?** Yes, to any whole number of watts up to its rating. Chargers with a minimum current aren't modeled.
+
+## Rules that always hold
+1. The chargers and the building together never draw more than the site's limit.
+2. A van changes plugs only when someone is there to move it, and the attendant is never asked for more changes than agreed.
+3. A cheaper hour is never chosen if it would leave a van short for its route.
+4. A van charges only while it's at the depot and on a charger of its own, and no faster than that charger and its battery allow.
+5. The charge printed for a van is what the printed settings give it, and a van that will be short is always named.
