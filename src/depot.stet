@@ -1,0 +1,38 @@
+// The depot on one night. Time is counted in quarter hours from the start of the plan, and vans and
+// chargers are known by their positions. Prices are left out on purpose, so that code which is only
+// given a Depot can't be swayed by them.
+import ./battery { Battery, Watts }
+
+// The quarters from `start` up to, but not including, `end`.
+pub data Span { start: Int, end: Int }
+
+pub fn Span.has(self, quarter: Int) -> Bool { @start <= quarter < @end }
+
+pub data Van {
+  name: Text,
+  battery: Battery,
+  route_wh: Int,
+  parked: Span,      // the quarters that it spends any part of at the depot, and can hold a plug in
+  chargeable: Span,  // the quarters that it spends all of there
+}
+
+pub fn Van.is_short(self, drawn: Int) -> Bool { @battery.charge_after(drawn) < @route_wh }
+
+pub data Charger { name: Text, max_watts: Watts }
+
+pub data Attendant { max_changes: Size, max_changes_per_quarter: Size }
+
+pub data Quarter { building_watts: Watts, is_attended: Bool }
+
+pub data Depot {
+  limit_watts: Watts,
+  quarters: List<Quarter>,
+  chargers: List<Charger>,
+  vans: List<Van>,
+  attendant: Attendant,
+} where quarters.all(quarter => quarter.building_watts <= limit_watts)
+
+// The power that the building leaves for the chargers.
+pub fn Depot.headroom(self, quarter: Int) -> Watts {
+  @limit_watts - @quarters[quarter].building_watts
+}

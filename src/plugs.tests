@@ -1,0 +1,37 @@
+import ./samples { drawn_plugs, plain_depot, plain_van }
+
+test "drivers plug in when they return, and unplug when they leave" {
+  depot = plain_depot("....", [plain_van(0, 2, 1), plain_van(2, 4, 1)])
+  expect drawn_plugs("0011").are_workable(depot)
+  expect not drawn_plugs(each(".011", "0.11", "001.", "00.1")).are_workable(depot)
+}
+
+test "a swap needs the attendant" {
+  depot = plain_depot("..a.", [plain_van(0, 4, 1), plain_van(0, 4, 1)])
+  expect drawn_plugs("0011").are_workable(depot)
+  expect drawn_plugs("0011").changes(depot, 2) == [Change { charger: 0, unplug: 0, plug_in: 1 }]
+  expect not drawn_plugs(each("0111", "0001")).are_workable(depot)
+}
+
+test "a returning driver doesn't unplug someone else's van" {
+  depot = plain_depot("....", [plain_van(0, 4, 1), plain_van(2, 4, 1)])
+  expect not drawn_plugs("0011").are_workable(depot)
+  expect drawn_plugs("0011").changes(depot, 2) == [Change { charger: 0, unplug: 0, plug_in: none }]
+}
+
+test "the attendant's changes are limited for the night and for each quarter" {
+  var depot = plain_depot("aaaa", List.filled(4, plain_van(0, 4, 1)), chargers: 2, max_changes: 2)
+  expect drawn_plugs("0011 2233").are_workable(depot)
+  expect not drawn_plugs("0110 2233").are_workable(depot)
+
+  depot.attendant.max_changes_per_quarter = 1
+  expect drawn_plugs("0111 2233").are_workable(depot)
+  expect not drawn_plugs("0011 2233").are_workable(depot)
+}
+
+test "a van can't be away, unknown or on two chargers, and the plugs cover the night" {
+  depot = plain_depot("aaaa", [plain_van(1, 3, 1)], chargers: 2)
+  expect drawn_plugs(".0.. ..0.").are_workable(depot)
+  wrong = each("000. ....", ".000 ....", ".1.. ....", ".00. ..0.", ".00.", ".00 ...")
+  expect not drawn_plugs(wrong).are_workable(depot)
+}
