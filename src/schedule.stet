@@ -1,0 +1,176 @@
+// Turns proposed settings into a schedule, by playing the night through a quarter hour at a time.
+// Whatever is proposed, the schedule keeps to the limits of the site, the chargers and the
+// batteries.
+import ./battery { Watts }
+import ./depot { Depot }
+import ./plugs { Plugs }
+
+// One quarter hour, with an item in each list for each van. `drawn` is as the quarter starts.
+pub data Step { drawn: List<Int>, watts: List<Watts> }
+
+// `drawn` is each van's total for the night.
+pub data Schedule { plugs: Plugs, steps: List<Step>, drawn: List<Int> }
+
+// The most that a van's charger and battery allow in a quarter.
+fn van_limit(depot: Depot, plugs: Plugs, quarter: Int, van: Size, drawn: Int) -> Watts {
+  claim if depot.vans[van].chargeable.has(quarter) and plugs.vans[quarter].has(van) {
+    any charger, holder in plugs.vans[quarter] {
+      holder == van
+        and charger < depot.chargers.size
+        and result
+          == min(depot.chargers[charger].max_watts, depot.vans[van].battery.curve().intake(drawn))
+    }
+  } else {
+    result == 0
+  }
+
+  if not depot.vans[van].chargeable.has(quarter) { return 0 }
+  charger = plugs.vans[quarter].find(van) else return 0
+  min(depot.chargers[charger].max_watts, depot.vans[van].battery.curve().intake(drawn))
+}
+
+// Gives each van what was proposed for it, and then gives the urgent ones all that's left.
+fn share(headroom: Watts, limits: [Watts], proposed: [Watts], is_urgent: [Bool]) -> List<Watts> {
+  require proposed.size == limits.size, is_urgent.size == limits.size
+  claim result.size == limits.size and result.sum() <= headroom
+  claim every van in 0..limits.size { result[van] <= limits[van] }
+  claim every van in 0..limits.size {
+    if is_urgent[van] { result[van] == limits[van] or result.sum() == headroom }
+  }
+
+  var watts = List<Watts>(), spare = headroom
+  for van, limit in limits {
+    invariant watts.sum() + spare == headroom
+
+    given = min(min(proposed[van], limit), spare)
+    watts.push(given)
+    spare -= given
+  }
+
+  for van, limit in limits {
+    invariant watts.sum() + spare == headroom
+    invariant every done in 0..van {
+      if is_urgent[done] { watts[done] == limits[done] or spare == 0 }
+    }
+
+    if not is_urgent[van] { continue }
+    extra = min(limit - watts[van], spare)
+    watts[van] += extra
+    spare -= extra
+  }
+
+  watts
+}
+
+spec fn Step.site_watts(self, depot: Depot, quarter: Int) -> Int {
+  depot.quarters[quarter].building_watts + @watts.sum()
+}
+
+spec fn Step.is_safe(self, depot: Depot, plugs: Plugs, quarter: Int) -> Bool {
+  @watts.size == depot.vans.size
+    and @drawn.size == depot.vans.size
+    and @site_watts(depot, quarter) <= depot.limit_watts
+    and every van in 0..depot.vans.size {
+      @watts[van] <= van_limit(depot, plugs, quarter, van, @drawn[van])
+    }
+}
+
+spec fn Step.is_flat_out(self, depot: Depot, plugs: Plugs, quarter: Int, van: Size) -> Bool {
+  @watts[van] == van_limit(depot, plugs, quarter, van, @drawn[van])
+    or @site_watts(depot, quarter) == depot.limit_watts
+}
+
+// The site is never over its limit, and nor is any charger or battery.
+pub spec fn Schedule.is_safe(self, depot: Depot) -> Bool {
+  @steps.size == depot.quarters.size
+    and every quarter, step in @steps { step.is_safe(depot, @plugs, quarter) }
+}
+
+// A van that ends up short passes up no power in any quarter, whatever that costs.
+pub spec fn Schedule.holds_nothing_back(self, depot: Depot) -> Bool {
+  every van in 0..depot.vans.size {
+    if depot.vans[van].is_short(@drawn[van]) { @is_flat_out(depot, van) }
+  }
+}
+
+spec fn Schedule.is_flat_out(self, depot: Depot, van: Size) -> Bool {
+  every quarter, step in @steps { step.is_flat_out(depot, @plugs, quarter, van) }
+}
+
+// What each van has drawn, at each quarter and at the end, is the sum of its settings so far.
+pub spec fn Schedule.adds_up(self, depot: Depot) -> Bool {
+  are_totals(depot, @drawn, @steps)
+    and every quarter, step in @steps { are_totals(depot, step.drawn, @steps[..quarter]) }
+}
+
+spec fn are_totals(depot: Depot, drawn: [Int], steps: [Step]) -> Bool {
+  drawn.size == depot.vans.size and every van in 0..depot.vans.size {
+    drawn[van] == steps.sum(step => step.watts.get(van) else 0)
+  }
+}
+
+fn play_quarter(
+  depot: Depot,
+  plugs: Plugs,
+  quarter: Int,
+  drawn: [Int],
+  proposed: [Watts],
+  is_urgent: [Bool],
+) -> Step {
+  require drawn.size == depot.vans.size
+  claim result.drawn == drawn and result.watts.size == depot.vans.size
+  claim result.is_safe(depot, plugs, quarter)
+  claim every van in 0..depot.vans.size {
+    if is_urgent[van] { result.is_flat_out(depot, plugs, quarter, van) }
+  }
+
+  limits = List.filled_by(depot.vans.size, van => van_limit(depot, plugs, quarter, van, drawn[van]))
+  Step { drawn, watts: share(depot.headroom(quarter), limits, proposed, is_urgent) }
+}
+
+fn play(depot: Depot, plugs: Plugs, proposed: [List<Watts>], is_urgent: [Bool]) -> Schedule {
+  require is_urgent.size == depot.vans.size
+  claim result.plugs == plugs
+  claim result.is_safe(depot)
+  claim result.adds_up(depot)
+  claim every van in 0..depot.vans.size {
+    if is_urgent[van] { result.is_flat_out(depot, van) }
+  }
+
+  var steps = List<Step>(), drawn = List.filled(depot.vans.size, 0)
+  for quarter in 0..depot.quarters.size {
+    step = play_quarter(depot, plugs, quarter, drawn, proposed[quarter], is_urgent)
+    drawn = List.filled_by(depot.vans.size, van => step.drawn[van] + step.watts[van])
+    steps.push(step)
+  }
+
+  Schedule { plugs, steps, drawn }
+}
+
+// Follows `proposed[quarter][van]`, except that a van which it would leave short gets any spare
+// power.
+pub fn settle(depot: Depot, plugs: Plugs, proposed: [List<Watts>]) -> Schedule {
+  claim result.plugs == plugs
+  claim result.is_safe(depot) and result.adds_up(depot) and result.holds_nothing_back(depot)
+
+  var is_urgent = List.filled(depot.vans.size, false)
+  loop {
+    schedule = play(depot, plugs, proposed, is_urgent)
+    van = schedule.first_overlooked(depot, is_urgent) else return schedule
+    is_urgent[van] = true
+  }
+}
+
+fn Schedule.first_overlooked(self, depot: Depot, is_urgent: [Bool]) -> Int? {
+  claim if result is none {
+    every van in 0..depot.vans.size {
+      if depot.vans[van].is_short(@drawn[van]) { is_urgent[van] }
+    }
+  }
+
+  for van in 0..depot.vans.size {
+    if depot.vans[van].is_short(@drawn[van]) and not is_urgent[van] { return van }
+  }
+
+  none
+}

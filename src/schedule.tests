@@ -1,0 +1,30 @@
+import ./depot { Span, Van }
+import ./samples { drawn_plugs, plain_depot, plain_van }
+
+fn settings(schedule: Schedule) -> List<List<Watts>> { schedule.steps.map(step => step.watts) }
+
+test "a sound proposal is followed" {
+  depot = plain_depot("...", [plain_van(0, 3, 1)])
+  schedule = settle(depot, drawn_plugs("000"), [[0], [3_000], [1_000]])
+  expect settings(schedule) == [[0], [3_000], [1_000]]
+  expect schedule.drawn == [4_000]
+}
+
+test "a proposal is held to the site's limit and to the chargers'" {
+  depot = plain_depot(".", List.filled(2, plain_van(0, 1, 0)), chargers: 2, spare_watts: 5_001)
+  expect settings(settle(depot, drawn_plugs("0 1"), [[9_000, 9_000]])) == [[4_000, 1_001]]
+}
+
+test "a van that would be short gets the spare power, but not another van's" {
+  vans: List<Van> = [plain_van(0, 2, 9), plain_van(0, 2, 1)]
+  depot = plain_depot("..", vans, chargers: 2, spare_watts: 5_000)
+  expect settings(settle(depot, drawn_plugs("00 11"), [[0, 0], [0, 4_000]]))
+    == [[4_000, 0], [1_000, 4_000]]
+}
+
+test "a van draws nothing while unplugged, or in a quarter that it's partly away for" {
+  var van = plain_van(0, 3, 9)
+  van.chargeable = Span { start: 1, end: 3 }
+  schedule = settle(plain_depot("..a", [van]), drawn_plugs("00."), [[4_000], [4_000], [4_000]])
+  expect settings(schedule) == [[0], [4_000], [0]]
+}
