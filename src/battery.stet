@@ -66,3 +66,18 @@ pub fn Curve.intake(self, drawn: Int) -> Watts {
   slowed = (@watts_when_full * @slow_span + fall * left) / (@slow_span + fall)
   min(slowed, min(@max_watts, left))
 }
+
+// The most that the battery can have drawn, and still take `watts` for a whole quarter hour.
+pub fn Curve.last_draw_taking(self, watts: Int) -> Int {
+  require 0 < watts <= @max_watts
+
+  if watts <= @watts_when_full { return @room - watts }
+  fall = @max_watts - @watts_when_full
+  @room - watts - ((watts - @watts_when_full) * @slow_span).ceil_div(fall)
+}
+
+// On the slow part, the watts of intake that are lost for each watt-quarter drawn earlier.
+pub fn Curve.slope(self) -> F64 {
+  fall = @max_watts - @watts_when_full
+  if fall == 0 { 0.0 } else { F64(fall) / F64(@slow_span + fall) }
+}

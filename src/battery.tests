@@ -29,3 +29,11 @@ test "a fuller battery takes no more power, but is never overtaken" (battery: Ba
   drawn = Int(at) % (curve.room + 1)
   expect 0 <= curve.intake(drawn) - curve.intake(drawn + 1) <= 1
 }
+
+test "last_draw_taking is the inverse of intake" (battery: Battery, at: u32) {
+  if battery.max_watts == 0 { return }
+  curve = battery.curve()
+  watts = Int(at) % battery.max_watts + 1
+  drawn = curve.last_draw_taking(watts)
+  expect curve.intake(drawn + 1) < watts <= curve.intake(drawn)
+}

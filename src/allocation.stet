@@ -1,0 +1,121 @@
+// Shares the site's power among vans whose plugs are already chosen.
+//
+// This is a minimum-cost flow by augmenting paths. A van takes power in the cheapest quarter that
+// it can reach, either directly or by moving other vans out of a full quarter, which costs them no
+// charge. The library's flows don't fit, since a battery's limit in one quarter depends on what it
+// drew before. The result is the best there is unless a battery slows down, and close to it then.
+import ./battery { Watts }
+import ./depot { Depot }
+import ./load { Load, Margin }
+
+pub type Allocation {
+  pub readonly loads: List<Load>,      // for each van
+  spare: List<Watts>,                  // for each quarter
+  pub readonly paths_sought: Int = 0,  // a measure of the work done so far
+}
+
+// Starts with no van plugged in.
+pub fn Allocation.new(depot: Depot) -> Allocation {
+  Allocation {
+    loads: depot.vans.map(
+      van => Load.new(van.battery.curve(), List.filled(depot.quarters.size, 0))
+    ),
+    spare: List.filled_by(depot.quarters.size, quarter => depot.headroom(quarter)),
+  }
+}
+
+// Takes back all of a van's power, and says which charger ratings it has from now on.
+pub fn Allocation.replug(edit self, van: Int, ratings: [Watts]) {
+  @change_load(van, load => load = Load.new(load.curve, ratings))
+}
+
+fn Allocation.change_load(edit self, van: Int, change: fn(edit Load)) {
+  edit load = @loads[van]
+  for quarter, slot in load.slots { @spare[quarter] += slot.watts }
+  change(edit load)
+  for quarter, slot in load.slots { @spare[quarter] -= slot.watts }
+}
+
+// The watts for each quarter and van.
+pub fn Allocation.settings(self) -> List<List<Watts>> {
+  List.filled_by(@spare.size, quarter => @loads.map(load => load.slots[quarter].watts))
+}
+
+// How a path reaches a quarter: the van being charged draws there, or `shift` moves another van in.
+data Reach { watts: Int, margin: Margin, shift: Shift? }
+data Shift { van: Int, from: Int }
+
+// Brings a van as near as it can to `target` watt-quarters. No other van's total changes.
+pub fn Allocation.charge(edit self, van: Int, target: Int, prices: [Int]) {
+  while @loads[van].drawn < target {
+    @paths_sought += 1
+    reaches = @explore(van, prices)
+    end = @cheapest_end(reaches, prices) else return
+    @augment(van, target, reaches, end)
+  }
+}
+
+// Searches breadth first. Each van is on a path at most once, so its shifts can't interfere.
+fn Allocation.explore(self, van: Int, prices: [Int]) -> List<Reach?> {
+  var reaches: List<Reach?> = List.filled(@spare.size, none)
+  var waiting = Deque<Int>(), is_used = List.filled(@loads.size, false)
+  is_used[van] = true
+  @loads[van].each_opening(prices, (quarter, margin) => {
+    reaches[quarter] = Reach { watts: @loads[van].slots[quarter].room, margin, shift: none }
+    waiting.push_back(quarter)
+  })
+
+  while waiting.pop_front() is some(from) {
+    if @spare[from] > 0 { continue }
+    reach = reaches[from] else panic("a waiting quarter has been reached")
+    for other, load in @loads {
+      if is_used[other] or load.slots[from].watts == 0 { continue }
+      is_used[other] = true
+      load.each_shift(from, (to, watts) => {
+        if reaches[to] is not none { return }
+        reaches[to] = Reach {
+          ..reach,
+          watts: min(reach.watts, watts),
+          shift: Shift { van: other, from },
+        }
+
+        waiting.push_back(to)
+      })
+    }
+  }
+
+  reaches
+}
+
+// The earliest wins a tie, which leaves time in hand if something goes wrong in the night.
+fn Allocation.cheapest_end(self, reaches: [Reach?], prices: [Int]) -> Int? {
+  var best: Int? = none
+  var best_price = F64.infinity()
+  for quarter, found in reaches {
+    reach = found else continue
+    if @spare[quarter] == 0 { continue }
+    price = reach.margin.net_price(prices[quarter])
+    if best is none or price < best_price {
+      best = quarter
+      best_price = price
+    }
+  }
+
+  best
+}
+
+fn Allocation.augment(edit self, van: Int, target: Int, reaches: [Reach?], end: Int) {
+  var shifts = List<(Shift, Int)>(), start = end
+  while reaches[start]?.shift is some(shift) {
+    shifts.push((shift, start))
+    start = shift.from
+  }
+
+  reach = reaches[end] else panic("a path's end has been reached")
+  watts = @loads[van].watts_to_reach(target, start, min(reach.watts, @spare[end]))
+  for (shift, to) in shifts {
+    @change_load(shift.van, load => load.shift(shift.from, to, watts))
+  }
+
+  @change_load(van, load => load.add(start, watts))
+}

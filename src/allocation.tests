@@ -1,0 +1,84 @@
+import graph
+import random
+import ./battery { Battery }
+import ./depot { Van }
+import ./samples { plain_depot, plain_van }
+
+fn charged(depot: Depot, ratings: [List<Watts>], targets: [Int], prices: [Int]) -> Allocation {
+  var allocation = Allocation.new(depot)
+  for van, row in ratings { allocation.replug(van, row) }
+  for van, target in targets { allocation.charge(van, target, prices) }
+  allocation
+}
+
+fn slowing_van(quarters: Int, start_wh: Int) -> Van {
+  van = plain_van(0, quarters, 50)
+  Van {
+    ..van,
+    battery: Battery { ..van.battery, start_wh, slows_at_wh: 47_000, watts_when_full: 400 },
+  }
+}
+
+test "a van gives up a cheap quarter to one that has no other" {
+  depot = plain_depot("...", List.filled(2, plain_van(0, 3, 1)), spare_watts: 4_000)
+  allocation = charged(depot, [[4_000, 4_000, 4_000], [0, 4_000, 0]], [4_000, 4_000], [9, 1, 5])
+  expect allocation.settings() == [[0, 0], [0, 4_000], [4_000, 0]]
+}
+
+test "the slow end of a charge isn't given the cheap quarters" {
+  van = slowing_van(18, 44_000)
+  prices = List.filled(6, 30_000) + List.filled(4, 10_000) + List.filled(8, 31_000)
+  depot = plain_depot(".".repeat(18), [van])
+  load = charged(depot, [List.filled(18, 4_000)], [24_000], prices).loads[0]
+  expect load.drawn == 24_000
+  expect load.slots[..6].all(slot => slot.watts == 0)
+}
+
+test "with batteries that don't slow, it matches the library's minimum-cost flow" (seed: u32) {
+  var rng = random.new(seed)
+  vans = rng.between(1, 5)
+  quarters = rng.between(1, 8)
+  spare_watts = rng.below(10_000)
+  ratings = List.filled_by(vans, _ => List.filled_by(quarters, _ => Watts(rng.below(3) * 2_000)))
+  targets = List.filled_by(vans, _ => rng.below(15_000))
+  prices = List.filled_by(quarters, _ => rng.below(5))
+
+  // Each edge has its two ends, its capacity and its cost. The source is 0, and the sink is 1.
+  var edges = List<(Int, Int, Int, Int)>()
+  for quarter, price in prices { edges.push((2 + quarter, 1, spare_watts, price)) }
+  for van, row in ratings {
+    node = 2 + quarters + van
+    edges.push((0, node, targets[van], 0))
+    for quarter, rating in row { edges.push((node, 2 + quarter, rating, 0)) }
+  }
+
+  network = graph.Network.from_edges(2 + quarters + vans, edges.map(edge => (edge.0, edge.1)))
+    else panic("the nodes exist")
+  costs = edges.map(edge => u32(edge.3))
+  flow = network.min_cost_flow(0, 1, edges.map(edge => u32(edge.2)), costs, targets.sum())
+
+  depot = plain_depot(
+    ".".repeat(quarters),
+    List.filled(vans, plain_van(0, quarters, 9)),
+    spare_watts: spare_watts,
+  )
+  totals = charged(depot, ratings, targets, prices).settings().map(row => row.sum())
+  expect totals.sum() == flow.total
+  expect List.filled_by(quarters, quarter => totals[quarter] * prices[quarter]).sum()
+    == flow.cost(costs)
+}
+
+test "charging one van costs the others nothing, even as their batteries slow" (seed: u32) {
+  var rng = random.new(seed)
+  vans = List.filled_by(4, _ => slowing_van(10, rng.between(43_000, 50_000)))
+  prices = List.filled_by(10, _ => rng.between(-2, 4) * 1_000)
+  var allocation = Allocation.new(plain_depot(".".repeat(10), vans, spare_watts: rng.below(10_000)))
+  for van in 0..4 {
+    before = allocation.loads[..van].map(load => load.drawn)
+    target = rng.below(30_000)
+    allocation.replug(van, List.filled_by(10, _ => Watts(rng.below(3) * 2_000)))
+    allocation.charge(van, target, prices)
+    expect allocation.loads[..van].map(load => load.drawn) == before
+    expect allocation.loads[van].drawn <= target
+  }
+}
