@@ -1,4 +1,5 @@
 // Small depots for the other tests to build on.
+import random
 import ./battery { Battery, Watts }
 import ./depot { Attendant, Charger, Depot, Quarter, Span, Van }
 import ./plugs { Plugs }
@@ -49,5 +50,42 @@ pub fn drawn_plugs(drawing: Str) -> Plugs {
       words[0].size,
       quarter => words.map(word => Size.of(Int(word[quarter]) - '0')),
     ),
+  }
+}
+
+// Its battery is small enough to slow down within a few quarters, and may be too small for the
+// route.
+fn random_van(edit rng: random.Rng, quarters: Int) -> Van {
+  start = rng.below(quarters / 2)
+  end = rng.between(quarters / 2, quarters)
+  Van {
+    name: "van",
+    battery: Battery {
+      capacity_wh: 5_000,
+      start_wh: rng.below(3_000),
+      slows_at_wh: rng.between(3, 5) * 1_000,
+      max_watts: rng.between(3, 6) * 1_000,
+      watts_when_full: 500,
+      efficiency_percent: rng.between(85, 100),
+    },
+    route_wh: rng.between(1_500, 5_200),
+    parked: Span { start, end },
+    chargeable: Span { start: start + rng.below(4) / 3, end: end - rng.below(4) / 3 },
+  }
+}
+
+pub fn random_depot(edit rng: random.Rng, vans: Size, chargers: Size, quarters: Size) -> Depot {
+  Depot {
+    limit_watts: 10_000,
+    quarters: List.filled_by(quarters, _ => Quarter {
+      building_watts: rng.below(11) * 1_000,
+      is_attended: rng.chance(0.5),
+    }),
+    chargers: List.filled_by(chargers, _ => Charger {
+      name: "charger",
+      max_watts: rng.between(3, 7) * 1_000,
+    }),
+    vans: List.filled_by(vans, _ => random_van(edit rng, quarters)),
+    attendant: Attendant { max_changes: rng.below(5), max_changes_per_quarter: rng.between(1, 2) },
   }
 }

@@ -1,0 +1,113 @@
+// Works out each van's stays on the chargers from a list of wishes, which a search can change
+// freely.
+import ./battery { Watts }
+import ./depot { Depot, Span }
+import ./plugs { Plugs }
+
+// A wish to plug a van in at `quarter`, or when it returns if that's later. The van stays until it
+// leaves, it's moved, or another van needs the charger.
+pub data Booking { van: Size, charger: Size, quarter: Int }
+
+pub const on_return = 0
+
+pub fn Booking.start(self, depot: Depot) -> Int { max(@quarter, depot.vans[@van].parked.start) }
+
+pub type Rota {
+  pub readonly bookings: List<Booking> = [],  // those that were kept, in order of time
+  spans: List<Span> = [],  // for each booking
+  changed_chargers: List<List<Int>>,  // for each quarter, the plugs that the attendant changes
+}
+
+pub fn Rota.empty(depot: Depot) -> Rota {
+  Rota { changed_chargers: List.filled(depot.quarters.size, List<Int>()) }
+}
+
+// Drops the bookings that nobody is there to carry out. Of two that clash, the later one is kept.
+// Returns none if the rest are too much for the attendant.
+pub fn Rota.from_bookings(depot: Depot, take bookings: List<Booking>) -> Rota? {
+  bookings.sort_by(booking => booking.start(depot))
+  var rota = Rota.empty(depot)
+  while bookings.get(rota.bookings.size) is some(booking) {
+    dropped = rota.add(depot, booking) else continue
+    _ = bookings.remove(dropped)
+    rota = Rota.empty(depot)
+  }
+
+  is_rushed =
+    rota.changed_chargers.any(chargers => chargers.size > depot.attendant.max_changes_per_quarter)
+  if is_rushed or rota.change_count() > depot.attendant.max_changes { none } else { rota }
+}
+
+// Adds the latest booking so far, or else returns the position of a booking that has to be dropped.
+fn Rota.add(edit self, depot: Depot, booking: Booking) -> Int? {
+  parked = depot.vans[booking.van].parked
+  start = booking.start(depot)
+  is_by_driver = start == parked.start
+  if start >= parked.end or not (is_by_driver or depot.quarters[start].is_attended) {
+    return @bookings.size
+  }
+
+  if @still_plugged(start, other => other.van == booking.van) is some(earlier) {
+    if @bookings[earlier].charger == booking.charger { return @bookings.size }
+    if @spans[earlier].start == start { return earlier }
+    @unplug(earlier, start)
+  }
+
+  if @still_plugged(start, other => other.charger == booking.charger) is some(earlier) {
+    // To free a charger for a returning driver, the attendant may have to act well before.
+    end = if is_by_driver { @last_free_quarter(depot, start) else return earlier } else { start }
+    if end <= @spans[earlier].start { return earlier }
+    @unplug(earlier, end)
+  }
+
+  if not is_by_driver { @changed_chargers[start].push_unique(booking.charger) }
+  @bookings.push(booking)
+  @spans.push(Span { start, end: parked.end })
+  none
+}
+
+fn Rota.still_plugged(self, quarter: Int, matches: fn(Booking) -> Bool) -> Int? {
+  latest = try @bookings.find_last_where(matches)
+  if @spans[latest].end > quarter { latest } else { none }
+}
+
+fn Rota.unplug(edit self, position: Int, quarter: Int) {
+  @spans[position].end = quarter
+  @changed_chargers[quarter].push_unique(@bookings[position].charger)
+}
+
+fn Rota.last_free_quarter(self, depot: Depot, latest: Int) -> Int? {
+  for quarter in reverse 0..=latest {
+    has_time = @changed_chargers[quarter].size < depot.attendant.max_changes_per_quarter
+    if has_time and depot.quarters[quarter].is_attended { return quarter }
+  }
+
+  none
+}
+
+pub fn Rota.change_count(self) -> Int { @changed_chargers.sum(chargers => chargers.size) }
+
+// For each van and quarter, the rating of its charger, or 0 if it can't charge then.
+pub fn Rota.ratings(self, depot: Depot) -> List<List<Watts>> {
+  var ratings = List.filled(depot.vans.size, List.filled(depot.quarters.size, Watts(0)))
+  @each_held_quarter((booking, quarter) => {
+    if depot.vans[booking.van].chargeable.has(quarter) {
+      ratings[booking.van][quarter] = depot.chargers[booking.charger].max_watts
+    }
+  })
+
+  ratings
+}
+
+pub fn Rota.plugs(self, depot: Depot) -> Plugs {
+  all_free: List<Size?> = List.filled(depot.chargers.size, none)
+  var vans = List.filled(depot.quarters.size, all_free)
+  @each_held_quarter((booking, quarter) => vans[quarter][booking.charger] = booking.van)
+  Plugs { vans }
+}
+
+fn Rota.each_held_quarter(self, visit: fn(Booking, Int)) {
+  for position, span in @spans {
+    for quarter in span.start..span.end { visit(@bookings[position], quarter) }
+  }
+}
