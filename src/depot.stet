@@ -18,6 +18,9 @@ pub data Van {
 
 pub fn Van.is_short(self, drawn: Int) -> Bool { @battery.charge_after(drawn) < @route_wh }
 
+// The watt-quarters that cover the route, or that fill the battery if it's too small for that.
+pub fn Van.route_draw(self) -> Int { @battery.draw_to_reach(min(@route_wh, @battery.capacity_wh)) }
+
 pub data Charger { name: Text, max_watts: Watts }
 
 pub data Attendant { max_changes: Size, max_changes_per_quarter: Size }

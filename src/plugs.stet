@@ -26,12 +26,16 @@ fn Plugs.change(self, depot: Depot, quarter: Int, charger: Int) -> Change? {
 // The plug stays put, or else any van that loses it has just left, and any that gets it is just
 // back.
 spec fn Plugs.needs_only_drivers(self, depot: Depot, quarter: Int, charger: Int) -> Bool {
-  earlier = @van_before(quarter, charger)
-  later = @vans[quarter][charger]
-  if earlier == later { return true }
-  has_left = if earlier is some(van) { depot.vans[van].parked.end == quarter } else { true }
-  is_returning = if later is some(van) { depot.vans[van].parked.start == quarter } else { true }
-  has_left and is_returning
+  earlier = @holder(quarter - 1, charger)
+  later = @holder(quarter, charger)
+  has_left = if earlier is some(van) { depot.vans.get(van)?.parked.end == quarter } else { true }
+  is_back = if later is some(van) { depot.vans.get(van)?.parked.start == quarter } else { true }
+  earlier == later or (has_left and is_back)
+}
+
+spec fn Plugs.holder(self, quarter: Int, charger: Int) -> Size? {
+  holders = @vans.get(quarter) else return none
+  holders.get(charger) else none
 }
 
 pub fn Plugs.changes(self, depot: Depot, quarter: Int) -> List<Change> {

@@ -89,3 +89,51 @@ pub fn random_depot(edit rng: random.Rng, vans: Size, chargers: Size, quarters: 
     attendant: Attendant { max_changes: rng.below(5), max_changes_per_quarter: rng.between(1, 2) },
   }
 }
+
+// A night of 14 hours, built around a hidden plan in which each charger serves three vans in turn.
+// The routes need `percent` of what that plan delivers, and the attendant has no change to spare.
+pub fn solvable_depot(edit rng: random.Rng, charger_count: Size, percent: Int) -> Depot {
+  var vans = List<Van>(), chargers = List<Charger>(), supply = 0
+  for _ in 0..charger_count {
+    rating = if rng.chance(0.5) { 7_400 } else { 11_000 }
+    watts = rating * 3 / 4
+    chargers.push(Charger { name: "charger", max_watts: rating })
+    supply += watts
+    turns = [rng.below(6), rng.between(16, 22), rng.between(32, 39), rng.between(50, 56)]
+    for turn in 0..3 {
+      var van = plain_van(
+        if turn == 0 { turns[0] } else { rng.below(16) },
+        if turn == 2 { turns[3] } else { rng.between(46, 56) },
+        0,
+      )
+      van.battery = Battery {
+        ..van.battery,
+        start_wh: rng.below(15_000),
+        slows_at_wh: 40_000,
+        max_watts: 11_000,
+        watts_when_full: 1_100,
+        efficiency_percent: 90,
+      }
+
+      var drawn = 0
+      for _ in turns[turn]..turns[turn + 1] {
+        drawn += min(watts, van.battery.curve().intake(drawn))
+      }
+
+      van.route_wh = van.battery.charge_after(drawn * percent / 100)
+      vans.push(van)
+    }
+  }
+
+  rng.shuffle(edit vans)
+  Depot {
+    limit_watts: supply + 5_000,
+    quarters: List.filled_by(56, quarter => Quarter {
+      building_watts: 5_000,
+      is_attended: 16 <= quarter < 40,
+    }),
+    chargers,
+    vans,
+    attendant: Attendant { max_changes: 2 * charger_count, max_changes_per_quarter: charger_count },
+  }
+}

@@ -1,0 +1,50 @@
+// Plans a night: first for the routes alone, and only then for the price.
+import ./depot { Depot }
+import ./schedule { Schedule, settle }
+import ./search { Draft }
+
+// `prices` has an item for each quarter, in any unit.
+pub fn plan(depot: Depot, prices: [Int]) -> Schedule {
+  require prices.size == depot.quarters.size
+  claim is_sound(depot, result)
+
+  // Looking at prices takes no charge from any van, so it can't be what leaves one short.
+  claim every van in 0..depot.vans.size {
+    result.drawn[van] >= plan_without_prices(depot).drawn[van]
+  }
+
+  draft = draft_without_prices(depot)
+  baseline = carry_out(depot, draft)
+  cheaper = carry_out(depot, search.cut_cost(depot, prices, draft))
+  for van in 0..depot.vans.size {
+    if cheaper.drawn[van] < baseline.drawn[van] { return baseline }
+  }
+
+  cheaper
+}
+
+fn draft_without_prices(depot: Depot) -> Draft { search.cover_routes(depot) }
+
+spec fn plan_without_prices(depot: Depot) -> Schedule {
+  carry_out(depot, draft_without_prices(depot))
+}
+
+spec fn is_sound(depot: Depot, planned: Schedule) -> Bool {
+  planned.is_safe(depot)
+    and planned.adds_up(depot)
+    and planned.holds_nothing_back(depot)
+    and planned.plugs.are_workable(depot)
+    and planned.plugs.move_only_by_hand(depot)
+}
+
+// The search only proposes. Nothing that it says reaches the user except through this.
+fn carry_out(depot: Depot, draft: Draft) -> Schedule {
+  claim is_sound(depot, result)
+
+  plugs = draft.rota.plugs(depot)
+  if not plugs.are_workable(depot) {
+    panic("the search proposed plug changes that nobody can make")
+  }
+
+  settle(depot, plugs, draft.allocation.settings())
+}

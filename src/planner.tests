@@ -1,0 +1,87 @@
+import random
+import ./plugs { Plugs }
+import ./samples { drawn_plugs, plain_depot, plain_van, random_depot, solvable_depot }
+
+fn site_draws(planned: Schedule) -> List<Int> { planned.steps.map(step => step.watts.sum()) }
+
+// How many vans are short, and by how many watt-hours in all.
+fn shortage(depot: Depot, drawn: [Int]) -> (Int, Int) {
+  gaps = List
+    .filled_by(
+      drawn.size,
+      van => depot.vans[van].route_wh - depot.vans[van].battery.charge_after(drawn[van]),
+    )
+    .filter(gap => gap > 0)
+  (gaps.size, gaps.sum())
+}
+
+test "a van takes the cheapest quarters, and dear ones only as its route needs" {
+  prices = [900, 1, 5, -2]
+  expect site_draws(plan(plain_depot("....", [plain_van(0, 4, 2)]), prices)) == [0, 4_000, 0, 4_000]
+  expect site_draws(plan(plain_depot("....", [plain_van(0, 4, 4)]), prices))
+    == List.filled(4, 4_000)
+}
+
+test "a van charges at the dear rate if waiting would keep another off the charger" {
+  depot = plain_depot("..a.", [plain_van(0, 4, 2), plain_van(1, 4, 2)])
+  planned = plan(depot, [900, 900, 1, 1])
+  expect planned.plugs == drawn_plugs("0011")
+  expect planned.drawn == [8_000, 8_000]
+}
+
+test "a van is plugged in again after making way for a brief visitor" {
+  depot = plain_depot("aaaaaa", [plain_van(0, 6, 4), plain_van(2, 4, 2)])
+  expect plan(depot, List.filled(6, 1)).plugs == drawn_plugs("001100")
+}
+
+test "with too little power, one van goes short and not all three" {
+  depot = plain_depot("....", List.filled(3, plain_van(0, 4, 2)), chargers: 3, spare_watts: 5_000)
+  expect plan(depot, [1, 2, 3, 4]).drawn.sorted() == [4_000, 8_000, 8_000]
+}
+
+test "a depot with no vans, chargers or power gets an empty plan" {
+  vans = List.filled(1, plain_van(0, 2, 1))
+  depot = each(
+    plain_depot("aa", []),
+    plain_depot("aa", vans, chargers: 0),
+    plain_depot("aa", vans, spare_watts: 0),
+  )
+  expect site_draws(plan(depot, [1, 1])) == [0, 0]
+}
+
+// Tries every way to share one charger among three vans for six quarters, always at full power.
+fn least_shortage(depot: Depot) -> (Int, Int) {
+  var least = shortage(depot, [0, 0, 0])
+  for code in 0..4.pow(6) {
+    plugs = Plugs { vans: List.filled_by(6, quarter => [Size.of(code / 4.pow(quarter) % 4 - 1)]) }
+    if not plugs.are_workable(depot) { continue }
+    var drawn = [0, 0, 0]
+    for quarter, holders in plugs.vans {
+      van = holders[0] else continue
+      if not depot.vans[van].chargeable.has(quarter) { continue }
+      supply =
+        min(depot.chargers[0].max_watts, depot.limit_watts - depot.quarters[quarter].building_watts)
+      drawn[van] += min(supply, depot.vans[van].battery.curve().intake(drawn[van]))
+    }
+
+    if shortage(depot, drawn) < least { least = shortage(depot, drawn) }
+  }
+
+  least
+}
+
+test "on small nights, no other plan leaves less of a shortage, whatever the prices" {
+  set_time_limit(120s)
+  var rng = random.new(each(0..400))
+  depot = random_depot(edit rng, vans: 3, chargers: 1, quarters: 6)
+  planned = plan(depot, List.filled_by(6, _ => rng.between(-1_000, 90_000)))
+  expect shortage(depot, planned.drawn) == least_shortage(depot)
+}
+
+test "on a tight night that's known to be solvable, every van is ready" {
+  set_time_limit(120s)
+  var rng = random.new(each(0..3))
+  depot = solvable_depot(edit rng, charger_count: 3, percent: 95)
+  planned = plan(depot, List.filled_by(56, _ => rng.below(50_000)))
+  expect shortage(depot, planned.drawn) == (0, 0)
+}

@@ -1,0 +1,143 @@
+// Searches for good plugs and settings, by late-acceptance hill climbing. The seed is fixed and the
+// effort is counted rather than timed, so the same night always gets the same plan.
+import random { Rng }
+import ./allocation { Allocation }
+import ./depot { Depot }
+import ./moves
+import ./rota { Rota }
+
+const rounds_per_van = 2_000
+
+// A round is accepted if it's no worse than where the search stood this many rounds ago.
+const memory_rounds = 50
+
+// After this many rounds for each van with no change in the score, the search shakes itself loose.
+const patience_per_van = 50
+
+// Ends a large depot's search in reasonable time. Seeking a path costs one for each van and
+// quarter.
+const max_effort = 10_000_000_000
+
+pub data Draft { rota: Rota, allocation: Allocation }
+
+// `floors` and `targets` are in watt-quarters for each van. No van may fall below its floor.
+data Aim { floors: List<Int>, targets: List<Int>, prices: List<Int> }
+
+// Lower is better, and each field outranks all that follow it.
+data Score { short_vans: Int = 0, missing_wh: Int = 0, cost: i128 = 0, changes: Int }
+
+Score is Ordered
+
+// Gets as many vans ready for their routes as it can, without seeing any prices.
+pub fn cover_routes(depot: Depot) -> Draft {
+  aim = Aim {
+    floors: List.filled(depot.vans.size, 0),
+    targets: depot.vans.map(van => van.route_draw()),
+    prices: List.filled(depot.quarters.size, 0),
+  }
+
+  improve(depot, aim, Draft { rota: Rota.empty(depot), allocation: Allocation.new(depot) })
+}
+
+// Looks for a cheaper way to give every van at least what it has in `draft`.
+pub fn cut_cost(depot: Depot, prices: [Int], take draft: Draft) -> Draft {
+  aim = Aim { floors: draft.totals(), targets: depot.vans.map(van => van.route_draw()), prices }
+  improve(depot, aim, draft)
+}
+
+fn Draft.totals(self) -> List<Int> { @allocation.loads.map(load => load.drawn) }
+
+// Returns none if a van is below its floor.
+fn Draft.score(self, depot: Depot, aim: Aim) -> Score? {
+  var score = Score { changes: @rota.change_count() }
+  for position, van in depot.vans {
+    load = @allocation.loads[position]
+    if load.drawn < aim.floors[position] { return none }
+    if van.is_short(load.drawn) {
+      score.short_vans += 1
+      score.missing_wh += van.route_wh - van.battery.charge_after(load.drawn)
+    }
+
+    for quarter, slot in load.slots { score.cost += i128(slot.watts) * aim.prices[quarter] }
+  }
+
+  score
+}
+
+fn improve(depot: Depot, aim: Aim, take start: Draft) -> Draft {
+  if depot.vans.is_empty() or depot.chargers.is_empty() { return start }
+  var rng = random.new(1), effort = 0
+  var score =
+    start.score(depot, aim) else panic("a search starts from a draft that meets its floors")
+  var best = start, best_score = score, current = start
+  var past_scores = List.filled(memory_rounds, score), last_progress = 0
+  start_score = score
+  for round in 0..rounds_per_van * depot.vans.size {
+    if effort > max_effort { break }
+    if round - last_progress > patience_per_van * depot.vans.size {
+      past_scores = List.filled(memory_rounds, start_score)
+      last_progress = round
+    }
+
+    candidate = current.neighbor(depot, aim, edit rng) else continue
+    paths = candidate.allocation.paths_sought - current.allocation.paths_sought
+    effort += (paths + 1) * depot.vans.size * depot.quarters.size
+    candidate_score = candidate.score(depot, aim) else continue
+    if candidate_score < best_score {
+      best = candidate
+      best_score = candidate_score
+    }
+
+    edit past_score = past_scores[round % memory_rounds]
+    if candidate_score <= score or candidate_score <= past_score {
+      if candidate_score != score { last_progress = round }
+      current = candidate
+      score = candidate_score
+    }
+
+    past_score = score
+  }
+
+  best.charge(List.filled_by(depot.vans.size, van => van), aim)
+  best
+}
+
+// Changes a few bookings, and shares out the power again among the vans that this affects.
+fn Draft.neighbor(self, depot: Depot, aim: Aim, edit rng: Rng) -> Draft? {
+  var bookings = copy @rota.bookings
+  for _ in 0..rng.below(4) {
+    moves.make_move(depot, edit bookings, @needy_van(aim, edit rng), edit rng)
+  }
+
+  var next = Draft { rota: try Rota.from_bookings(depot, bookings), allocation: @allocation }
+
+  // These two join in so that power can change hands even between vans whose plugs stay put.
+  bystanders = [@needy_van(aim, edit rng), rng.below(depot.vans.size)]
+  var vans = List<Int>()
+  for van, ratings in next.rota.ratings(depot) {
+    if ratings == @allocation.loads[van].ratings and not bystanders.has(van) { continue }
+    next.allocation.replug(van, ratings)
+    vans.push(van)
+  }
+
+  rng.shuffle(edit vans)
+  next.charge(vans, aim)
+  next
+}
+
+fn Draft.charge(edit self, vans: [Int], aim: Aim) {
+  for van in vans { @allocation.charge(van, aim.floors[van], aim.prices) }
+  for van in vans { @allocation.charge(van, aim.targets[van], aim.prices) }
+}
+
+// Picks a van at random, and half the time one that's below its target.
+fn Draft.needy_van(self, aim: Aim, edit rng: Rng) -> Size {
+  var needy = List<Size>()
+  if rng.chance(0.5) {
+    for van, load in @allocation.loads {
+      if load.drawn < aim.targets[van] { needy.push(van) }
+    }
+  }
+
+  rng.choice(needy) else rng.below(aim.targets.size)
+}
