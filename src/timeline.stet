@@ -1,0 +1,69 @@
+// Converts between the depot's clock and the minutes that really pass. The two differ when the
+// clocks change, which they do at night.
+import time
+import zone { LocalTime, Zone }
+
+pub const minutes_per_quarter = 15
+const minutes_per_day = 24 * 60
+
+pub type ClockTime = time.TimeOfDay where it.second == 0 and it.ms == 0, "must be a whole minute"
+
+pub fn is_on_quarter(clock: time.TimeOfDay) -> Bool {
+  clock.ms_since_midnight() % (minutes_per_quarter * 60_000) == 0
+}
+
+// How many minutes the clock has advanced since the start.
+pub type Reading = distinct Int
+
+pub type Timeline {
+  local_zone: Zone,
+  start: Moment,
+  start_clock: time.TimeOfDay,
+  readings: List<Reading>,  // for each real minute
+}
+
+pub fn Timeline.new(take local_zone: Zone, local_start: LocalTime) -> Timeline? {
+  start = match local_zone.to_moment(local_start) {
+    :unique(moment) | :ambiguous(moment, _) => moment
+    :skipped(_, _) => return none
+  }
+
+  // Two real days hold a day on the clock, however far it goes back.
+  readings = List.filled_by(2 * minutes_per_day, minute => {
+    gained = local_zone.offset_at(start + 1m * minute).seconds - local_zone.offset_at(start).seconds
+    Reading(minute + gained / 60)
+  })
+
+  Timeline { local_zone, start, start_clock: local_start.time, readings }
+}
+
+// For something that begins, the start's own time of day means the start.
+pub fn Timeline.beginning(self, clock: ClockTime) -> Reading {
+  minutes = (clock.ms_since_midnight() - @start_clock.ms_since_midnight()) / 60_000
+  Reading(minutes.floor_mod(minutes_per_day))
+}
+
+// For something that ends, it means a day later.
+pub fn Timeline.ending(self, clock: ClockTime) -> Reading {
+  if clock == @start_clock { Reading(minutes_per_day) } else { @beginning(clock) }
+}
+
+// The first real minute at which the clock shows this reading, or jumps over it.
+pub fn Timeline.earliest(self, reading: Reading) -> Int {
+  @readings.find_where(shown => shown >= reading) else panic("the readings cover a whole day")
+}
+
+// This differs from `earliest` only for a reading that the clock shows twice.
+pub fn Timeline.latest(self, reading: Reading) -> Int {
+  @readings.find_last_where(shown => shown == reading) else @earliest(reading)
+}
+
+// The time on the clock after this many real minutes. One that comes twice also names its zone.
+pub fn Timeline.label(self, minute: Int) -> Text {
+  is_repeated = @earliest(@readings[minute]) != @latest(@readings[minute])
+  @local_zone.format(if is_repeated { "%H:%M %Z" } else { "%H:%M" }, @start + 1m * minute)
+}
+
+pub fn Timeline.quarter_label(self, quarter: Int) -> Text { @label(quarter * minutes_per_quarter) }
+
+pub fn Timeline.date_label(self) -> Text { @local_zone.format("%a %-d %b %Y", @start) }

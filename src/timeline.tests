@@ -1,0 +1,36 @@
+import tzdata
+
+fn in_london(start: Str) -> Timeline? {
+  Timeline.new(try tzdata.load("Europe/London"), LocalTime.read(start) else panic("that's a time"))
+}
+
+fn clock(text: Str) -> ClockTime { time.TimeOfDay.parse(text) else panic("that's a time") }
+
+fn Timeline.bounds(self, text: Str) -> (Int, Int) {
+  (@earliest(@beginning(clock(text))), @latest(@beginning(clock(text))))
+}
+
+test "times run on past midnight" {
+  night = in_london("2027-01-08T18:00") else panic("it exists")
+  expect night.bounds("18:00") == (0, 0)
+  expect night.bounds("06:10") == (730, 730)
+  expect night.earliest(night.ending(clock("18:00"))) == 1_440
+  expect night.quarter_label(25) == "00:15"
+  expect night.date_label() == "Fri 8 Jan 2027"
+}
+
+test "the night is an hour shorter when the clocks go forward" {
+  night = in_london("2027-03-27T18:00") else panic("it exists")
+  expect night.bounds("06:00") == (660, 660)
+  expect night.bounds("01:30") == (420, 420)
+  expect night.label(420) == "02:00"
+  expect in_london("2027-03-28T01:30") is none
+}
+
+test "an hour comes twice when the clocks go back" {
+  night = in_london("2027-10-30T18:00") else panic("it exists")
+  expect night.bounds("06:00") == (780, 780)
+  expect night.bounds("01:30") == (450, 510)
+  expect [419, 450, 510, 540].map(minute => night.label(minute))
+    == ["00:59", "01:30 BST", "01:30 GMT", "02:00"]
+}
