@@ -137,3 +137,20 @@ pub fn solvable_depot(edit rng: random.Rng, charger_count: Size, percent: Int) -
     attendant: Attendant { max_changes: 2 * charger_count, max_changes_per_quarter: charger_count },
   }
 }
+
+pub const small_night = `
+  {
+    "start": "2027-01-08T23:30", "time_zone": "Europe/London", "site_limit_watts": 10000,
+    "building": [{"from": "23:30", "watts": 5000}, {"from": "00:05", "watts": 1000}],
+    "prices": [{"from": "23:30", "per_kwh": 0.3}, {"from": "00:30", "per_kwh": 0.1}],
+    "attendant": {"hours": [{"from": "00:10", "to": "00:45"}], "max_changes": 2},
+    "chargers": [{"name": "A", "max_watts": 8000}],
+    "models": [{"name": "Box", "battery_kwh": 50, "wh_per_km": 250, "max_watts": 11000}],
+    "vans": [
+      {"name": "Ash", "model": "Box", "returns": "23:35", "battery_percent": 10,
+        "leaves": "01:40", "route_km": 30},
+      {"name": "Elm", "model": "box", "returns": "00:00", "battery_percent": 20,
+        "leaves": "01:30", "route_km": 68}
+    ]
+  }
+  `

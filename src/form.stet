@@ -1,0 +1,54 @@
+// The manager's description of a night, as it's written in JSON. README.md explains each field.
+import json { Json }
+import zone
+import ./battery { Efficiency, Watts }
+import ./timeline { ClockTime, is_on_quarter }
+
+pub type Price = Decimal(6)
+
+type Name = Text where not it.is_blank(), "can't be blank"
+type Percent = Decimal(2) where 0 <= it <= 100
+type BatteryKwh = Decimal(3) where 0.001 <= it <= 10_000
+type Kilometers = Decimal(3) where 0 <= it <= 1_000_000
+type WhPerKm = Int where 1 <= it <= 1_000_000
+type Start = zone.LocalTime where is_on_quarter(it.time), "must be on a quarter hour"
+type QuarterTime = ClockTime where is_on_quarter(it), "must be on a quarter hour"
+
+pub data Form {
+  start: Start,
+  time_zone: Text,
+  site_limit_watts: Watts,
+  building: List<BuildingUse>,
+  prices: List<Rate>,
+  attendant: Attendant = Attendant { hours: [], max_changes: 0 },
+  chargers: List<Charger>,
+  models: List<Model>,
+  vans: List<Van>,
+}
+
+pub Form is Json
+
+pub data BuildingUse { from: ClockTime, watts: Watts }
+pub data Rate { from: QuarterTime, per_kwh: Price }
+pub data Shift { from: ClockTime, to: ClockTime }
+pub data Attendant { hours: List<Shift>, max_changes: Size, max_changes_per_quarter: Size? = none }
+pub data Charger { name: Name, max_watts: Watts }
+
+pub data Model {
+  name: Name,
+  battery_kwh: BatteryKwh,
+  wh_per_km: WhPerKm,
+  max_watts: Watts,
+  slows_at_percent: Percent = 80,
+  watts_when_full: Watts? = none,
+  efficiency_percent: Efficiency = 90,
+} where (watts_when_full else 0) <= max_watts, "has a watts_when_full that's above its max_watts"
+
+pub data Van {
+  name: Name,
+  model: Name,
+  returns: ClockTime,
+  battery_percent: Percent,
+  leaves: ClockTime,
+  route_km: Kilometers,
+}

@@ -1,0 +1,75 @@
+import ./samples { small_night }
+
+test "times between quarter hours are rounded the safe way" {
+  depot = Night.read(small_night).depot
+  expect depot.vans[0].parked == Span { start: 0, end: 9 }
+  expect depot.vans[0].chargeable == Span { start: 1, end: 8 }
+  expect depot.quarters[..4].map(quarter => quarter.building_watts) == [5_000, 5_000, 5_000, 1_000]
+  expect depot.quarters[2..6].map(quarter => quarter.is_attended) == [false, true, true, false]
+}
+
+test "prices, routes and batteries are read, with their defaults" {
+  night = Night.read(small_night)
+  expect night.prices[3..5] == [0.3, 0.1]
+  expect night.depot.vans[1].route_wh == 17_000
+  expect night.depot.vans[1].battery == Battery {
+    capacity_wh: 50_000,
+    start_wh: 10_000,
+    slows_at_wh: 40_000,
+    max_watts: 11_000,
+    watts_when_full: 1_100,
+    efficiency_percent: 90,
+  }
+}
+
+test "a time that comes twice is read the safe way" {
+  text = small_night
+    .replace("01-08", "10-30")
+    .replace("00:05", "01:15")
+    .replace("01:40", "02:00")
+    .replace("23:35", "01:00")
+    .replace("00:45", "01:30")
+  depot = Night.read(text).depot
+  expect depot.vans.map(van => van.parked)
+    == [Span { start: 10, end: 14 }, Span { start: 2, end: 8 }]
+  expect depot.quarters.count(quarter => quarter.building_watts == 5_000) == 11
+  expect depot.quarters.count(quarter => quarter.is_attended) == 5
+}
+
+fn complaint(correct: Str, mistake: Str) -> Text {
+  _ = Night.read(small_night.replace(correct, mistake)) catch e { return e.message }
+  "none"
+}
+
+test "a mistake is refused, with its place" {
+  expect complaint("London", "Ludlow")
+    == `"time_zone": must name a time zone, such as Europe/London`
+  expect complaint("01-08T23", "03-28T01") == `"start": is skipped when the clocks change`
+  expect complaint("Elm", "ASH") == `"vans[1].name": is used twice`
+  expect complaint("box", "Bus") == `"vans[1].model": isn't one of the models`
+  expect complaint("23:35", "23:00")
+    == `"vans[0]": must return and then leave within 24 hours after the start`
+  expect complaint("00:10", "23:00")
+    == `"attendant.hours[0]": must begin and then end within 24 hours after the start`
+  expect complaint("T23:30", "T23:15")
+    == `"building": must begin with an entry from the time of the start`
+  expect complaint("00:30", "23:30") == `"prices[1].from": must be later than the entry before it`
+  expect complaint("5000", "10001")
+    == `"building[0].watts": is above the site's limit, with no van charging`
+}
+
+test "a field that's misspelled or out of range is refused, with its line" {
+  expect complaint("00:30", "00:31") == `line 4: "prices[1].from": must be on a quarter hour`
+  expect complaint(": 20,", ": 101,") == `line 11: "vans[1].battery_percent": must be 0 to 100`
+  expect complaint("attendant", "atendant")
+    == "line 5: atendant isn't allowed here. Did you mean attendant?"
+  expect complaint("11000", `11000, "watts_when_full": 11001`)
+    == `line 7: "models[0]": has a watts_when_full that's above its max_watts`
+}
+
+test "a damaged file is read or refused, and never crashes" (position: u16, new_byte: u8?) {
+  var bytes = copy small_night.bytes
+  at = Int(position) % bytes.size
+  if new_byte is some(byte) { bytes[at] = byte } else { bytes.truncate(at) }
+  _ = Night.read(bytes.utf8_lossy()) catch e { expect not e.message.is_empty() }
+}
