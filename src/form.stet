@@ -4,7 +4,7 @@ import zone
 import ./battery { Efficiency, Watts }
 import ./timeline { ClockTime, is_on_quarter }
 
-pub type Price = Decimal(6)
+pub type Price = Decimal(6) where -1_000_000 <= it <= 1_000_000
 
 type Name = Text where not it.is_blank(), "can't be blank"
 type Percent = Decimal(2) where 0 <= it <= 100

@@ -14,7 +14,7 @@ pub data Night {
   depot: Depot,
   timeline: Timeline,
   prices: List<Price>,    // for each quarter
-  departures: List<Int>,  // for each van, in minutes from the start
+  visits: List<Minutes>,  // for each van, its time at the depot
 }
 
 pub data Refusal { message: Text }
@@ -32,7 +32,7 @@ fn json_refusal(text: Str, error: json.Error) -> Refusal {
 }
 
 // Real minutes from the start, up to but not including `end`.
-data Minutes { start: Int, end: Int }
+pub data Minutes { start: Int, end: Int }
 
 fn Minutes.touched_quarters(self) -> Span {
   Span { start: @start / minutes_per_quarter, end: @end.ceil_div(minutes_per_quarter) }
@@ -68,7 +68,7 @@ pub fn Night.read(text: Str) -> Night {
       },
     },
     prices: read_prices(given, line, quarter_count),
-    departures: visits.map(visit => visit.end),
+    visits,
     timeline: line,
   }
 }

@@ -1,0 +1,154 @@
+// Writes a schedule out for the manager, the attendant and the drivers.
+import unicode { Align }
+import ./battery { quarters_per_hour }
+import ./depot { Depot, Van }
+import ./night { Night }
+import ./schedule { Schedule }
+
+type Hundredths = Decimal(2)
+
+pub fn render(night: Night, planned: Schedule) -> Text {
+  [
+    summary(night, planned),
+    charger_settings(night, planned),
+    driver_list(night, planned),
+    swap_list(night, planned),
+    departures(night, planned),
+  ].join("\n")
+}
+
+pub fn short_count(depot: Depot, planned: Schedule) -> Int {
+  var count = 0
+  for position, van in depot.vans {
+    if van.is_short(planned.drawn[position]) { count += 1 }
+  }
+
+  count
+}
+
+fn summary(night: Night, planned: Schedule) -> Text {
+  depot = night.depot
+  var peak_watts = 0, cost = i128(0)
+  for quarter, step in planned.steps {
+    watts = step.watts.sum()
+    peak_watts = max(peak_watts, depot.quarters[quarter].building_watts + watts)
+    cost += i128(watts) * night.prices[quarter].units
+  }
+
+  short = short_count(depot, planned)
+  ready = "{depot.vans.size - short} of {depot.vans.size}"
+  rows: List<List<Text>> = [
+    ["Vans ready", if short == 0 { ready } else { "{ready}, with {short} SHORT" }],
+    ["Energy bought", kwh(planned.drawn.sum() / quarters_per_hour)],
+    ["Cost", money(cost)],
+    ["Peak draw", "{peak_watts} W of {depot.limit_watts} W, counting the building"],
+  ]
+  "CHARGING PLAN FOR {night.timeline.date_label().upper_ascii()}\n{unicode.format_table(rows, [])}"
+}
+
+// `cost` is in watt-quarters times millionths of the currency for each kWh.
+fn money(cost: i128) -> Text {
+  cents =
+    cost.div_round(1_000 * quarters_per_hour * 10_000, :half_even) else panic("the divisor isn't 0")
+  Hundredths.units(Int(cents)).text()
+}
+
+fn kwh(wh: Int, rounding: Round = :floor) -> Text {
+  "{Hundredths.from_ratio(wh, 1_000, rounding) else panic("the divisor isn't 0")} kWh"
+}
+
+fn van_name(depot: Depot, van: Size?) -> Text {
+  if van is some(position) { depot.vans[position].name } else { "-" }
+}
+
+// The first row holds the headings.
+fn section(title: Str, rows: [List<Text>], alignments: [Align]) -> Text {
+  if rows.size == 1 {
+    "{title}\nNone\n"
+  } else {
+    "{title}\n{unicode.format_table(rows, alignments)}"
+  }
+}
+
+data Setting { van: Size?, watts: Int }
+
+fn setting_at(planned: Schedule, quarter: Int, charger: Int) -> Setting {
+  van = planned.plugs.vans[quarter][charger] else return Setting { van: none, watts: 0 }
+  Setting { van, watts: planned.steps[quarter].watts[van] }
+}
+
+// Quarters in a row that have the same setting share a line.
+fn charger_settings(night: Night, planned: Schedule) -> Text {
+  var rows: List<List<Text>> = [["Charger", "From", "To", "Watts", "Van"]]
+  for position, charger in night.depot.chargers {
+    var start = 0
+    for end in 1..=planned.steps.size {
+      setting = setting_at(planned, start, position)
+      if end < planned.steps.size and setting_at(planned, end, position) == setting { continue }
+      rows.push([
+        charger.name,
+        night.timeline.quarter_label(start),
+        night.timeline.quarter_label(end),
+        "{setting.watts}",
+        van_name(night.depot, setting.van),
+      ])
+      start = end
+    }
+  }
+
+  section("CHARGER SETTINGS", rows, [:left, :left, :left, :right])
+}
+
+fn driver_list(night: Night, planned: Schedule) -> Text {
+  var rows: List<List<Text>> = [["Van", "Returns", "Plug into"]]
+  for position, van in night.depot.vans {
+    charger = planned.plugs.vans[van.parked.start].find(position)
+    rows.push([
+      van.name,
+      night.timeline.label(night.visits[position].start),
+      if charger is some(found) { night.depot.chargers[found].name } else { "-" },
+    ])
+  }
+
+  section("DRIVERS ON RETURN", rows, [])
+}
+
+fn swap_list(night: Night, planned: Schedule) -> Text {
+  var rows: List<List<Text>> = [["Time", "Charger", "Unplug", "Plug in"]]
+  for quarter in 0..planned.steps.size {
+    for change in planned.plugs.changes(night.depot, quarter) {
+      rows.push([
+        night.timeline.quarter_label(quarter),
+        night.depot.chargers[change.charger].name,
+        van_name(night.depot, change.unplug),
+        van_name(night.depot, change.plug_in),
+      ])
+    }
+  }
+
+  section("ATTENDANT'S SWAP LIST", rows, [])
+}
+
+fn departures(night: Night, planned: Schedule) -> Text {
+  var rows: List<List<Text>> = [["Van", "Leaves", "Battery", "Charge", "Route", "Status"]]
+  for position, van in night.depot.vans {
+    drawn = planned.drawn[position]
+    charge_wh = van.battery.charge_after(drawn)
+    rows.push([
+      van.name,
+      night.timeline.label(night.visits[position].end),
+      "{charge_wh * 100 / van.battery.capacity_wh}%",
+      kwh(charge_wh),
+      kwh(van.route_wh),
+      status(van, drawn),
+    ])
+  }
+
+  section("CHARGE AT DEPARTURE", rows, [:left, :left, :right, :right, :right])
+}
+
+fn status(van: Van, drawn: Int) -> Text {
+  if not van.is_short(drawn) { return "ready" }
+  short = "SHORT by {kwh(van.route_wh - van.battery.charge_after(drawn), :ceiling)}"
+  if van.route_wh > van.battery.capacity_wh { "{short} (battery too small)" } else { short }
+}
