@@ -2,6 +2,7 @@
   "start": "2027-01-08T17:00",
   "time_zone": "Europe/London",
   "site_limit_watts": 28000,
+  "reserve_percent": 10,
   "building": [
     {"from": "17:00", "watts": 14000},
     {"from": "20:00", "watts": 4000},

@@ -12,7 +12,8 @@ pub data Van {
   name: Text,
   battery: Battery,
   route_wh: Int,
-  parked: Span,      // the quarters that it spends any part of at the depot, and can hold a plug in
+  reserve_wh: Int = 0,  // wanted on top of the route, but never at the cost of any van's route
+  parked: Span,  // the quarters that it spends any part of at the depot, and can hold a plug in
   chargeable: Span,  // the quarters that it spends all of there
 }
 
@@ -20,6 +21,11 @@ pub fn Van.is_short(self, drawn: Int) -> Bool { @battery.charge_after(drawn) < @
 
 // The watt-quarters that cover the route, or that fill the battery if it's too small for that.
 pub fn Van.route_draw(self) -> Int { @battery.draw_to_reach(min(@route_wh, @battery.capacity_wh)) }
+
+// The same for the route and the reserve together.
+pub fn Van.goal_draw(self) -> Int {
+  @battery.draw_to_reach(min(@route_wh + @reserve_wh, @battery.capacity_wh))
+}
 
 pub data Charger { name: Text, max_watts: Watts }
 

@@ -18,6 +18,7 @@ pub data Form {
   start: Start,
   time_zone: Text,
   site_limit_watts: Watts,
+  reserve_percent: Percent = 0,
   building: List<BuildingUse>,
   prices: List<Rate>,
   attendant: Attendant = Attendant { hours: [], max_changes: 0 },

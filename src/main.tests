@@ -62,6 +62,13 @@ test "a short van is named, and the plan is still printed" with scenarios {
   })
 }
 
+test "a van that only misses its reserve isn't short" with scenarios {
+  with_tool(() => {
+    run = run_command("-", input: small_night.replace(`"start"`, `"reserve_percent": 50, "start"`))
+    expect run.exit_code == 0 and run.stdout.count("ready (reserve not met)\n") == 2
+  })
+}
+
 test "a night with no vans needs nothing" with scenarios {
   with_tool(() => {
     empty = run_command("-", input: small_night.cut_text(`"vans"`).0 + `"vans": []}`)

@@ -112,6 +112,7 @@ fn read_van(given: Form, position: Int, visit: Minutes) -> Van {
       efficiency_percent: model.efficiency_percent,
     },
     route_wh: (van.route_km.units * model.wh_per_km).ceil_div(1_000),
+    reserve_wh: (capacity_wh * given.reserve_percent.units).ceil_div(10_000),
     parked: visit.touched_quarters(),
     chargeable: visit.whole_quarters(),
   }

@@ -1,4 +1,4 @@
-// Plans a night: first for the routes alone, and only then for the price.
+// Plans a night: first for the routes, next for the reserves, and only then for the price.
 import ./depot { Depot }
 import ./schedule { Schedule, settle }
 import ./search { Draft }
@@ -23,7 +23,9 @@ pub fn plan(depot: Depot, prices: [Int]) -> Schedule {
   cheaper
 }
 
-fn draft_without_prices(depot: Depot) -> Draft { search.cover_routes(depot) }
+fn draft_without_prices(depot: Depot) -> Draft {
+  search.fill_reserves(depot, search.cover_routes(depot))
+}
 
 spec fn plan_without_prices(depot: Depot) -> Schedule {
   carry_out(depot, draft_without_prices(depot))

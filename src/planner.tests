@@ -39,6 +39,17 @@ test "with too little power, one van goes short and not all three" {
   expect plan(depot, [1, 2, 3, 4]).drawn.sorted() == [4_000, 8_000, 8_000]
 }
 
+test "reserves are bought at any price, but only after every route" {
+  var vans = List.filled(3, plain_van(0, 4, 1))
+  for edit van in vans { van.reserve_wh = 1_000 }
+  expect plan(plain_depot("....", vans, chargers: 3), [1, 900, 900, 900]).drawn
+    == [8_000, 8_000, 8_000]
+
+  vans[2].route_wh = 4_000
+  tight = plain_depot("....", vans, chargers: 3, spare_watts: 6_000)
+  expect plan(tight, [1, 900, 900, 900]).drawn == [4_000, 4_000, 16_000]
+}
+
 test "a depot with no vans, chargers or power gets an empty plan" {
   vans = List.filled(1, plain_van(0, 2, 1))
   depot = each(

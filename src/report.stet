@@ -148,7 +148,10 @@ fn departures(night: Night, planned: Schedule) -> Text {
 }
 
 fn status(van: Van, drawn: Int) -> Text {
-  if not van.is_short(drawn) { return "ready" }
+  if not van.is_short(drawn) {
+    return if drawn < van.goal_draw() { "ready (reserve not met)" } else { "ready" }
+  }
+
   short = "SHORT by {kwh(van.route_wh - van.battery.charge_after(drawn), :ceiling)}"
   if van.route_wh > van.battery.capacity_wh { "{short} (battery too small)" } else { short }
 }

@@ -24,7 +24,13 @@ pub data Draft { rota: Rota, allocation: Allocation }
 data Aim { floors: List<Int>, targets: List<Int>, prices: List<Int> }
 
 // Lower is better, and each field outranks all that follow it.
-data Score { short_vans: Int = 0, missing_wh: Int = 0, cost: i128 = 0, changes: Int }
+data Score {
+  short_vans: Int = 0,
+  missing_wh: Int = 0,
+  below_target: Int = 0,
+  cost: i128 = 0,
+  changes: Int,
+}
 
 Score is Ordered
 
@@ -39,9 +45,16 @@ pub fn cover_routes(depot: Depot) -> Draft {
   improve(depot, aim, Draft { rota: Rota.empty(depot), allocation: Allocation.new(depot) })
 }
 
-// Looks for a cheaper way to give every van at least what it has in `draft`.
+// Adds what it can of the reserves, without seeing any prices or taking anything from any van.
+pub fn fill_reserves(depot: Depot, take draft: Draft) -> Draft {
+  if depot.vans.all(van => van.reserve_wh == 0) { return draft }
+  cut_cost(depot, List.filled(depot.quarters.size, 0), draft)
+}
+
+// Looks for a cheaper way to give every van at least what it has in `draft`. More charge toward a
+// route or a reserve outranks any saving.
 pub fn cut_cost(depot: Depot, prices: [Int], take draft: Draft) -> Draft {
-  aim = Aim { floors: draft.totals(), targets: depot.vans.map(van => van.route_draw()), prices }
+  aim = Aim { floors: draft.totals(), targets: depot.vans.map(van => van.goal_draw()), prices }
   improve(depot, aim, draft)
 }
 
@@ -58,6 +71,7 @@ fn Draft.score(self, depot: Depot, aim: Aim) -> Score? {
       score.missing_wh += van.route_wh - van.battery.charge_after(load.drawn)
     }
 
+    score.below_target += aim.targets[position] - load.drawn
     for quarter, slot in load.slots { score.cost += i128(slot.watts) * aim.prices[quarter] }
   }
 
