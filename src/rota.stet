@@ -78,11 +78,16 @@ fn Rota.unplug(edit self, position: Int, quarter: Int) {
 
 fn Rota.last_free_quarter(self, depot: Depot, latest: Int) -> Int? {
   for quarter in reverse 0..=latest {
-    has_time = @changed_chargers[quarter].size < depot.attendant.max_changes_per_quarter
-    if has_time and depot.quarters[quarter].is_attended { return quarter }
+    if @has_time_at(depot, quarter) { return quarter }
   }
 
   none
+}
+
+// Whether the attendant could make one more change as this quarter starts.
+pub fn Rota.has_time_at(self, depot: Depot, quarter: Int) -> Bool {
+  depot.quarters[quarter].is_attended
+    and @changed_chargers[quarter].size < depot.attendant.max_changes_per_quarter
 }
 
 pub fn Rota.change_count(self) -> Int { @changed_chargers.sum(chargers => chargers.size) }

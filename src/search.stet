@@ -4,6 +4,7 @@ import random { Rng }
 import ./allocation { Allocation }
 import ./depot { Depot }
 import ./moves
+import ./opening
 import ./rota { Rota }
 
 const rounds_per_van = 2_000
@@ -14,9 +15,9 @@ const memory_rounds = 50
 // After this many rounds for each van with no change in the score, the search shakes itself loose.
 const patience_per_van = 50
 
-// Ends a large depot's search in reasonable time. Seeking a path costs one for each van and
-// quarter.
-const max_effort = 10_000_000_000
+// Ends a large depot's search in reasonable time. A round, or seeking a path, costs one for each
+// van and quarter.
+const max_effort = 20_000_000_000
 
 pub data Draft { rota: Rota, allocation: Allocation }
 
@@ -42,7 +43,13 @@ pub fn cover_routes(depot: Depot) -> Draft {
     prices: List.filled(depot.quarters.size, 0),
   }
 
-  improve(depot, aim, Draft { rota: Rota.empty(depot), allocation: Allocation.new(depot) })
+  var draft = Draft {
+    rota: opening.first_come_first_served(depot),
+    allocation: Allocation.new(depot),
+  }
+
+  for van, ratings in draft.rota.ratings(depot) { draft.allocation.replug(van, ratings) }
+  improve(depot, aim, draft)
 }
 
 // Adds what it can of the reserves, without seeing any prices or taking anything from any van.
@@ -80,12 +87,14 @@ fn Draft.score(self, depot: Depot, aim: Aim) -> Score? {
 
 fn improve(depot: Depot, aim: Aim, take start: Draft) -> Draft {
   if depot.vans.is_empty() or depot.chargers.is_empty() { return start }
+  start.top_up(aim)
   var rng = random.new(1), effort = 0
   var score =
     start.score(depot, aim) else panic("a search starts from a draft that meets its floors")
   var best = start, best_score = score, current = start
   var past_scores = List.filled(memory_rounds, score), last_progress = 0
   start_score = score
+  size = depot.vans.size * depot.quarters.size
   for round in 0..rounds_per_van * depot.vans.size {
     if effort > max_effort { break }
     if round - last_progress > patience_per_van * depot.vans.size {
@@ -93,9 +102,10 @@ fn improve(depot: Depot, aim: Aim, take start: Draft) -> Draft {
       last_progress = round
     }
 
+    effort += size
     candidate = current.neighbor(depot, aim, edit rng) else continue
     paths = candidate.allocation.paths_sought - current.allocation.paths_sought
-    effort += (paths + 1) * depot.vans.size * depot.quarters.size
+    effort += paths * size
     candidate_score = candidate.score(depot, aim) else continue
     if candidate_score < best_score {
       best = candidate
@@ -112,7 +122,7 @@ fn improve(depot: Depot, aim: Aim, take start: Draft) -> Draft {
     past_score = score
   }
 
-  best.charge(List.filled_by(depot.vans.size, van => van), aim)
+  best.top_up(aim)
   best
 }
 
@@ -142,6 +152,17 @@ fn Draft.neighbor(self, depot: Depot, aim: Aim, edit rng: Rng) -> Draft? {
 fn Draft.charge(edit self, vans: [Int], aim: Aim) {
   for van in vans { @allocation.charge(van, aim.floors[van], aim.prices) }
   for van in vans { @allocation.charge(van, aim.targets[van], aim.prices) }
+}
+
+// Gives out all the power that's still of use, first to the vans that lack the least. It repeats
+// because a battery that fills sooner frees power later on.
+fn Draft.top_up(edit self, aim: Aim) {
+  loop {
+    before = @totals()
+    vans = List.filled_by(before.size, van => van).sorted_by(van => aim.targets[van] - before[van])
+    @charge(vans, aim)
+    if @totals() == before { return }
+  }
 }
 
 // Picks a van at random, and half the time one that's below its target.
