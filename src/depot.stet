@@ -19,6 +19,11 @@ pub data Van {
 
 pub fn Van.is_short(self, drawn: Int) -> Bool { @battery.charge_after(drawn) < @route_wh }
 
+// A van whose route is beyond its battery is still short when it's full, but more power won't help.
+pub fn Van.needs_more(self, drawn: Int) -> Bool {
+  @is_short(drawn) and @battery.charge_after(drawn) < @battery.capacity_wh
+}
+
 // The watt-quarters that cover the route, or that fill the battery if it's too small for that.
 pub fn Van.route_draw(self) -> Int { @battery.draw_to_reach(min(@route_wh, @battery.capacity_wh)) }
 

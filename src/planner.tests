@@ -22,6 +22,12 @@ test "a van takes the cheapest quarters, and dear ones only as its route needs" 
     == List.filled(4, 4_000)
 }
 
+test "a van whose route is beyond its battery is filled, and still in the cheap quarters" {
+  var van = plain_van(0, 3, 60)
+  van.battery.start_wh = 49_000
+  expect site_draws(plan(plain_depot("...", [van]), [900, 1, 900])) == [0, 4_000, 0]
+}
+
 test "a van charges at the dear rate if waiting would keep another off the charger" {
   depot = plain_depot("..a.", [plain_van(0, 4, 2), plain_van(1, 4, 2)])
   planned = plan(depot, [900, 900, 1, 1])

@@ -86,10 +86,10 @@ pub spec fn Schedule.is_safe(self, depot: Depot) -> Bool {
     and every quarter, step in @steps { step.is_safe(depot, @plugs, quarter) }
 }
 
-// A van that ends up short passes up no power in any quarter, whatever that costs.
+// A van that ends up short, and not full, passes up no power in any quarter, whatever that costs.
 pub spec fn Schedule.holds_nothing_back(self, depot: Depot) -> Bool {
   every van in 0..depot.vans.size {
-    if depot.vans[van].is_short(@drawn[van]) { @is_flat_out(depot, van) }
+    if depot.vans[van].needs_more(@drawn[van]) { @is_flat_out(depot, van) }
   }
 }
 
@@ -164,12 +164,12 @@ pub fn settle(depot: Depot, plugs: Plugs, proposed: [List<Watts>]) -> Schedule {
 fn Schedule.first_overlooked(self, depot: Depot, is_urgent: [Bool]) -> Int? {
   claim if result is none {
     every van in 0..depot.vans.size {
-      if depot.vans[van].is_short(@drawn[van]) { is_urgent[van] }
+      if depot.vans[van].needs_more(@drawn[van]) { is_urgent[van] }
     }
   }
 
   for van in 0..depot.vans.size {
-    if depot.vans[van].is_short(@drawn[van]) and not is_urgent[van] { return van }
+    if depot.vans[van].needs_more(@drawn[van]) and not is_urgent[van] { return van }
   }
 
   none
