@@ -102,3 +102,36 @@ test "on a tight night that's known to be solvable, every van is ready" {
   planned = plan(depot, List.filled_by(56, _ => rng.below(50_000)))
   expect shortage(depot, planned.drawn) == (0, 0)
 }
+
+// For a battery that doesn't slow down.
+fn could_draw_more(depot: Depot, planned: Schedule, van: Size, quarter: Int) -> Bool {
+  charger = planned.plugs.vans[quarter].find(van) else return false
+  most = min(depot.chargers[charger].max_watts, depot.vans[van].battery.max_watts)
+  depot.vans[van].chargeable.has(quarter) and planned.steps[quarter].watts[van] < most
+}
+
+test "no van is short of power that went to a reserve, or to a van that could charge at another time" {
+  set_time_limit(120s)
+  var rng = random.new(each(0..100))
+  var depot = random_depot(edit rng, vans: 4, chargers: 3, quarters: 8)
+  for edit van in depot.vans {
+    van.battery.slows_at_wh = van.battery.capacity_wh
+    van.reserve_wh = 500
+  }
+
+  planned = plan(depot, List.filled_by(8, _ => rng.below(90_000)))
+  draws = site_draws(planned)
+  for short, van in depot.vans {
+    if not van.needs_more(planned.drawn[short]) { continue }
+    for quarter, step in planned.steps {
+      if not could_draw_more(depot, planned, short, quarter) { continue }
+      for rival, watts in step.watts {
+        if rival == short or watts == 0 { continue }
+        expect planned.drawn[rival] <= depot.vans[rival].route_draw()
+        for other, draw in draws {
+          expect draw == depot.headroom(other) or not could_draw_more(depot, planned, rival, other)
+        }
+      }
+    }
+  }
+}

@@ -87,7 +87,7 @@ fn Draft.score(self, depot: Depot, aim: Aim) -> Score? {
 
 fn improve(depot: Depot, aim: Aim, take start: Draft) -> Draft {
   if depot.vans.is_empty() or depot.chargers.is_empty() { return start }
-  start.top_up(aim)
+  start.top_up(depot, aim)
   var rng = random.new(1), effort = 0
   var score =
     start.score(depot, aim) else panic("a search starts from a draft that meets its floors")
@@ -122,7 +122,7 @@ fn improve(depot: Depot, aim: Aim, take start: Draft) -> Draft {
     past_score = score
   }
 
-  best.top_up(aim)
+  best.top_up(depot, aim)
   best
 }
 
@@ -145,22 +145,27 @@ fn Draft.neighbor(self, depot: Depot, aim: Aim, edit rng: Rng) -> Draft? {
   }
 
   rng.shuffle(edit vans)
-  next.charge(vans, aim)
+  next.charge(depot, vans, aim)
   next
 }
 
-fn Draft.charge(edit self, vans: [Int], aim: Aim) {
+// No van gains any reserve until each has had its chance to cover its route.
+fn Draft.charge(edit self, depot: Depot, vans: [Int], aim: Aim) {
   for van in vans { @allocation.charge(van, aim.floors[van], aim.prices) }
+  for van in vans {
+    @allocation.charge(van, depot.vans[van].route_draw(), aim.prices)
+  }
+
   for van in vans { @allocation.charge(van, aim.targets[van], aim.prices) }
 }
 
 // Gives out all the power that's still of use, first to the vans that lack the least. It repeats
 // because a battery that fills sooner frees power later on.
-fn Draft.top_up(edit self, aim: Aim) {
+fn Draft.top_up(edit self, depot: Depot, aim: Aim) {
   loop {
     before = @totals()
     vans = List.filled_by(before.size, van => van).sorted_by(van => aim.targets[van] - before[van])
-    @charge(vans, aim)
+    @charge(depot, vans, aim)
     if @totals() == before { return }
   }
 }
