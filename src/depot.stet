@@ -21,6 +21,8 @@ pub fn Van.is_short(self, drawn: Int) -> Bool { @battery.charge_after(drawn) < @
 
 // A van whose route is beyond its battery is still short when it's full, but more power won't help.
 pub fn Van.needs_more(self, drawn: Int) -> Bool {
+  claim if drawn >= 0 { result == (drawn < @route_draw()) }
+
   @is_short(drawn) and @battery.charge_after(drawn) < @battery.capacity_wh
 }
 

@@ -18,6 +18,10 @@ pub fn render(night: Night, planned: Schedule) -> Text {
 }
 
 pub fn short_count(depot: Depot, planned: Schedule) -> Int {
+  claim (result == 0) == every position, van in depot.vans {
+    van.battery.charge_after(planned.drawn[position]) >= van.route_wh
+  }
+
   var count = 0
   for position, van in depot.vans {
     if van.is_short(planned.drawn[position]) { count += 1 }
