@@ -15,3 +15,16 @@ SPEC.md leaves these open. Each says what the program does for now.
 3. A cheaper hour is never chosen if it would leave a van short for its route.
 4. A van charges only while it's at the depot and on a charger of its own, and no faster than that charger and its battery allow.
 5. The charge printed for a van is what the printed settings give it, and a van that will be short is always named.
+
+## Other rules
+- A van charges only in quarter hours that it's at the depot for the whole of, but holds its plug through any that it's partly there for.
+- The building counts at its highest use within each quarter hour.
+- The attendant can make a change at any quarter hour that starts within a shift, so not at the shift's end.
+- When the clocks go back, a time that comes twice is read the safe way: vans return late and leave early, shifts are short and the building's higher use counts. A price begins at the first of the two. A time that's skipped means the moment of the jump, except that `start` is refused.
+- Of quarter hours at the same price, earlier ones are preferred. A negative price doesn't buy more than is needed.
+- A van whose route is beyond its battery is charged toward full, and reported as short.
+- A van that covers its route but not its reserve is marked, and counts as ready.
+- Printed charges and routes are rounded down, and shortfalls up.
+- Names are compared without regard to case, and unknown fields are refused.
+- The same input always gives the same plan.
+- To keep the arithmetic exact, the input is limited to 100 MW, batteries of 10,000 kWh, and a million for a route's km, a model's Wh per km and a price.
