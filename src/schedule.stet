@@ -48,6 +48,9 @@ fn share(headroom: Watts, limits: [Watts], proposed: [Watts], is_urgent: [Bool])
   }
 
   for van, limit in limits {
+    // Every watt of the headroom is either given out or still spare.
+    invariant watts.sum() + spare == headroom
+
     // An urgent van stops below its own limit only when the power runs out.
     invariant every done in 0..van {
       if is_urgent[done] { watts[done] == limits[done] or spare == 0 }
