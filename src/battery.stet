@@ -21,7 +21,21 @@ pub data Battery {
 
 // The watt-hours in the battery once it has drawn this many watt-quarters.
 pub fn Battery.charge_after(self, drawn: Int) -> Int {
+  claim if drawn >= 0 { result == @holds(drawn) }
+
   @start_wh + drawn * @efficiency_percent / (100 * quarters_per_hour)
+}
+
+// A watt-quarter is a quarter of a watt-hour, of which a percentage is stored.
+pub spec fn Battery.holds(self, drawn: Int) -> Int {
+  (400 * @start_wh + drawn * @efficiency_percent).floor_div(400)
+}
+
+// Whether the battery takes this much power while it holds `wh`.
+pub spec fn Battery.accepts(self, watts: Int, wh: Int) -> Bool {
+  watts <= @max_watts
+    and (watts - @watts_when_full) * (@capacity_wh - @slows_at_wh)
+      <= (@max_watts - @watts_when_full) * (@capacity_wh - wh)
 }
 
 // The fewest watt-quarters after which the battery holds `wh`.
@@ -51,11 +65,20 @@ pub fn Battery.curve(self) -> Curve {
   }
 }
 
+spec fn Curve.allows(self, drawn: Int, watts: Int) -> Bool {
+  left = @room - drawn - watts
+  watts <= @max_watts
+    and left >= 0
+    and (watts - @watts_when_full) * @slow_span <= (@max_watts - @watts_when_full) * left
+}
+
 // The highest power that the battery takes for the whole of the next quarter hour. That's the
 // curve's height where the quarter ends, so a plan never counts on power that the van would refuse.
 pub fn Curve.intake(self, drawn: Int) -> Watts {
   claim result <= @max_watts
   claim result == 0 or drawn + result <= @room
+  claim result == 0 or @allows(drawn, result)
+  claim not @allows(drawn, result + 1)
 
   left = @room - drawn
   if left <= 0 { return 0 }
@@ -80,4 +103,70 @@ pub fn Curve.last_draw_taking(self, watts: Int) -> Int {
 pub fn Curve.slope(self) -> F64 {
   fall = @max_watts - @watts_when_full
   if fall == 0 { 0.0 } else { F64(fall) / F64(@slow_span + fall) }
+}
+
+// A quarter hour at `watts` doesn't overfill the battery, or ask more than it takes by the end.
+// The curve is read a watt-hour lower, to allow for rounding.
+pub spec fn Battery.can_take(self, drawn: Int, watts: Int) -> Bool {
+  @holds(drawn + watts) <= @capacity_wh and @accepts(watts, @holds(drawn + watts) - 1)
+}
+
+// A quarter hour at `watts` fills the battery, or else one more watt would be refused. Here the
+// curve is read two watt-hours higher.
+pub spec fn Battery.takes_no_more(self, drawn: Int, watts: Int) -> Bool {
+  @holds(drawn + watts) >= @capacity_wh or not @accepts(watts + 1, @holds(drawn + watts + 1) + 2)
+}
+
+pub proof fn intake_is_safe(battery: Battery, drawn: Size, watts: Watts) {
+  require 0 < watts <= battery.curve().intake(drawn)
+  claim battery.can_take(drawn, watts)
+
+  curve = battery.curve()
+  stays_under_line(
+    watts - battery.watts_when_full,
+    battery.max_watts - battery.watts_when_full,
+    SlowPart {
+      span: curve.slow_span,
+      left: curve.room - drawn - watts,
+      unit: battery.efficiency_percent,
+    },
+    SlowPart {
+      span: battery.capacity_wh - battery.slows_at_wh,
+      left: battery.capacity_wh - battery.holds(drawn + watts) + 1,
+      unit: 400,
+    },
+  )
+}
+
+pub proof fn intake_is_the_most(battery: Battery, drawn: Size, watts: Watts) {
+  require watts == battery.curve().intake(drawn)
+  claim battery.takes_no_more(drawn, watts)
+
+  curve = battery.curve()
+  stays_under_line(
+    watts + 1 - battery.watts_when_full,
+    battery.max_watts - battery.watts_when_full,
+    SlowPart {
+      span: battery.capacity_wh - battery.slows_at_wh + 1,
+      left: battery.capacity_wh - battery.holds(drawn + watts + 1) - 1,
+      unit: 400,
+    },
+    SlowPart {
+      span: curve.slow_span,
+      left: curve.room - drawn - watts - 1,
+      unit: battery.efficiency_percent,
+    },
+  )
+}
+
+// The length of a curve's slow part and how much is left to fill, in units of the size `unit`.
+spec data SlowPart { span: Int, left: Int, unit: Int }
+
+// A power that's under the falling line stays there if the slow part is shorter, or more is left.
+proof fn stays_under_line(height: Int, fall: Int, from: SlowPart, to: SlowPart) {
+  require fall >= 0, from.unit > 0, to.unit > 0
+  require to.span * to.unit <= from.span * from.unit, from.left * from.unit <= to.left * to.unit
+  claim if height >= 0 and height * from.span <= fall * from.left {
+    height * to.span <= fall * to.left
+  }
 }
