@@ -14,6 +14,9 @@ pub data Change { charger: Int, unplug: Size?, plug_in: Size? }
 // The attendant's part in what happens to a plug as a quarter starts. Drivers do the rest.
 fn Plugs.change(self, depot: Depot, quarter: Int, charger: Int) -> Change? {
   claim (result is none) == @needs_only_drivers(depot, quarter, charger)
+  claim if result is some(change) {
+    change.charger == charger and @is_needed(depot, quarter, change)
+  }
 
   var unplug = @van_before(quarter, charger), plug_in = @vans[quarter][charger]
   if unplug == plug_in { return none }
@@ -33,14 +36,39 @@ spec fn Plugs.needs_only_drivers(self, depot: Depot, quarter: Int, charger: Int)
   earlier == later or (has_left and is_back)
 }
 
-spec fn Plugs.holder(self, quarter: Int, charger: Int) -> Size? {
+pub spec fn Plugs.holder(self, quarter: Int, charger: Int) -> Size? {
   holders = @vans.get(quarter) else return none
   holders.get(charger) else none
 }
 
+// The change takes out the van that had the plug unless it has just left, and puts in the van that
+// has it next unless that's just back.
+spec fn Plugs.is_needed(self, depot: Depot, quarter: Int, change: Change) -> Bool {
+  earlier = @holder(quarter - 1, change.charger)
+  later = @holder(quarter, change.charger)
+  has_left = earlier is some(van) and depot.vans.get(van)?.parked.end == quarter
+  is_back = later is some(van) and depot.vans.get(van)?.parked.start == quarter
+  not @needs_only_drivers(depot, quarter, change.charger)
+    and (if has_left { change.unplug is none } else { change.unplug == earlier })
+    and (if is_back { change.plug_in is none } else { change.plug_in == later })
+}
+
+// How many plugs the attendant has to change as this quarter starts.
+spec fn Plugs.workload(self, depot: Depot, quarter: Int) -> Int {
+  range_list(0, depot.chargers.size)
+    .count(charger => not @needs_only_drivers(depot, quarter, charger))
+}
+
+spec fn Plugs.workload_before(self, depot: Depot, end: Int) -> Int {
+  range_list(0, end).sum(quarter => @workload(depot, quarter))
+}
+
 pub fn Plugs.changes(self, depot: Depot, quarter: Int) -> List<Change> {
-  claim if result.is_empty() {
-    every charger in 0..depot.chargers.size { @needs_only_drivers(depot, quarter, charger) }
+  claim result.size == @workload(depot, quarter)
+  claim every change in result { @is_needed(depot, quarter, change) }
+  claim every charger in 0..depot.chargers.size {
+    @needs_only_drivers(depot, quarter, charger)
+      or any change in result { change.charger == charger }
   }
 
   var changes = List<Change>()
@@ -51,10 +79,33 @@ pub fn Plugs.changes(self, depot: Depot, quarter: Int) -> List<Change> {
   changes
 }
 
+pub data Swap { quarter: Int, change: Change }
+
+// Every change of the night that the drivers don't make, and no other, in order of time.
+pub fn Plugs.swaps(self, depot: Depot) -> List<Swap> {
+  claim result.size == @workload_before(depot, depot.quarters.size)
+  claim every line in result { @is_needed(depot, line.quarter, line.change) }
+  claim every at in 1..result.size { result[at - 1].quarter <= result[at].quarter }
+  claim every quarter in 0..depot.quarters.size {
+    every charger in 0..depot.chargers.size {
+      @needs_only_drivers(depot, quarter, charger)
+        or any line in result { line.quarter == quarter and line.change.charger == charger }
+    }
+  }
+
+  var swaps = List<Swap>()
+  for quarter in 0..depot.quarters.size {
+    swaps += @changes(depot, quarter).map(change => Swap { quarter, change })
+  }
+
+  swaps
+}
+
 // Whether every van on a charger is at the depot and on no other, and the attendant is there for
 // every change and has agreed to that many.
 pub fn Plugs.are_workable(self, depot: Depot) -> Bool {
-  claim if result { @move_only_by_hand(depot) }
+  claim result
+    == (@hold_parked_vans_once(depot) and @move_only_by_hand(depot) and @keep_change_limits(depot))
 
   if @vans.size != depot.quarters.size { return false }
   var total = 0
@@ -76,7 +127,31 @@ pub spec fn Plugs.move_only_by_hand(self, depot: Depot) -> Bool {
   }
 }
 
+pub spec fn Plugs.keep_change_limits(self, depot: Depot) -> Bool {
+  @workload_before(depot, depot.quarters.size) <= depot.attendant.max_changes
+    and every quarter in 0..depot.quarters.size {
+      @workload(depot, quarter) <= depot.attendant.max_changes_per_quarter
+    }
+}
+
+pub spec fn Plugs.hold_parked_vans_once(self, depot: Depot) -> Bool {
+  @vans.size == depot.quarters.size
+    and every quarter, holders in @vans { are_parked_once(holders, depot, quarter) }
+}
+
+spec fn are_parked_once(holders: [Size?], depot: Depot, quarter: Int) -> Bool {
+  holders.size == depot.chargers.size and every charger, holder in holders {
+    if holder is some(van) {
+      van < depot.vans.size
+        and depot.vans[van].parked.start <= quarter < depot.vans[van].parked.end
+        and every other in 0..charger { holders[other] != holder }
+    }
+  }
+}
+
 fn are_present_once(holders: [Size?], depot: Depot, quarter: Int) -> Bool {
+  claim result == are_parked_once(holders, depot, quarter)
+
   vans = holders.filter_map(holder => holder)
   holders.size == depot.chargers.size
     and Set.of(vans).size == vans.size

@@ -35,3 +35,12 @@ test "a van can't be away, unknown or on two chargers, and the plugs cover the n
   wrong = each("000. ....", ".000 ....", ".1.. ....", ".00. ..0.", ".00.", ".00 ...")
   expect not drawn_plugs(wrong).are_workable(depot)
 }
+
+test "the swap list has both ends of a move to another charger" {
+  depot = plain_depot("aaaa", [plain_van(0, 4, 1), plain_van(0, 3, 1)], chargers: 2)
+  expect drawn_plugs("0.1. .000").swaps(depot) == [
+    Swap { quarter: 1, change: Change { charger: 0, unplug: 0, plug_in: none } },
+    Swap { quarter: 1, change: Change { charger: 1, unplug: none, plug_in: 0 } },
+    Swap { quarter: 2, change: Change { charger: 0, unplug: none, plug_in: 1 } },
+  ]
+}

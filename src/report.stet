@@ -119,15 +119,13 @@ fn driver_list(night: Night, planned: Schedule) -> Text {
 
 fn swap_list(night: Night, planned: Schedule) -> Text {
   var rows: List<List<Text>> = [["Time", "Charger", "Unplug", "Plug in"]]
-  for quarter in 0..planned.steps.size {
-    for change in planned.plugs.changes(night.depot, quarter) {
-      rows.push([
-        night.timeline.quarter_label(quarter),
-        night.depot.chargers[change.charger].name,
-        van_name(night.depot, change.unplug),
-        van_name(night.depot, change.plug_in),
-      ])
-    }
+  for line in planned.plugs.swaps(night.depot) {
+    rows.push([
+      night.timeline.quarter_label(line.quarter),
+      night.depot.chargers[line.change.charger].name,
+      van_name(night.depot, line.change.unplug),
+      van_name(night.depot, line.change.plug_in),
+    ])
   }
 
   section("ATTENDANT'S SWAP LIST", rows, [])
