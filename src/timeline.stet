@@ -18,8 +18,8 @@ pub type Reading = distinct Int
 pub type Timeline {
   local_zone: Zone,
   start: Moment,
-  start_clock: time.TimeOfDay,
-  readings: List<Reading>,  // for each real minute
+  start_clock: ClockTime,
+  pub readonly readings: List<Reading>,  // for each real minute
 }
 
 pub fn Timeline.new(take local_zone: Zone, local_start: LocalTime) -> Timeline? {
@@ -37,25 +37,55 @@ pub fn Timeline.new(take local_zone: Zone, local_start: LocalTime) -> Timeline? 
   Timeline { local_zone, start, start_clock: local_start.time, readings }
 }
 
+spec fn Timeline.is_reading_of(self, clock: ClockTime, reading: Reading) -> Bool {
+  (@start_clock.hour * 60 + @start_clock.minute + Int(reading)) % (24 * 60)
+    == clock.hour * 60 + clock.minute
+}
+
 // For something that begins, the start's own time of day means the start.
 pub fn Timeline.beginning(self, clock: ClockTime) -> Reading {
+  claim 0 <= Int(result) < 24 * 60 and @is_reading_of(clock, result)
+
   minutes = (clock.ms_since_midnight() - @start_clock.ms_since_midnight()) / 60_000
   Reading(minutes.floor_mod(minutes_per_day))
 }
 
 // For something that ends, it means a day later.
 pub fn Timeline.ending(self, clock: ClockTime) -> Reading {
+  claim 0 < Int(result) <= 24 * 60 and @is_reading_of(clock, result)
+
   if clock == @start_clock { Reading(minutes_per_day) } else { @beginning(clock) }
+}
+
+// The clock hasn't shown this reading yet, or jumped over it.
+pub spec fn Timeline.is_before(self, reading: Reading, minute: Int) -> Bool {
+  every earlier, shown in @readings {
+    if earlier <= minute { shown < reading }
+  }
+}
+
+// The clock has reached this reading, and won't come back to it.
+pub spec fn Timeline.has_reached(self, reading: Reading, minute: Int) -> Bool {
+  every later, shown in @readings {
+    (if later == minute { shown >= reading }) and (if later > minute { shown > reading })
+  }
 }
 
 // The first real minute at which the clock shows this reading, or jumps over it.
 pub fn Timeline.earliest(self, reading: Reading) -> Int {
+  claim 0 <= result < @readings.size
+  claim every minute: Size { (minute < result) == @is_before(reading, minute) }
+
   @readings.find_where(shown => shown >= reading) else panic("the readings cover a whole day")
 }
 
 // This differs from `earliest` only for a reading that the clock shows twice.
 pub fn Timeline.latest(self, reading: Reading) -> Int {
-  @readings.find_last_where(shown => shown == reading) else @earliest(reading)
+  claim 0 <= result <= @readings.size
+  claim every minute: Size { (minute >= result) == @has_reached(reading, minute) }
+
+  last = @readings.find_last_where(shown => shown <= reading) else return 0
+  if @readings[last] == reading { last } else { last + 1 }
 }
 
 // The time on the clock after this many real minutes. One that comes twice also names its zone.

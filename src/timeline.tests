@@ -34,3 +34,10 @@ test "an hour comes twice when the clocks go back" {
   expect [419, 450, 510, 540].map(minute => night.label(minute))
     == ["00:59", "01:30 BST", "01:30 GMT", "02:00"]
 }
+
+test "a start that comes twice is the first of the two" {
+  night = in_london("2027-10-31T01:30") else panic("it exists")
+  expect night.bounds("01:30") == (0, 60)
+  expect night.bounds("02:00") == (90, 90)
+  expect night.bounds("01:15") == (1_485, 1_485)
+}
