@@ -1,14 +1,16 @@
 // Reads the manager's file, and puts it into quarter hours. Wherever that takes rounding, it's
 // toward less time, less power and less charge, so the real night is never worse than the planned
 // one.
+part rounding
+
 import json
 import scan
 import tzdata
 import unicode
-import ./battery { Battery }
+import ./battery { Battery, Watts }
 import ./depot { Attendant, Charger, Depot, Quarter, Span, Van }
 import ./form { Form, Price }
-import ./timeline { ClockTime, Timeline, minutes_per_quarter }
+import ./timeline { ClockTime, Timeline, max_quarters, minutes_per_quarter }
 
 pub data Night {
   depot: Depot,
@@ -43,7 +45,16 @@ fn Minutes.whole_quarters(self) -> Span {
 }
 
 pub fn Night.read(text: Str) -> Night {
+  claim if succeeds and json.decode_strict<Form>(text) returns written {
+    result.is_true_to(written)
+  }
+
   given = json.decode_strict<Form>(text) catch e { fail json_refusal(text, e) }
+  Night.from_form(given)
+}
+
+pub fn Night.from_form(given: Form) -> Night {
+  claim if succeeds { result.is_true_to(given) }
 
   local_zone = tzdata.load(given.time_zone)
     else fail refusal("time_zone", "must name a time zone, such as Europe/London")
@@ -53,14 +64,14 @@ pub fn Night.read(text: Str) -> Night {
   check_names("models", given.models.map(model => model.name))
   check_names("vans", given.vans.map(van => van.name))
 
-  visits = List.filled_by(given.vans.size, van => read_visit(given, line, van))
-  quarter_count = visits.map(visit => visit.touched_quarters().end).max() else 0
+  visits = read_visits(given, line)
+  quarter_count = quarters_to_cover(visits)
   Night {
     depot: Depot {
       limit_watts: given.site_limit_watts,
       quarters: read_quarters(given, line, quarter_count),
       chargers: given.chargers.map(each => Charger { name: each.name, max_watts: each.max_watts }),
-      vans: List.filled_by(visits.size, van => read_van(given, van, visits[van])),
+      vans: read_vans(given, line, visits),
       attendant: Attendant {
         max_changes: given.attendant.max_changes,
         max_changes_per_quarter: given.attendant.max_changes_per_quarter
@@ -73,6 +84,10 @@ pub fn Night.read(text: Str) -> Night {
   }
 }
 
+fn is_same_name(first: Str, second: Str) -> Bool {
+  unicode.name_key(first) == unicode.name_key(second)
+}
+
 fn check_names(field: Str, names: [Text]) {
   var seen = Set<Text>()
   for position, name in names {
@@ -82,22 +97,53 @@ fn check_names(field: Str, names: [Text]) {
   }
 }
 
-fn read_visit(given: Form, line: Timeline, position: Int) -> Minutes {
-  van = given.vans[position]
-  start = line.latest(line.beginning(van.returns))
-  end = line.earliest(line.ending(van.leaves))
-  if end <= start {
-    fail refusal("vans[{position}]", "must return and then leave within 24 hours after the start")
+fn read_visits(given: Form, line: Timeline) -> List<Minutes> {
+  claim if succeeds { are_given_visits(given, line, result) }
+
+  var visits = List<Minutes>()
+  for position, van in given.vans {
+    start = line.latest(line.beginning(van.returns))
+    end = line.earliest(line.ending(van.leaves))
+    if end <= start {
+      fail refusal("vans[{position}]", "must return and then leave within 24 hours after the start")
+    }
+
+    visits.push(Minutes { start, end })
   }
 
-  Minutes { start, end }
+  visits
 }
 
-fn read_van(given: Form, position: Int, visit: Minutes) -> Van {
+fn quarters_to_cover(visits: [Minutes]) -> Int {
+  claim every visit in visits { visit.end <= first_minute(result) }
+  claim result == 0 or any visit in visits { visit.end > first_minute(result - 1) }
+
+  visits.map(visit => visit.touched_quarters().end).max() else 0
+}
+
+fn read_vans(given: Form, line: Timeline, visits: [Minutes]) -> List<Van> {
+  proved require are_given_visits(given, line, visits)
+  claim if succeeds { are_given_vans(given, line, result) }
+
+  var vans = List<Van>()
+  for position, visit in visits { vans.push(read_van(given, line, position, visit)) }
+  vans
+}
+
+fn read_van(given: Form, line: Timeline, position: Int, visit: Minutes) -> Van {
+  proved require 0 <= position < given.vans.size
+    and visit.is_surely_between(line, given.vans[position].returns, given.vans[position].leaves)
+  claim if succeeds {
+    every quarter in 0..max_quarters {
+      has_given_times(line, given.vans[position], result, quarter)
+    }
+  }
+
+  claim if succeeds { has_given_energy(given, given.vans[position], result) }
+
   van = given.vans[position]
-  model = given.models.first_where(
-    each => unicode.name_key(each.name) == unicode.name_key(van.model)
-  ) else fail refusal("vans[{position}].model", "isn't one of the models")
+  model = given.models.first_where(each => is_same_name(each.name, van.model))
+    else fail refusal("vans[{position}].model", "isn't one of the models")
 
   // The decimals' units are watt-hours, hundredths of a percent and meters.
   capacity_wh = model.battery_kwh.units
@@ -121,6 +167,8 @@ fn read_van(given: Form, position: Int, visit: Minutes) -> Van {
 // Each entry of a list lasts until the next. Two overlap if their boundary comes twice on the
 // clock.
 fn read_periods(field: Str, line: Timeline, times: [ClockTime]) -> List<Minutes> {
+  claim if succeeds { are_periods_of(line, times, result) }
+
   readings = times.map(clock => line.beginning(clock))
   if readings.is_empty() or Int(readings[0]) != 0 {
     fail refusal(field, "must begin with an entry from the time of the start")
@@ -153,28 +201,52 @@ fn read_prices(given: Form, line: Timeline, quarter_count: Int) -> List<Price> {
 }
 
 fn read_quarters(given: Form, line: Timeline, quarter_count: Int) -> List<Quarter> {
+  proved require quarter_count <= max_quarters
+  claim if succeeds { result.size == quarter_count }
+  claim if succeeds {
+    every quarter, each in result {
+      is_highest_use(given, line, quarter, each.building_watts)
+        and each.is_attended == starts_in_a_shift(given, line, quarter)
+    }
+  }
+
   periods = read_periods("building", line, given.building.map(entry => entry.from))
   shifts = read_shifts(given, line)
-  List.filled_by(quarter_count, quarter => {
-    var building_watts = 0
-    for position, entry in given.building {
-      if not periods[position].touched_quarters().has(quarter) { continue }
-      if entry.watts > given.site_limit_watts {
-        fail refusal(
-          "building[{position}].watts",
-          "is above the site's limit, with no van charging",
-        )
-      }
-
-      building_watts = max(building_watts, entry.watts)
-    }
-
-    minute = quarter * minutes_per_quarter
-    Quarter { building_watts, is_attended: shifts.any(shift => shift.start <= minute < shift.end) }
+  List.filled_by(quarter_count, quarter => Quarter {
+    building_watts: highest_use(given, line, periods, quarter),
+    is_attended: is_attended(given, line, shifts, quarter),
   })
 }
 
+fn highest_use(given: Form, line: Timeline, periods: [Minutes], quarter: Size) -> Watts {
+  proved require quarter < max_quarters
+  proved require are_periods_of(line, given.building.map(entry => entry.from), periods)
+  claim if succeeds { is_highest_use(given, line, quarter, result) }
+
+  var highest = 0
+  for position, entry in given.building {
+    if not periods[position].touched_quarters().has(quarter) { continue }
+    if entry.watts > given.site_limit_watts {
+      fail refusal("building[{position}].watts", "is above the site's limit, with no van charging")
+    }
+
+    highest = max(highest, entry.watts)
+  }
+
+  highest
+}
+
+fn is_attended(given: Form, line: Timeline, shifts: [Minutes], quarter: Size) -> Bool {
+  proved require quarter < max_quarters and are_given_shifts(given, line, shifts)
+  claim result == starts_in_a_shift(given, line, quarter)
+
+  minute = quarter * minutes_per_quarter
+  shifts.any(shift => shift.start <= minute < shift.end)
+}
+
 fn read_shifts(given: Form, line: Timeline) -> List<Minutes> {
+  claim if succeeds { are_given_shifts(given, line, result) }
+
   var shifts = List<Minutes>()
   for position, shift in given.attendant.hours {
     from = line.beginning(shift.from)

@@ -36,6 +36,18 @@ test "a time that comes twice is read the safe way" {
   expect depot.quarters.count(quarter => quarter.is_attended) == 5
 }
 
+test "a minute's peak in the building counts for its whole quarter" {
+  peak = `{"from": "00:29", "watts": 9000}, {"from": "00:30", "watts": 0}]`
+  depot = Night.read(small_night.replace(`"watts": 1000}]`, `"watts": 1000}, ` + peak)).depot
+  expect depot.quarters[2..5].map(quarter => quarter.building_watts) == [5_000, 9_000, 0]
+}
+
+test "a van that comes and goes within a quarter hour can't charge" {
+  van = Night.read(small_night.replace("01:40", "23:40")).depot.vans[0]
+  expect van.parked == Span { start: 0, end: 1 }
+  expect not van.chargeable.has(each(0..8))
+}
+
 fn complaint(correct: Str, mistake: Str) -> Text {
   _ = Night.read(small_night.replace(correct, mistake)) catch e { return e.message }
   "none"

@@ -6,6 +6,9 @@ import zone { LocalTime, Zone }
 pub const minutes_per_quarter = 15
 const minutes_per_day = 24 * 60
 
+// Two real days hold a day on the clock, however far it goes back.
+pub const max_quarters = 2 * minutes_per_day / minutes_per_quarter
+
 pub type ClockTime = time.TimeOfDay where it.second == 0 and it.ms == 0, "must be a whole minute"
 
 pub fn is_on_quarter(clock: time.TimeOfDay) -> Bool {
@@ -21,6 +24,7 @@ pub type Timeline {
   start_clock: ClockTime,
   pub readonly readings: List<Reading>,  // for each real minute
 }
+  claim @readings.size == max_quarters * minutes_per_quarter
 
 pub fn Timeline.new(take local_zone: Zone, local_start: LocalTime) -> Timeline? {
   start = match local_zone.to_moment(local_start) {
@@ -28,8 +32,7 @@ pub fn Timeline.new(take local_zone: Zone, local_start: LocalTime) -> Timeline? 
     :skipped(_, _) => return none
   }
 
-  // Two real days hold a day on the clock, however far it goes back.
-  readings = List.filled_by(2 * minutes_per_day, minute => {
+  readings = List.filled_by(max_quarters * minutes_per_quarter, minute => {
     gained = local_zone.offset_at(start + 1m * minute).seconds - local_zone.offset_at(start).seconds
     Reading(minute + gained / 60)
   })

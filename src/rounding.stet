@@ -1,0 +1,130 @@
+// What a night in quarter hours has to keep of the manager's form. These rules are stated by the
+// depot's clock, and use none of the code that rounds it.
+part of night
+
+pub spec fn Night.is_true_to(self, given: Form) -> Bool {
+  @has_given_limits(given)
+    and @has_given_quarters(given)
+    and are_given_vans(given, @timeline, @depot.vans)
+    and are_given_visits(given, @timeline, @visits)
+    and every visit in @visits { visit.end <= first_minute(@depot.quarters.size) }
+}
+
+spec fn Night.has_given_limits(self, given: Form) -> Bool {
+  agreed = given.attendant
+  @depot.limit_watts == given.site_limit_watts
+    and @depot.attendant.max_changes == agreed.max_changes
+    and @depot.attendant.max_changes_per_quarter
+      == (agreed.max_changes_per_quarter else agreed.max_changes)
+    and @depot.chargers.size == given.chargers.size
+    and every position, charger in given.chargers {
+      @depot.chargers[position].max_watts == charger.max_watts
+    }
+}
+
+spec fn Night.has_given_quarters(self, given: Form) -> Bool {
+  every quarter, each in @depot.quarters {
+    is_highest_use(given, @timeline, quarter, each.building_watts)
+      and each.is_attended == starts_in_a_shift(given, @timeline, quarter)
+  }
+}
+
+spec fn are_given_vans(given: Form, line: Timeline, vans: [Van]) -> Bool {
+  vans.size == given.vans.size and every position, van in vans {
+    has_given_energy(given, given.vans[position], van) and every quarter in 0..max_quarters {
+      has_given_times(line, given.vans[position], van, quarter)
+    }
+  }
+}
+
+spec fn first_minute(quarter: Int) -> Int { 15 * quarter }
+spec fn last_minute(quarter: Int) -> Int { 15 * quarter + 14 }
+
+// A van can charge in the quarters that it's there for all of, and hold a plug in those that it's
+// there for any of.
+spec fn has_given_times(line: Timeline, written: form.Van, van: Van, quarter: Int) -> Bool {
+  arrival = line.beginning(written.returns)
+  departure = line.ending(written.leaves)
+  is_there_for_all = line.has_reached(arrival, first_minute(quarter))
+    and line.is_before(departure, last_minute(quarter))
+  is_there_for_any = line.has_reached(arrival, last_minute(quarter))
+    and line.is_before(departure, first_minute(quarter))
+  (van.chargeable.start <= quarter < van.chargeable.end) == is_there_for_all
+    and (van.parked.start <= quarter < van.parked.end) == is_there_for_any
+}
+
+// The battery is its model's. Its charge is rounded down to a watt-hour, and the route is rounded
+// up.
+spec fn has_given_energy(given: Form, written: form.Van, van: Van) -> Bool {
+  any model in given.models {
+    capacity_wh = model.battery_kwh.units
+    is_same_name(model.name, written.model)
+      and van.battery.capacity_wh == capacity_wh
+      and van.battery.max_watts == model.max_watts
+      and van.battery.watts_when_full == (model.watts_when_full else (model.max_watts + 9) / 10)
+      and van.battery.efficiency_percent == model.efficiency_percent
+      and 0
+        <= capacity_wh * model.slows_at_percent.units - van.battery.slows_at_wh * 10_000
+        < 10_000
+      and 0 <= capacity_wh * written.battery_percent.units - van.battery.start_wh * 10_000 < 10_000
+      and 0 <= van.route_wh * 1_000 - written.route_km.units * model.wh_per_km < 1_000
+  }
+}
+
+spec fn starts_in_a_shift(given: Form, line: Timeline, quarter: Int) -> Bool {
+  any shift in given.attendant.hours {
+    line.has_reached(line.beginning(shift.from), first_minute(quarter))
+      and line.is_before(line.ending(shift.to), first_minute(quarter))
+  }
+}
+
+spec fn is_highest_use(given: Form, line: Timeline, quarter: Int, watts: Int) -> Bool {
+  is_enough = every position, entry in given.building {
+    if may_apply(given, line, position, quarter) { entry.watts <= watts }
+  }
+
+  is_used = any position, entry in given.building {
+    may_apply(given, line, position, quarter) and entry.watts == watts
+  }
+
+  is_enough and (is_used or watts == 0)
+}
+
+// The building's entry may have begun by the quarter's end, and may not be over by its start.
+spec fn may_apply(given: Form, line: Timeline, position: Int, quarter: Int) -> Bool {
+  entry = given.building.get(position) else return false
+  is_over = given.building.get(position + 1) is some(next)
+    and line.has_reached(line.beginning(next.from), first_minute(quarter))
+  not line.is_before(line.beginning(entry.from), last_minute(quarter)) and not is_over
+}
+
+// These are the minutes between two times, whichever way a time that comes twice was meant.
+spec fn Minutes.is_surely_between(self, line: Timeline, from: ClockTime, to: ClockTime) -> Bool {
+  @start >= 0 and 0 <= @end < line.readings.size and every minute: Size {
+    (minute >= @start) == line.has_reached(line.beginning(from), minute)
+      and (minute < @end) == line.is_before(line.ending(to), minute)
+  }
+}
+
+spec fn are_periods_of(line: Timeline, times: [ClockTime], periods: [Minutes]) -> Bool {
+  periods.size == times.size and every position, period in periods {
+    period.start >= 0 and period.end >= 0 and every minute: Size {
+      (minute < period.start) == line.is_before(line.beginning(times[position]), minute)
+        and (minute >= period.end)
+          == (times.get(position + 1) is some(next)
+            and line.has_reached(line.beginning(next), minute))
+    }
+  }
+}
+
+spec fn are_given_shifts(given: Form, line: Timeline, shifts: [Minutes]) -> Bool {
+  shifts.size == given.attendant.hours.size and every position, shift in given.attendant.hours {
+    shifts[position].is_surely_between(line, shift.from, shift.to)
+  }
+}
+
+spec fn are_given_visits(given: Form, line: Timeline, visits: [Minutes]) -> Bool {
+  visits.size == given.vans.size and every position, van in given.vans {
+    visits[position].is_surely_between(line, van.returns, van.leaves)
+  }
+}
