@@ -168,6 +168,7 @@ fn read_van(given: Form, line: Timeline, position: Int, visit: Minutes) -> Van {
 // clock.
 fn read_periods(field: Str, line: Timeline, times: [ClockTime]) -> List<Minutes> {
   claim if succeeds { are_periods_of(line, times, result) }
+  claim if succeeds { times.size > 0 and Int(line.beginning(times[0])) == 0 }
 
   readings = times.map(clock => line.beginning(clock))
   if readings.is_empty() or Int(readings[0]) != 0 {
@@ -202,7 +203,10 @@ fn read_prices(given: Form, line: Timeline, quarter_count: Int) -> List<Price> {
 
 fn read_quarters(given: Form, line: Timeline, quarter_count: Int) -> List<Quarter> {
   proved require quarter_count <= max_quarters
-  claim if succeeds { result.size == quarter_count }
+  claim if succeeds {
+    result.size == quarter_count and covers_the_start(given, line)
+  }
+
   claim if succeeds {
     every quarter, each in result {
       is_highest_use(given, line, quarter, each.building_watts)

@@ -31,12 +31,13 @@ spec fn plan_without_prices(depot: Depot) -> Schedule {
   carry_out(depot, draft_without_prices(depot))
 }
 
-spec fn is_sound(depot: Depot, planned: Schedule) -> Bool {
+pub spec fn is_sound(depot: Depot, planned: Schedule) -> Bool {
   planned.is_safe(depot)
     and planned.adds_up(depot)
     and planned.holds_nothing_back(depot)
-    and planned.plugs.are_workable(depot)
+    and planned.plugs.hold_parked_vans_once(depot)
     and planned.plugs.move_only_by_hand(depot)
+    and planned.plugs.keep_change_limits(depot)
 }
 
 // The search only proposes. Nothing that it says reaches the user except through this.

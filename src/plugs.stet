@@ -28,7 +28,7 @@ fn Plugs.change(self, depot: Depot, quarter: Int, charger: Int) -> Change? {
 
 // The plug stays put, or else any van that loses it has just left, and any that gets it is just
 // back.
-spec fn Plugs.needs_only_drivers(self, depot: Depot, quarter: Int, charger: Int) -> Bool {
+pub spec fn Plugs.needs_only_drivers(self, depot: Depot, quarter: Int, charger: Int) -> Bool {
   earlier = @holder(quarter - 1, charger)
   later = @holder(quarter, charger)
   has_left = if earlier is some(van) { depot.vans.get(van)?.parked.end == quarter } else { true }

@@ -23,10 +23,12 @@ spec fn Night.has_given_limits(self, given: Form) -> Bool {
 }
 
 spec fn Night.has_given_quarters(self, given: Form) -> Bool {
-  every quarter, each in @depot.quarters {
-    is_highest_use(given, @timeline, quarter, each.building_watts)
-      and each.is_attended == starts_in_a_shift(given, @timeline, quarter)
-  }
+  @depot.quarters.size <= max_quarters
+    and covers_the_start(given, @timeline)
+    and every quarter, each in @depot.quarters {
+      is_highest_use(given, @timeline, quarter, each.building_watts)
+        and each.is_attended == starts_in_a_shift(given, @timeline, quarter)
+    }
 }
 
 spec fn are_given_vans(given: Form, line: Timeline, vans: [Van]) -> Bool {
@@ -76,6 +78,10 @@ spec fn starts_in_a_shift(given: Form, line: Timeline, quarter: Int) -> Bool {
     line.has_reached(line.beginning(shift.from), first_minute(quarter))
       and line.is_before(line.ending(shift.to), first_minute(quarter))
   }
+}
+
+spec fn covers_the_start(given: Form, line: Timeline) -> Bool {
+  given.building.first() is some(entry) and Int(line.beginning(entry.from)) == 0
 }
 
 spec fn is_highest_use(given: Form, line: Timeline, quarter: Int, watts: Int) -> Bool {

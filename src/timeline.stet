@@ -24,7 +24,7 @@ pub type Timeline {
   start_clock: ClockTime,
   pub readonly readings: List<Reading>,  // for each real minute
 }
-  claim @readings.size == max_quarters * minutes_per_quarter
+  claim @readings.size == max_quarters * minutes_per_quarter and Int(@readings[0]) == 0
 
 pub fn Timeline.new(take local_zone: Zone, local_start: LocalTime) -> Timeline? {
   start = match local_zone.to_moment(local_start) {

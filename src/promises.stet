@@ -1,0 +1,109 @@
+// The rules in NOTES.md, stated of the manager's own form and minute by minute. They join what
+// night.stet proves of the quarter hours to what planner.stet proves of the schedule.
+import ./battery { Watts }
+import ./depot { Depot }
+import ./form { Form }
+import ./night { Night }
+import ./planner { is_sound }
+import ./schedule { Schedule }
+
+// Whichever of the building's entries the clock is in, it and the chargers keep the site's limit.
+pub proof fn site_keeps_its_limit(
+  given: Form,
+  night: Night,
+  planned: Schedule,
+  minute: Size,
+  entry: Size,
+) {
+  require night.is_true_to(given), is_sound(night.depot, planned)
+  require minute / 15 < planned.steps.size
+  require entry < given.building.size
+  require night.timeline.readings[minute] >= night.timeline.beginning(given.building[entry].from)
+    or entry == 0
+  require if given.building.get(entry + 1) is some(next) {
+    night.timeline.readings[minute] < night.timeline.beginning(next.from)
+  }
+
+  claim given.building[entry].watts + planned.steps[minute / 15].watts.sum()
+    <= given.site_limit_watts
+}
+
+// The clock is within a shift at each change that the drivers don't make.
+pub proof fn attendant_is_there(
+  given: Form,
+  night: Night,
+  planned: Schedule,
+  quarter: Size,
+  charger: Size,
+) {
+  require night.is_true_to(given), is_sound(night.depot, planned)
+  require quarter < planned.steps.size, charger < given.chargers.size
+  require not planned.plugs.needs_only_drivers(night.depot, quarter, charger)
+  claim any shift in given.attendant.hours {
+    night.timeline.beginning(shift.from)
+      <= night.timeline.readings[15 * quarter]
+      < night.timeline.ending(shift.to)
+  }
+}
+
+// At each minute that a van draws power, the clock is between its return and its departure.
+pub proof fn van_is_there(given: Form, night: Night, planned: Schedule, minute: Size, van: Size) {
+  require night.is_true_to(given), is_sound(night.depot, planned)
+  require minute / 15 < planned.steps.size, van < given.vans.size
+  require planned.steps[minute / 15].watts[van] > 0
+  claim night.timeline.beginning(given.vans[van].returns)
+    <= night.timeline.readings[minute]
+    < night.timeline.ending(given.vans[van].leaves)
+
+  quarter = minute / 15
+  line = night.timeline
+  prove night.depot.vans[van].chargeable.has(quarter)
+  prove line.has_reached(line.beginning(given.vans[van].returns), 15 * quarter)
+  prove line.is_before(line.ending(given.vans[van].leaves), 15 * quarter + 14)
+}
+
+// A van that draws power is on a charger that can supply it, and its battery can take it.
+pub proof fn van_can_take_it(
+  depot: Depot,
+  planned: Schedule,
+  quarter: Size,
+  van: Size,
+  watts: Watts,
+) {
+  require is_sound(depot, planned), quarter < planned.steps.size, van < depot.vans.size
+  require watts == planned.steps[quarter].watts[van], watts > 0
+  claim any position, charger in depot.chargers {
+    planned.plugs.holder(quarter, position) == van and watts <= charger.max_watts
+  }
+
+  claim depot.vans[van].battery.can_take(planned.steps[quarter].drawn[van], watts)
+
+  battery.intake_is_safe(depot.vans[van].battery, planned.steps[quarter].drawn[van], watts)
+}
+
+// While a van that leaves short and not full is plugged in, only the site's limit, its charger or
+// its battery holds it back. No price does.
+pub proof fn short_van_is_not_held_back(
+  depot: Depot,
+  planned: Schedule,
+  quarter: Size,
+  charger: Size,
+  van: Size,
+) {
+  require is_sound(depot, planned), planned.plugs.holder(quarter, charger) == van
+  require quarter < planned.steps.size, charger < depot.chargers.size, van < depot.vans.size
+  require depot.vans[van].chargeable.start <= quarter < depot.vans[van].chargeable.end
+  require depot.vans[van].battery.holds(planned.drawn[van])
+    < min(depot.vans[van].route_wh, depot.vans[van].battery.capacity_wh)
+
+  spec step = planned.steps[quarter]
+  claim depot.quarters[quarter].building_watts + step.watts.sum() == depot.limit_watts
+    or step.watts[van] == depot.chargers[charger].max_watts
+    or depot.vans[van].battery.takes_no_more(step.drawn[van], step.watts[van])
+
+  battery.intake_is_the_most(
+    depot.vans[van].battery,
+    step.drawn[van],
+    depot.vans[van].battery.curve().intake(step.drawn[van]),
+  )
+}
