@@ -1,13 +1,16 @@
 // Writes a schedule out for the manager, the attendant and the drivers.
 import unicode { Align }
-import ./battery { quarters_per_hour }
+import ./battery { Watts, quarters_per_hour }
 import ./depot { Depot, Van }
 import ./night { Night }
+import ./planner { is_sound }
 import ./schedule { Schedule }
 
 type Hundredths = Decimal(2)
 
 pub fn render(night: Night, planned: Schedule) -> Text {
+  proved require is_sound(night.depot, planned)
+
   [
     summary(night, planned),
     charger_settings(night, planned),
@@ -18,9 +21,12 @@ pub fn render(night: Night, planned: Schedule) -> Text {
 }
 
 pub fn short_count(depot: Depot, planned: Schedule) -> Int {
+  proved require planned.adds_up(depot)
   claim (result == 0) == every position, van in depot.vans {
     van.battery.charge_after(planned.drawn[position]) >= van.route_wh
   }
+
+  claim result == range_list(0, depot.vans.size).count(van => ends_short(depot, planned, van))
 
   var count = 0
   for position, van in depot.vans {
@@ -30,7 +36,15 @@ pub fn short_count(depot: Depot, planned: Schedule) -> Int {
   count
 }
 
+spec fn ends_short(depot: Depot, planned: Schedule, position: Int) -> Bool {
+  depot.vans.get(position) is some(van)
+    and planned.drawn.get(position) is some(drawn)
+    and van.battery.holds(drawn) < van.route_wh
+}
+
 fn summary(night: Night, planned: Schedule) -> Text {
+  proved require planned.adds_up(night.depot)
+
   depot = night.depot
   var peak_watts = 0, cost = i128(0)
   for quarter, step in planned.steps {
@@ -77,8 +91,47 @@ fn section(title: Str, rows: [List<Text>], alignments: [Align]) -> Text {
 data Setting { van: Size?, watts: Int }
 
 fn setting_at(planned: Schedule, quarter: Int, charger: Int) -> Setting {
+  require quarter < planned.steps.size
+  claim result.van == planned.plugs.vans[quarter][charger]
+  claim result.watts == watts_of(result.van, planned.steps[quarter].watts)
+
   van = planned.plugs.vans[quarter][charger] else return Setting { van: none, watts: 0 }
   Setting { van, watts: planned.steps[quarter].watts[van] }
+}
+
+spec fn watts_of(holder: Size?, watts: [Watts]) -> Int {
+  if holder is some(van) { watts.get(van) else 0 } else { 0 }
+}
+
+// The schedule has watts for each van, but the manager is given them for each charger.
+pub proof fn settings_keep_the_limit(depot: Depot, planned: Schedule, quarter: Size) {
+  require is_sound(depot, planned), quarter < depot.quarters.size
+
+  spec watts = planned.steps[quarter].watts
+  claim depot.quarters[quarter].building_watts
+      + planned.plugs.vans[quarter].sum(holder => watts_of(holder, watts))
+    <= depot.limit_watts
+
+  counts_no_van_twice(planned.plugs.vans[quarter], watts)
+}
+
+proof fn counts_no_van_twice(holders: [Size?], watts: [Watts]) {
+  require every charger, holder in holders {
+    holder is none or every other in 0..charger { holders[other] != holder }
+  }
+
+  claim holders.sum(holder => watts_of(holder, watts)) <= watts.sum()
+  decreases holders.size
+
+  if holders.size == 0 { return }
+  rest = holders[..holders.size - 1]
+  if holders[holders.size - 1] is some(van) and van < watts.size {
+    others = watts.with_item_at(van, 0)
+    counts_no_van_twice(rest, others)
+    sum_same(rest, holder => watts_of(holder, watts), holder => watts_of(holder, others))
+  } else {
+    counts_no_van_twice(rest, watts)
+  }
 }
 
 // Quarters in a row that have the same setting share a line.
@@ -150,6 +203,10 @@ fn departures(night: Night, planned: Schedule) -> Text {
 }
 
 fn status(van: Van, drawn: Int) -> Text {
+  claim if drawn >= 0 {
+    result.starts_with("SHORT") == (van.battery.holds(drawn) < van.route_wh)
+  }
+
   if not van.is_short(drawn) {
     return if drawn < van.goal_draw() { "ready (reserve not met)" } else { "ready" }
   }
