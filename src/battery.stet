@@ -8,6 +8,9 @@ pub type Efficiency = Int where 1 <= it <= 100
 
 pub const quarters_per_hour = 4
 
+// The watt-quarters that fill the largest battery at the lowest efficiency.
+pub const max_draw = 4_000_000_000
+
 // A battery takes `max_watts` until it holds `slows_at_wh`. From there, the power that it takes
 // falls in a straight line to `watts_when_full`.
 pub data Battery {
@@ -53,7 +56,7 @@ pub data Curve {
   slow_span: Int,  // the length of the slow part, which ends at `room`
   max_watts: Watts,
   watts_when_full: Watts,
-} where room >= 0 and slow_span >= 0 and watts_when_full <= max_watts
+} where 0 <= room <= max_draw and 0 <= slow_span <= max_draw and watts_when_full <= max_watts
 
 pub fn Battery.curve(self) -> Curve {
   slow_wh = @capacity_wh - @slows_at_wh
@@ -121,7 +124,11 @@ pub proof fn intake_is_safe(battery: Battery, drawn: Size, watts: Watts) {
   require 0 < watts <= battery.curve().intake(drawn)
   claim battery.can_take(drawn, watts)
 
+  // Even a full battery takes this much.
+  if watts <= battery.watts_when_full { return }
+
   curve = battery.curve()
+  less_is_allowed(curve, drawn, watts, curve.intake(drawn))
   stays_under_line(
     watts - battery.watts_when_full,
     battery.max_watts - battery.watts_when_full,
@@ -157,6 +164,11 @@ pub proof fn intake_is_the_most(battery: Battery, drawn: Size, watts: Watts) {
       unit: battery.efficiency_percent,
     },
   )
+}
+
+proof fn less_is_allowed(curve: Curve, drawn: Int, less: Int, more: Int) {
+  require less <= more, curve.allows(drawn, more)
+  claim curve.allows(drawn, less)
 }
 
 // The length of a curve's slow part and how much is left to fill, in units of the size `unit`.

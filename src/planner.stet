@@ -1,5 +1,6 @@
 // Plans a night: first for the routes, next for the reserves, and only then for the price.
 import ./depot { Depot }
+import ./idle
 import ./schedule { Schedule, settle }
 import ./search { Draft }
 
@@ -35,6 +36,7 @@ pub spec fn is_sound(depot: Depot, planned: Schedule) -> Bool {
   planned.is_safe(depot)
     and planned.adds_up(depot)
     and planned.holds_nothing_back(depot)
+    and idle.wastes_no_charger(depot, planned)
     and planned.plugs.hold_parked_vans_once(depot)
     and planned.plugs.move_only_by_hand(depot)
     and planned.plugs.keep_change_limits(depot)
@@ -44,10 +46,14 @@ pub spec fn is_sound(depot: Depot, planned: Schedule) -> Bool {
 fn carry_out(depot: Depot, draft: Draft) -> Schedule {
   claim is_sound(depot, result)
 
-  plugs = draft.rota.plugs(depot)
-  if not plugs.are_workable(depot) {
-    panic("the search proposed plug changes that nobody can make")
-  }
+  var plugs = draft.rota.plugs(depot), settings = draft.allocation.settings()
 
-  settle(depot, plugs, draft.allocation.settings())
+  // This ends, since each offer gives one van more and no van less.
+  loop {
+    if not plugs.are_workable(depot) { panic("the plan has plug changes that nobody can make") }
+    planned = settle(depot, plugs, settings)
+    offer = idle.find_offer(depot, planned) else return planned
+    plugs = offer.plugs(depot, planned)
+    settings = offer.settings(depot, planned)
+  }
 }

@@ -65,7 +65,7 @@ fn share(headroom: Watts, limits: [Watts], proposed: [Watts], is_urgent: [Bool])
   watts
 }
 
-spec fn Step.site_watts(self, depot: Depot, quarter: Int) -> Int {
+pub spec fn Step.site_watts(self, depot: Depot, quarter: Int) -> Int {
   depot.quarters[quarter].building_watts + @watts.sum()
 }
 
@@ -159,21 +159,23 @@ pub fn settle(depot: Depot, plugs: Plugs, proposed: [List<Watts>]) -> Schedule {
   var is_urgent = List.filled(depot.vans.size, false)
   loop {
     schedule = play(depot, plugs, proposed, is_urgent)
-    van = schedule.first_overlooked(depot, is_urgent) else return schedule
-    is_urgent[van] = true
+    overlooked = schedule.overlooked(depot, is_urgent)
+    if overlooked.is_empty() { return schedule }
+    for van in overlooked { is_urgent[van] = true }
   }
 }
 
-fn Schedule.first_overlooked(self, depot: Depot, is_urgent: [Bool]) -> Int? {
-  claim if result is none {
+fn Schedule.overlooked(self, depot: Depot, is_urgent: [Bool]) -> List<Int> {
+  claim if result.is_empty() {
     every van in 0..depot.vans.size {
       if depot.vans[van].needs_more(@drawn[van]) { is_urgent[van] }
     }
   }
 
+  var vans = List<Int>()
   for van in 0..depot.vans.size {
-    if depot.vans[van].needs_more(@drawn[van]) and not is_urgent[van] { return van }
+    if depot.vans[van].needs_more(@drawn[van]) and not is_urgent[van] { vans.push(van) }
   }
 
-  none
+  vans
 }

@@ -1,0 +1,188 @@
+// Finds chargers that stand idle while a van goes short. The search can miss them in a large depot,
+// where its effort runs out before it has tried each van.
+import ./battery { Watts, max_draw }
+import ./depot { Depot }
+import ./plugs { Plugs }
+import ./schedule { Schedule }
+
+// A van that leaves short, and not full, would have got no more from a charger that's idle for its
+// whole stay, on the power that the other vans leave.
+pub spec fn wastes_no_charger(depot: Depot, planned: Schedule) -> Bool {
+  every van in 0..depot.vans.size {
+    if depot.vans[van].needs_more(planned.drawn[van]) { misses_no_charger(depot, planned, van) }
+  }
+}
+
+spec fn misses_no_charger(depot: Depot, planned: Schedule, van: Size) -> Bool {
+  every charger in 0..depot.chargers.size {
+    if stands_idle(depot, planned, van, charger) {
+      planned.drawn[van] >= draw_alone(depot, planned, van, charger, depot.quarters.size)
+    }
+  }
+}
+
+// Any other van that's on the charger during this van's stay draws nothing all night.
+spec fn stands_idle(depot: Depot, planned: Schedule, van: Size, charger: Size) -> Bool {
+  every quarter in depot.vans[van].parked.start..depot.vans[van].parked.end {
+    if planned.plugs.holder(quarter, charger) is some(other) {
+      other == van or planned.drawn.get(other) == 0
+    }
+  }
+}
+
+// What the van would draw before the quarter `end`, if it had this charger from its return.
+spec fn draw_alone(depot: Depot, planned: Schedule, van: Size, charger: Size, end: Size) -> Int {
+  claim 0 <= result <= max_draw
+
+  if end == 0 { return 0 }
+  before = draw_alone(depot, planned, van, charger, end - 1)
+  own = depot.vans.get(van) else return before
+  if not own.chargeable.has(end - 1) { return before }
+  rating = depot.chargers.get(charger)?.max_watts else 0
+  before
+    + min(min(rating, power_left(depot, planned, van, end - 1)), own.battery.curve().intake(before))
+}
+
+spec fn power_left(depot: Depot, planned: Schedule, van: Size, quarter: Size) -> Int {
+  step = planned.steps.get(quarter) else return 0
+  others = step.watts.sum() - (step.watts.get(van) else 0)
+  max(depot.limit_watts - (depot.quarters.get(quarter)?.building_watts else 0) - others, 0)
+}
+
+// A charger for a van to have for its whole stay, with the most that it could draw in each quarter.
+pub data Offer { van: Size, charger: Size, watts: List<Watts> }
+
+pub fn find_offer(depot: Depot, planned: Schedule) -> Offer? {
+  proved require planned.is_safe(depot) and planned.adds_up(depot)
+  claim if result is none { wastes_no_charger(depot, planned) }
+
+  for van in 0..depot.vans.size {
+    if not depot.vans[van].needs_more(planned.drawn[van]) { continue }
+    if offer_for(depot, planned, van) is some(offer) { return offer }
+  }
+
+  none
+}
+
+fn offer_for(depot: Depot, planned: Schedule, van: Size) -> Offer? {
+  proved require planned.is_safe(depot) and planned.adds_up(depot) and van < depot.vans.size
+  claim (result is none) == misses_no_charger(depot, planned, van)
+
+  spare = List.filled_by(
+    planned.steps.size,
+    quarter => depot.headroom(quarter) - planned.steps[quarter].watts.sum(),
+  )
+  for charger in 0..depot.chargers.size {
+    if not is_idle(depot, planned, van, charger) { continue }
+    watts = watts_alone(depot, planned, spare, van, charger)
+    if watts.sum() > planned.drawn[van] { return Offer { van, charger, watts } }
+  }
+
+  none
+}
+
+fn is_idle(depot: Depot, planned: Schedule, van: Size, charger: Size) -> Bool {
+  claim result == stands_idle(depot, planned, van, charger)
+
+  parked = depot.vans[van].parked
+  for quarter in parked.start..parked.end {
+    other = planned.plugs.vans[quarter][charger] else continue
+    if other != van and planned.drawn[other] != 0 { return false }
+  }
+
+  true
+}
+
+// `spare` is the power that nothing uses in each quarter.
+fn watts_alone(
+  depot: Depot,
+  planned: Schedule,
+  spare: [Int],
+  van: Size,
+  charger: Size,
+) -> List<Watts> {
+  proved require planned.is_safe(depot) and spare.size == planned.steps.size
+  proved require every quarter, step in planned.steps {
+    spare[quarter] + step.site_watts(depot, quarter) == depot.limit_watts
+  }
+
+  claim result.sum() == draw_alone(depot, planned, van, charger, depot.quarters.size)
+
+  curve = depot.vans[van].battery.curve()
+  var watts = List<Watts>(), drawn = 0
+  for quarter, step in planned.steps {
+    invariant drawn == watts.sum() and drawn == draw_alone(depot, planned, van, charger, quarter)
+
+    supply = min(depot.chargers[charger].max_watts, spare[quarter] + step.watts[van])
+    given = if depot.vans[van].chargeable.has(quarter) {
+      min(supply, curve.intake(drawn))
+    } else {
+      0
+    }
+
+    watts.push(given)
+    drawn += given
+  }
+
+  watts
+}
+
+// The van leaves any other charger, and the idle vans that it displaces are never plugged in. Its
+// driver does the rest, so this gives the attendant no more to do.
+pub fn Offer.plugs(self, depot: Depot, planned: Schedule) -> Plugs {
+  parked = depot.vans[@van].parked
+  var moved = Set.of(planned.plugs.vans[parked.start..parked.end].filter_map(row => row[@charger]))
+  moved.add(@van)
+
+  var plugs = planned.plugs
+  for quarter, edit holders in plugs.vans {
+    for edit holder in holders {
+      if holder is some(van) and moved.has(van) { holder = none }
+    }
+
+    if parked.has(quarter) { holders[@charger] = @van }
+  }
+
+  plugs
+}
+
+// The watts for each quarter and van. This van takes what its route needs, and no other changes.
+pub fn Offer.settings(self, depot: Depot, planned: Schedule) -> List<List<Watts>> {
+  var settings = planned.steps.map(step => step.watts), needed = depot.vans[@van].route_draw()
+  for quarter, most in @watts {
+    settings[quarter][@van] = min(most, needed)
+    needed -= settings[quarter][@van]
+  }
+
+  settings
+}
+
+// A plan that charges nobody breaks the rule, unless no van that needs power could have had any.
+pub proof fn somebody_is_charged(
+  depot: Depot,
+  planned: Schedule,
+  van: Size,
+  charger: Size,
+  quarter: Size,
+) {
+  require planned.is_safe(depot), planned.adds_up(depot), wastes_no_charger(depot, planned)
+  require planned.plugs.hold_parked_vans_once(depot)
+  require van < depot.vans.size, charger < depot.chargers.size, quarter < depot.quarters.size
+  require depot.vans[van].needs_more(0), depot.vans[van].battery.curve().intake(0) > 0
+  require depot.vans[van].chargeable.has(quarter), depot.chargers[charger].max_watts > 0
+  require depot.quarters[quarter].building_watts < depot.limit_watts
+  claim any drawn in planned.drawn { drawn > 0 }
+
+  if any drawn in planned.drawn { drawn > 0 } { return }
+  prove every drawn in planned.drawn { drawn == 0 }
+  prove every other in 0..depot.vans.size {
+    planned.steps[quarter].watts[other] <= planned.drawn[other]
+  }
+
+  prove planned.steps[quarter].watts.sum() == 0
+  prove stands_idle(depot, planned, van, charger)
+  prove draw_alone(depot, planned, van, charger, quarter + 1) > 0
+  prove every end in quarter + 1..=depot.quarters.size {
+    draw_alone(depot, planned, van, charger, end) > 0
+  }
+}

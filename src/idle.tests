@@ -1,0 +1,58 @@
+import random
+import ./depot { Van }
+import ./rota { Booking, Rota }
+import ./samples { drawn_plugs, plain_depot, plain_van, random_depot }
+import ./schedule { settle }
+
+// Each van that's plugged in and short draws all that it can.
+fn settled(depot: Depot, plugs: Plugs) -> Schedule {
+  settle(depot, plugs, List.filled(depot.quarters.size, List.filled(depot.vans.size, Watts(0))))
+}
+
+fn offered_plugs(depot: Depot, drawing: Str) -> Plugs? {
+  planned = settled(depot, drawn_plugs(drawing))
+  find_offer(depot, planned)?.plugs(depot, planned)
+}
+
+test "a short van is offered a free charger, and takes just what its route needs" {
+  depot = plain_depot("....", [plain_van(1, 4, 2)], spare_watts: 3_000)
+  planned = settled(depot, drawn_plugs("...."))
+  offer = find_offer(depot, planned) else panic("the charger is free")
+  expect offer.plugs(depot, planned) == drawn_plugs(".000")
+  expect offer.settings(depot, planned) == [[0], [3_000], [3_000], [2_000]]
+}
+
+test "a van that draws nothing makes way, but one that charges doesn't" {
+  var depot = plain_depot("....", [plain_van(0, 4, 0), plain_van(1, 3, 1)])
+  expect offered_plugs(depot, "0000") == drawn_plugs(".11.")
+
+  depot.vans[0].route_wh = 1
+  expect offered_plugs(depot, "0000") is none
+}
+
+test "a short van moves to a faster charger, if there's power for it" {
+  var depot = plain_depot("..", [plain_van(0, 2, 2)], chargers: 2)
+  depot.chargers[0].max_watts = 2_000
+  expect offered_plugs(depot, "00 ..") == drawn_plugs(".. 00")
+
+  depot.limit_watts = 3_000
+  expect offered_plugs(depot, "00 ..") is none
+}
+
+test "an offer gives its van more, takes from no other, and adds no work" {
+  var rng = random.new(each(0..300))
+  depot = random_depot(edit rng, vans: 4, chargers: 3, quarters: 8)
+  bookings = List.filled_by(rng.below(7), _ => Booking {
+    van: rng.below(4),
+    charger: rng.below(3),
+    quarter: rng.below(8),
+  })
+
+  before = settled(depot, (Rota.from_bookings(depot, bookings) else Rota.empty(depot)).plugs(depot))
+  offer = find_offer(depot, before) else return
+  after = settle(depot, offer.plugs(depot, before), offer.settings(depot, before))
+  expect after.plugs.are_workable(depot)
+  expect after.plugs.swaps(depot).size <= before.plugs.swaps(depot).size
+  expect after.drawn[offer.van] > before.drawn[offer.van]
+  for van, drawn in before.drawn { expect after.drawn[van] >= drawn }
+}
