@@ -29,6 +29,13 @@ pub fn Allocation.replug(edit self, van: Int, ratings: [Watts]) {
   @change_load(van, load => load = Load.new(load.curve, ratings))
 }
 
+// Has a van draw this much more in each quarter. The site has to have that to spare.
+pub fn Allocation.add(edit self, van: Int, settings: [Watts]) {
+  @change_load(van, load => {
+    for quarter, watts in settings { load.add(quarter, watts) }
+  })
+}
+
 fn Allocation.change_load(edit self, van: Int, change: fn(edit Load)) {
   edit load = @loads[van]
   for quarter, slot in load.slots { @spare[quarter] += slot.watts }

@@ -16,12 +16,19 @@ pub fn plan(depot: Depot, prices: [Int]) -> Schedule {
 
   draft = draft_without_prices(depot)
   baseline = carry_out(depot, draft)
-  cheaper = carry_out(depot, search.cut_cost(depot, prices, draft))
+  cheaper = cheaper_plan(depot, prices, draft, baseline)
   for van in 0..depot.vans.size {
     if cheaper.drawn[van] < baseline.drawn[van] { return baseline }
   }
 
   cheaper
+}
+
+// `baseline` is what came of carrying out `draft`, and may give a van more. The search has to start
+// from that, or its plan would be thrown away for giving less.
+fn cheaper_plan(depot: Depot, prices: [Int], take draft: Draft, baseline: Schedule) -> Schedule {
+  draft.adopt(depot, baseline)
+  carry_out(depot, search.cut_cost(depot, prices, draft))
 }
 
 fn draft_without_prices(depot: Depot) -> Draft {

@@ -1,6 +1,10 @@
 import random
+import ./allocation { Allocation }
 import ./plugs { Plugs }
-import ./samples { drawn_plugs, plain_depot, plain_van, random_depot, solvable_depot }
+import ./rota { Rota }
+import ./samples {
+  drawn_plugs, ordinary_depot, plain_depot, plain_van, random_depot, solvable_depot,
+}
 
 fn site_draws(planned: Schedule) -> List<Int> { planned.steps.map(step => step.watts.sum()) }
 
@@ -134,4 +138,38 @@ test "no van is short of power that went to a reserve, or to a van that could ch
       }
     }
   }
+}
+
+fn cost_of(planned: Schedule, prices: [Int]) -> Int {
+  List.filled_by(prices.size, quarter => planned.steps[quarter].watts.sum() * prices[quarter]).sum()
+}
+
+// A dear evening, a cheap night and a dearer morning.
+const tariff = [
+  38_000, 38_000, 38_000, 24_000, 24_000, 24_000, 9_000, 9_000, 9_000, 9_000, 22_000, 22_000,
+]
+
+// Falling back to the plan without prices keeps every claim, so only a test can notice it.
+test "on an ordinary night, with batteries that slow down, the cheaper plan is the one that's used" {
+  set_time_limit(120s)
+  var rng = random.new(each(0..30))
+  depot = ordinary_depot(edit rng)
+  draft = draft_without_prices(depot)
+  baseline = carry_out(depot, draft)
+  planned = plan(depot, tariff)
+  expect planned == cheaper_plan(depot, tariff, draft, baseline)
+  expect cost_of(planned, tariff) < cost_of(baseline, tariff)
+}
+
+test "a search that charges nobody is put right, and the cheaper plan loses none of that" {
+  set_time_limit(120s)
+  var rng = random.new(each(0..30))
+  var depot = ordinary_depot(edit rng)
+  depot.attendant.max_changes = rng.below(3)
+  draft = Draft { rota: Rota.empty(depot), allocation: Allocation.new(depot) }
+  baseline = carry_out(depot, draft)
+  expect baseline.drawn.count(drawn => drawn > 0) == depot.chargers.size
+
+  cheaper = cheaper_plan(depot, tariff, draft, baseline)
+  for van, drawn in baseline.drawn { expect cheaper.drawn[van] >= drawn }
 }

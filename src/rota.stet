@@ -38,6 +38,24 @@ pub fn Rota.from_bookings(depot: Depot, take bookings: List<Booking>) -> Rota? {
   if is_rushed or rota.change_count() > depot.attendant.max_changes { none } else { rota }
 }
 
+// The rota that has just these plugs, which have to be workable.
+pub fn Rota.from_plugs(depot: Depot, plugs: Plugs) -> Rota {
+  var rota = Rota.empty(depot)
+  for start, holders in plugs.vans {
+    rota.changed_chargers[start] = plugs.changes(depot, start).map(change => change.charger)
+    for charger, holder in holders {
+      van = holder else continue
+      if start > 0 and plugs.vans[start - 1][charger] == van { continue }
+      length = plugs.vans[start..].find_where(later => later[charger] != van)
+        else (plugs.vans.size - start)
+      rota.bookings.push(Booking { van, charger, quarter: start })
+      rota.spans.push(Span { start, end: start + length })
+    }
+  }
+
+  rota
+}
+
 // Adds the latest booking so far, or else returns the position of a booking that has to be dropped.
 fn Rota.add(edit self, depot: Depot, booking: Booking) -> Int? {
   parked = depot.vans[booking.van].parked

@@ -39,4 +39,7 @@ test "any rota is workable, and counts the attendant's changes rightly" (seed: u
   expect plugs.are_workable(depot)
   expect rota.change_count()
     == List.filled_by(8, quarter => plugs.changes(depot, quarter).size).sum()
+
+  rebuilt = Rota.from_plugs(depot, plugs)
+  expect rebuilt.plugs(depot) == plugs and rebuilt.change_count() == rota.change_count()
 }

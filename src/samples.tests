@@ -90,6 +90,32 @@ pub fn random_depot(edit rng: random.Rng, vans: Size, chargers: Size, quarters: 
   }
 }
 
+// An ordinary night in miniature, of 12 quarters. Each van has to charge into the slow part of its
+// curve, and the site can't run its three chargers at once.
+pub fn ordinary_depot(edit rng: random.Rng) -> Depot {
+  vans = List.filled_by(4, _ => Van {
+    ..plain_van(rng.below(3), rng.between(10, 12), 0),
+    battery: Battery {
+      capacity_wh: 6_000,
+      start_wh: rng.between(2_000, 4_000),
+      slows_at_wh: 4_800,
+      max_watts: rng.between(3, 4) * 1_000,
+      watts_when_full: 400,
+      efficiency_percent: 90,
+    },
+    route_wh: rng.between(4_300, 5_500),
+    reserve_wh: 600,
+  })
+
+  plain_depot(
+    "...aaaaa....",
+    vans,
+    chargers: 3,
+    spare_watts: rng.between(6_500, 10_000),
+    max_changes: 2,
+  )
+}
+
 // A night of 14 hours, built around a hidden plan in which each charger serves three vans in turn.
 // The routes need `percent` of what that plan delivers, and the attendant has no change to spare.
 pub fn solvable_depot(edit rng: random.Rng, charger_count: Size, percent: Int) -> Depot {

@@ -6,6 +6,7 @@ import ./depot { Depot }
 import ./moves
 import ./opening
 import ./rota { Rota }
+import ./schedule { Schedule }
 
 const rounds_per_van = 2_000
 
@@ -63,6 +64,16 @@ pub fn fill_reserves(depot: Depot, take draft: Draft) -> Draft {
 pub fn cut_cost(depot: Depot, prices: [Int], take draft: Draft) -> Draft {
   aim = Aim { floors: draft.totals(), targets: depot.vans.map(van => van.goal_draw()), prices }
   improve(depot, aim, draft)
+}
+
+// Takes on a schedule's plugs and settings.
+pub fn Draft.adopt(edit self, depot: Depot, planned: Schedule) {
+  if planned.plugs != @rota.plugs(depot) { @rota = Rota.from_plugs(depot, planned.plugs) }
+  @allocation = Allocation.new(depot)
+  for van, ratings in @rota.ratings(depot) {
+    @allocation.replug(van, ratings)
+    @allocation.add(van, planned.steps.map(step => step.watts[van]))
+  }
 }
 
 fn Draft.totals(self) -> List<Int> { @allocation.loads.map(load => load.drawn) }
