@@ -10,6 +10,8 @@ import random
 import re
 import subprocess
 import sys
+import time
+from collections import namedtuple
 from fractions import Fraction
 
 START = 17 * 60
@@ -79,6 +81,16 @@ def in_force(entries, minute):
     return [entry for entry in entries if minute_of(entry["from"]) <= minute][-1]
 
 
+def cost_of(draws, prices):
+    by_minute = (watts * in_force(prices, minute)["per_kwh"] for minute, watts in enumerate(draws))
+    return sum(by_minute) / 60_000
+
+
+def with_defaults(model):
+    tenth = -(-model["max_watts"] // 10)
+    return {"slows_at_percent": 80, "watts_when_full": tenth, "efficiency_percent": 90, **model}
+
+
 def accepted_watts(model, kwh):
     percent = kwh * 100 / model["battery_kwh"]
     if percent <= model["slows_at_percent"] or model["slows_at_percent"] == 100:
@@ -87,10 +99,16 @@ def accepted_watts(model, kwh):
     return model["max_watts"] - along * (model["max_watts"] - model["watts_when_full"])
 
 
+# `short` holds the names of the short vans, and `draws` the chargers' watts in each minute.
+Outcome = namedtuple("Outcome", "short draws seconds")
+
+
 def audit(night):
+    began = time.monotonic()
     run = subprocess.run(
         [os.environ["PROGRAM"], "-"], input=json.dumps(night), capture_output=True, text=True
     )
+    seconds = time.monotonic() - began
     assert run.stdout, run.stderr
     summary, *tables = (
         [re.split(r"  +", line) for line in section.splitlines()[1:]]
@@ -98,7 +116,7 @@ def audit(night):
     )
     settings, drivers, swaps, departures = (table[1:] for table in tables)
     vans = {van["name"]: van for van in night["vans"]}
-    models = {model["name"]: model for model in night["models"]}
+    models = {model["name"]: with_defaults(model) for model in night["models"]}
     kwh = {
         name: Fraction(van["battery_percent"] * models[van["model"]]["battery_kwh"], 100)
         for name, van in vans.items()
@@ -108,7 +126,7 @@ def audit(night):
     attendant = night["attendant"]
     assert len(swaps) <= attendant["max_changes"]
 
-    peak = cost = 0
+    peak, draws = 0, [0] * 900
     for minute in range(900):
         now = clock(minute)
         for charger, van in plugged.items():
@@ -133,7 +151,6 @@ def audit(night):
                 plugged[charger] = van
 
         total = in_force(night["building"], minute)["watts"]
-        price = in_force(night["prices"], minute)["per_kwh"]
         for charger, start, end, watts, van in settings:
             watts = int(watts)
             if watts == 0 or not minute_of(start) <= minute < minute_of(end):
@@ -145,20 +162,27 @@ def audit(night):
             assert plugged[charger] == van and at_least < model["battery_kwh"]
             assert watts <= min(ratings[charger], accepted_watts(model, at_least))
             total += watts
-            cost += watts * price / 60_000
+            draws[minute] += watts
         assert total <= night["site_limit_watts"]
         peak = max(peak, total)
 
-    short = {name for name, van in vans.items() if kwh[name] < Fraction(van["route_km"], 4)}
+    short = {
+        name
+        for name, van in vans.items()
+        if kwh[name] * 1_000 < van["route_km"] * models[van["model"]]["wh_per_km"]
+    }
     assert [row[0] for row in departures] == list(vans)
     for name, _, _, charge, _, status in departures:
         assert 0 <= kwh[name] - Fraction(charge.split()[0]) < Fraction(1, 100)
         assert status.startswith("SHORT") == (name in short)
     assert run.returncode == (1 if short else 0)
     assert dict(summary)["Peak draw"].startswith(f"{peak} W")
-    assert abs(float(dict(summary)["Cost"]) - cost) < 0.0051
+    assert abs(float(dict(summary)["Cost"]) - cost_of(draws, night["prices"])) < 0.0051
+    assert dict(summary)["Vans ready"].startswith(f"{len(vans) - len(short)} of {len(vans)}")
+    return Outcome(short, draws, seconds)
 
 
-for seed, size in enumerate(sys.argv[1:] or 2 * list(range(1, 13)) + [40]):
-    print(f"night {seed}, with {size} vans", flush=True)
-    audit(make_night(random.Random(seed), int(size)))
+if __name__ == "__main__":
+    for seed, size in enumerate(sys.argv[1:] or 2 * list(range(1, 13)) + [40]):
+        print(f"night {seed}, with {size} vans", flush=True)
+        audit(make_night(random.Random(seed), int(size)))
