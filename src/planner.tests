@@ -173,3 +173,22 @@ test "a search that charges nobody is put right, and the cheaper plan loses none
   cheaper = cheaper_plan(depot, tariff, draft, baseline)
   for van, drawn in baseline.drawn { expect cheaper.drawn[van] >= drawn }
 }
+
+test "with a charger and power for each van, each gets all that it could use, whatever the prices" {
+  set_time_limit(120s)
+  var rng = random.new(each(0..40))
+  var depot = random_depot(edit rng, vans: 4, chargers: 4, quarters: 8)
+  depot.limit_watts = 100_000
+  for edit charger in depot.chargers { charger.max_watts = 4_000 }
+
+  planned = plan(depot, List.filled_by(8, _ => rng.between(-1_000, 90_000)))
+  for position, van in depot.vans {
+    var most = 0
+    for _ in van.chargeable.start..van.chargeable.end {
+      most += min(4_000, van.battery.curve().intake(most))
+    }
+
+    expect van.battery.charge_after(planned.drawn[position])
+      == van.route_wh.clamp(van.battery.start_wh, van.battery.charge_after(most))
+  }
+}

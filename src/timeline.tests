@@ -41,3 +41,22 @@ test "a start that comes twice is the first of the two" {
   expect night.bounds("02:00") == (90, 90)
   expect night.bounds("01:15") == (1_485, 1_485)
 }
+
+// The proofs take these readings as given.
+test "each minute's reading is the time that's printed for it, wherever the clocks change" {
+  (name, date) = each(
+    ("Europe/London", "2027-10-30"),
+    ("America/New_York", "2027-03-13"),
+    ("America/Santiago", "2027-04-03"),     // back at midnight
+    ("Australia/Lord_Howe", "2027-10-02"),  // forward by half an hour
+  )
+
+  local_zone = tzdata.load(name) else panic("that's a zone")
+  start = LocalTime.read("{date}T18:00") else panic("that's a time")
+  night = Timeline.new(local_zone, start) else panic("it exists")
+  expect Int(night.readings[1_000]) != 1_000
+  for minute in 0..1_500 by 7 {
+    shown = (18 * 60 + Int(night.readings[minute])) % (24 * 60)
+    expect night.label(minute).starts_with("{(shown / 60).zero_pad(2)}:{(shown % 60).zero_pad(2)}")
+  }
+}
