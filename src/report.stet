@@ -128,7 +128,6 @@ proof fn counts_no_van_twice(holders: [Size?], watts: [Watts]) {
   if holders[holders.size - 1] is some(van) and van < watts.size {
     others = watts.with_item_at(van, 0)
     counts_no_van_twice(rest, others)
-    sum_same(rest, holder => watts_of(holder, watts), holder => watts_of(holder, others))
   } else {
     counts_no_van_twice(rest, watts)
   }
