@@ -37,7 +37,16 @@ Use `-` to read standard input. The plan for that example includes:
     Birch  07:00       96%  65.70 kWh  58.90 kWh  ready
     ...
 
-The exit code is 0 if every van is ready, 1 if the plan leaves a van short, 2 if the input is refused, and 3 if the plan couldn't be written. Twenty vans take a second or two, and a thousand under half a minute.
+The exit code is 0 if every van is ready, 1 if the plan leaves a van short, 2 if the input is refused, and 3 if the plan couldn't be written.
+
+Planning takes far longer when the site's limit binds, so allow minutes for a large depot. slow/timings.py measured these nights, which have three models, routes of 40% to 88% of a battery and a 10% reserve. They're examples, and not limits: other such nights took 29 s for the 20 vans, and 146 s for the 1,000.
+
+| Vans | Chargers | With power to spare | Under a limit that binds |
+|-:|-:|-:|-:|
+| 7 | 4 | 1 s | 5 s at 15 kW |
+| 20 | 12 | 3 s | 45 s at 42 kW |
+| 50 | 33 | 13 s | 117 s at 81 kW |
+| 1,000 | 660 | 25 s | 248 s at 1,620 kW |
 
 ## The input
 
