@@ -15,12 +15,14 @@ SPEC.md leaves these open. Each says what the program does for now.
 3. A cheaper hour is never chosen if it would leave a van short for its route.
 4. A van charges only while it's at the depot and on a charger of its own, and no faster than that charger and its battery allow.
 5. The charge printed for a van is what the printed settings give it, and a van that will be short is always named.
+6. No van goes short if it would get more by spending its whole stay on a charger that's otherwise idle, with the power that's left.
 
 ## Other rules
 - A van charges only in quarter hours that it's at the depot for the whole of, but holds its plug through any that it's partly there for.
-- The building counts at its highest use within each quarter hour.
+- The building counts at its highest use within each quarter hour. The plan ends with the quarter hour in which the last van leaves, and later use isn't looked at.
+- A short van may be left unplugged beside a free charger, if there's no power to spare for it.
 - The attendant can make a change at any quarter hour that starts within a shift, so not at the shift's end.
-- When the clocks go back, a time that comes twice is read the safe way: vans return late and leave early, shifts are short and the building's higher use counts. A price begins at the first of the two. A time that's skipped means the moment of the jump, except that `start` is refused.
+- When the clocks go back, a time that comes twice is read the safe way: vans return late and leave early, shifts are short and the building's higher use counts. A price or the plan's `start` begins at the first of the two. A time that's skipped means the moment of the jump, except that `start` is refused.
 - Of quarter hours at the same price, earlier ones are preferred. A negative price doesn't buy more than is needed.
 - A van whose route is beyond its battery is charged toward full, and reported as short.
 - A van that covers its route but not its reserve is marked, and counts as ready.

@@ -71,16 +71,23 @@ A plug change is one line of the swap list: one charger's plug comes out of a va
 
 ## How sure you can be
 
-**Proved,** of the schedule for any night, once that's been put into quarter hours:
-- The building and the vans together never draw more than the site's limit.
-- A van draws power only while it's at the depot and plugged in, and no more than its charger and its battery's curve allow. The curve's shape is only tested.
-- Each van's total is the sum of its settings.
-- Prices take no charge from any van: each gets at least what it does in the program's own plan made without prices.
-- A van that leaves short, and not full, passed up nothing: in every quarter hour that it was plugged in, it drew all that it could or the site was at its limit.
+**Proved,** of any plan that's printed. The proofs run from the fields of the input to the numbers that go into the plan's tables. src/promises.stet states the main ones.
+- At every minute of the plan, the building and the chargers together keep the site's limit. Each quarter hour carries the building's highest use in it.
+- A van draws power only while it's plugged in, in quarter hours that it's at the depot for the whole of.
+- A van draws no more than its charger's rating, or than its battery takes by the end of the quarter hour, on the curve described above. Charges are in whole watt-hours, and the curve is read to within two.
+- The attendant counts as there for just the quarter hours that start within a shift.
+- The swap list has every plug change that the settings need and the drivers don't make, with the right vans, in order of time, and no other.
+- Each van's charge is what its settings add up to, less its losses. A van is marked and counted as `SHORT` just when that's below its route.
+- A van that leaves short, and not full, passed up no power while it was plugged in: in each whole quarter hour, it drew all that its charger and battery allow, or the site was at its limit.
+- Nor would it have got more by spending its stay on an idle charger, with the power that the other vans leave. A charger is idle if no other van that charges that night is on it during that stay. So somebody is charged, if any van that needs it can be. This doesn't cover a charger that's free for only part of the stay.
+- Prices take no charge from any van: each gets at least what it does in the program's own plan made without prices. That plan keeps all the rules above, but beyond them, how good it is is only tested.
 
-**Checked on every run,** before anything is printed: plugs change only when the driver or the attendant is there, the attendant's limits are kept, and no van is on two chargers.
+**Checked on every run,** before anything is printed: plugs change only when the driver or the attendant is there, both of the attendant's limits are kept, and a van on a charger is at the depot and on no other. The check is proved to accept just the plans that keep those rules. If it failed, the program would stop with no plan. That it doesn't fail is only tested.
 
 **Only tested:**
-- Reading the input and printing the plan. test/audit.py acts out printed plans minute by minute.
-- That no van is short of power that went to another's reserve, or to a van that could have charged at another time. That test uses batteries that don't slow down.
-- How good the plan is. It comes from a search, which matches trying every plan on small one-charger nights, and solves tight nights that are known to be solvable. It can miss the best plan, so `SHORT` means that it found no way, and not that there is none.
+- Parsing the JSON, accepting a valid night, matching names, and what the clock shows at each minute in a time zone.
+- Laying out the printed tables, the drivers' list, and the totals for energy, cost and peak draw. test/audit.py acts out printed plans minute by minute, on nights when the clocks don't change.
+- That planning ends, and doesn't crash.
+- That prices save money. If the cheaper plan gave any van less, the plan without prices would be printed, with no sign of it. Tests fail if that happens on their ordinary nights, with batteries that slow down.
+- That reserves are charged, and that no van is short of power that went to another's reserve, or to a van that could have charged at another time. That test uses batteries that don't slow down.
+- How good the plan is. It comes from a search, which matches trying every plan on small one-charger nights, does all that can be done on small nights with a charger and power for each van, and solves tight nights that are known to be solvable. It can miss the best plan, so `SHORT` means that it found no way, and not that there is none.
