@@ -1,7 +1,7 @@
 #!/usr/bin/env python3
 """Audits a depot so large that the search runs out of effort before it has tried every van.
 
-There's a fast charger and power for each, but the search alone leaves two unplugged and short.
+There are chargers and power to spare, but the search alone leaves two unplugged and short.
 """
 import random
 
