@@ -100,7 +100,8 @@ def accepted_watts(model, kwh):
 
 
 # `short` holds the names of the short vans, and `draws` the chargers' watts in each minute.
-Outcome = namedtuple("Outcome", "short draws seconds")
+# `settings`, `swaps` and `departures` are the rows of the printed tables.
+Outcome = namedtuple("Outcome", "short draws seconds settings swaps departures")
 
 
 def audit(night):
@@ -179,7 +180,7 @@ def audit(night):
     assert dict(summary)["Peak draw"].startswith(f"{peak} W")
     assert abs(float(dict(summary)["Cost"]) - cost_of(draws, night["prices"])) < 0.0051
     assert dict(summary)["Vans ready"].startswith(f"{len(vans) - len(short)} of {len(vans)}")
-    return Outcome(short, draws, seconds)
+    return Outcome(short, draws, seconds, settings, swaps, departures)
 
 
 if __name__ == "__main__":
