@@ -2,21 +2,21 @@
 import ./depot { Depot }
 import ./idle
 import ./schedule { Schedule, settle }
-import ./search { Draft }
+import ./search { Draft, full_effort }
 
 // `prices` has an item for each quarter, in any unit.
-pub fn plan(depot: Depot, prices: [Int]) -> Schedule {
+pub fn plan(depot: Depot, prices: [Int], max_effort: Int = full_effort) -> Schedule {
   require prices.size == depot.quarters.size
   claim is_sound(depot, result)
 
   // Looking at prices takes no charge from any van, so it can't be what leaves one short.
   claim every van in 0..depot.vans.size {
-    result.drawn[van] >= plan_without_prices(depot).drawn[van]
+    result.drawn[van] >= plan_without_prices(depot, max_effort).drawn[van]
   }
 
-  draft = draft_without_prices(depot)
+  draft = draft_without_prices(depot, max_effort)
   baseline = carry_out(depot, draft)
-  cheaper = cheaper_plan(depot, prices, draft, baseline)
+  cheaper = cheaper_plan(depot, prices, draft, baseline, max_effort)
   for van in 0..depot.vans.size {
     if cheaper.drawn[van] < baseline.drawn[van] { return baseline }
   }
@@ -26,17 +26,23 @@ pub fn plan(depot: Depot, prices: [Int]) -> Schedule {
 
 // `baseline` is what came of carrying out `draft`, and may give a van more. The search has to start
 // from that, or its plan would be thrown away for giving less.
-fn cheaper_plan(depot: Depot, prices: [Int], take draft: Draft, baseline: Schedule) -> Schedule {
+fn cheaper_plan(
+  depot: Depot,
+  prices: [Int],
+  take draft: Draft,
+  baseline: Schedule,
+  max_effort: Int,
+) -> Schedule {
   draft.adopt(depot, baseline)
-  carry_out(depot, search.cut_cost(depot, prices, draft))
+  carry_out(depot, search.cut_cost(depot, prices, draft, max_effort))
 }
 
-fn draft_without_prices(depot: Depot) -> Draft {
-  search.fill_reserves(depot, search.cover_routes(depot))
+fn draft_without_prices(depot: Depot, max_effort: Int) -> Draft {
+  search.fill_reserves(depot, search.cover_routes(depot, max_effort), max_effort)
 }
 
-spec fn plan_without_prices(depot: Depot) -> Schedule {
-  carry_out(depot, draft_without_prices(depot))
+spec fn plan_without_prices(depot: Depot, max_effort: Int) -> Schedule {
+  carry_out(depot, draft_without_prices(depot, max_effort))
 }
 
 pub spec fn is_sound(depot: Depot, planned: Schedule) -> Bool {

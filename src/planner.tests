@@ -1,5 +1,7 @@
+import graph
 import random
 import ./allocation { Allocation }
+import ./battery { Watts }
 import ./plugs { Plugs }
 import ./rota { Rota }
 import ./samples {
@@ -154,10 +156,10 @@ test "on an ordinary night, with batteries that slow down, the cheaper plan is t
   set_time_limit(120s)
   var rng = random.new(each(0..30))
   depot = ordinary_depot(edit rng)
-  draft = draft_without_prices(depot)
+  draft = draft_without_prices(depot, full_effort)
   baseline = carry_out(depot, draft)
   planned = plan(depot, tariff)
-  expect planned == cheaper_plan(depot, tariff, draft, baseline)
+  expect planned == cheaper_plan(depot, tariff, draft, baseline, full_effort)
   expect cost_of(planned, tariff) < cost_of(baseline, tariff)
 }
 
@@ -170,7 +172,7 @@ test "a search that charges nobody is put right, and the cheaper plan loses none
   baseline = carry_out(depot, draft)
   expect baseline.drawn.count(drawn => drawn > 0) == depot.chargers.size
 
-  cheaper = cheaper_plan(depot, tariff, draft, baseline)
+  cheaper = cheaper_plan(depot, tariff, draft, baseline, full_effort)
   for van, drawn in baseline.drawn { expect cheaper.drawn[van] >= drawn }
 }
 
@@ -191,4 +193,63 @@ test "with a charger and power for each van, each gets all that it could use, wh
     expect van.battery.charge_after(planned.drawn[position])
       == van.route_wh.clamp(van.battery.start_wh, van.battery.charge_after(most))
   }
+}
+
+// A small night whose search is cut short, as a large depot's is. Its batteries don't slow down.
+fn hurried_plan(seed: Int) -> (Depot, Schedule) {
+  var rng = random.new(seed)
+  var depot = random_depot(edit rng, vans: 8, chargers: rng.between(2, 8), quarters: 10)
+  depot.limit_watts += rng.below(8_000)
+  for edit van in depot.vans {
+    van.battery.slows_at_wh = van.battery.capacity_wh
+    van.reserve_wh = 1_000
+  }
+
+  prices = List.filled_by(10, _ => rng.below(90_000))
+  (depot, plan(depot, prices, max_effort: rng.below(40_000)))
+}
+
+// The most that any settings for these plugs could give the routes, by the library's flow.
+fn most_for_routes(depot: Depot, plugs: Plugs) -> Int {
+  // Each edge has its two ends and its capacity. The source is 0, and the sink is 1.
+  var edges = List<(Int, Int, Int)>()
+  first_van = 2 + depot.quarters.size
+  for position, van in depot.vans { edges.push((0, first_van + position, van.route_draw())) }
+  for quarter, holders in plugs.vans {
+    edges.push((2 + quarter, 1, depot.headroom(quarter)))
+    for charger, holder in holders {
+      van = holder else continue
+      if not depot.vans[van].chargeable.has(quarter) { continue }
+      most = min(depot.chargers[charger].max_watts, depot.vans[van].battery.max_watts)
+      edges.push((first_van + van, 2 + quarter, most))
+    }
+  }
+
+  ends = edges.map(edge => (edge.0, edge.1))
+  network =
+    graph.Network.from_edges(first_van + depot.vans.size, ends) else panic("the nodes exist")
+  network.max_flow(0, 1, edges.map(edge => u32(edge.2))).total
+}
+
+test "however soon the search stops, no price or reserve costs the routes any power" {
+  set_time_limit(120s)
+  (depot, planned) = hurried_plan(each(0..400))
+  given = List.filled_by(8, van => min(planned.drawn[van], depot.vans[van].route_draw()))
+  expect given.sum() == most_for_routes(depot, planned.plugs)
+}
+
+test "however soon the search stops, no reserve keeps a short van off a charger" {
+  set_time_limit(120s)
+  (depot, planned) = hurried_plan(each(0..400))
+  without_reserves = planned.steps.map(step => List.filled_by(8, van => {
+    Watts((depot.vans[van].route_draw() - step.drawn[van]).clamp(0, step.watts[van]))
+  }))
+
+  expect idle.find_offer(depot, settle(depot, planned.plugs, without_reserves)) is none
+}
+
+test "however soon the search stops, no van gets more than its route and reserve" {
+  set_time_limit(120s)
+  (depot, planned) = hurried_plan(each(0..400))
+  for position, van in depot.vans { expect planned.drawn[position] <= van.goal_draw() }
 }

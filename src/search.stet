@@ -18,7 +18,7 @@ const patience_per_van = 50
 
 // Ends a large depot's search in reasonable time. A round, or seeking a path, costs one for each
 // van and quarter.
-const max_effort = 20_000_000_000
+pub const full_effort = 20_000_000_000
 
 pub data Draft { rota: Rota, allocation: Allocation }
 
@@ -37,7 +37,7 @@ data Score {
 Score is Ordered
 
 // Gets as many vans ready for their routes as it can, without seeing any prices.
-pub fn cover_routes(depot: Depot) -> Draft {
+pub fn cover_routes(depot: Depot, max_effort: Int) -> Draft {
   aim = Aim {
     floors: List.filled(depot.vans.size, 0),
     targets: depot.vans.map(van => van.route_draw()),
@@ -50,20 +50,20 @@ pub fn cover_routes(depot: Depot) -> Draft {
   }
 
   for van, ratings in draft.rota.ratings(depot) { draft.allocation.replug(van, ratings) }
-  improve(depot, aim, draft)
+  improve(depot, aim, draft, max_effort)
 }
 
 // Adds what it can of the reserves, without seeing any prices or taking anything from any van.
-pub fn fill_reserves(depot: Depot, take draft: Draft) -> Draft {
+pub fn fill_reserves(depot: Depot, take draft: Draft, max_effort: Int) -> Draft {
   if depot.vans.all(van => van.reserve_wh == 0) { return draft }
-  cut_cost(depot, List.filled(depot.quarters.size, 0), draft)
+  cut_cost(depot, List.filled(depot.quarters.size, 0), draft, max_effort)
 }
 
 // Looks for a cheaper way to give every van at least what it has in `draft`. More charge toward a
 // route or a reserve outranks any saving.
-pub fn cut_cost(depot: Depot, prices: [Int], take draft: Draft) -> Draft {
+pub fn cut_cost(depot: Depot, prices: [Int], take draft: Draft, max_effort: Int) -> Draft {
   aim = Aim { floors: draft.totals(), targets: depot.vans.map(van => van.goal_draw()), prices }
-  improve(depot, aim, draft)
+  improve(depot, aim, draft, max_effort)
 }
 
 // Takes on a schedule's plugs and settings.
@@ -96,7 +96,7 @@ fn Draft.score(self, depot: Depot, aim: Aim) -> Score? {
   score
 }
 
-fn improve(depot: Depot, aim: Aim, take start: Draft) -> Draft {
+fn improve(depot: Depot, aim: Aim, take start: Draft, max_effort: Int) -> Draft {
   if depot.vans.is_empty() or depot.chargers.is_empty() { return start }
   start.top_up(depot, aim)
   var rng = random.new(1), effort = 0
