@@ -36,6 +36,13 @@ pub fn Allocation.add(edit self, van: Int, settings: [Watts]) {
   })
 }
 
+// Takes back all that the vans draw beyond their routes.
+pub fn Allocation.drop_reserves(edit self, depot: Depot) {
+  for position, van in depot.vans {
+    @change_load(position, load => load.cut_back(van.route_draw()))
+  }
+}
+
 fn Allocation.change_load(edit self, van: Int, change: fn(edit Load)) {
   edit load = @loads[van]
   for quarter, slot in load.slots { @spare[quarter] += slot.watts }

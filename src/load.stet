@@ -32,6 +32,17 @@ pub fn Load.shift(edit self, from: Int, to: Int, watts: Int) {
   @add(to, watts)
 }
 
+// Stops drawing once it has `total`.
+pub fn Load.cut_back(edit self, total: Int) {
+  var left = total
+  for edit slot in @slots {
+    slot.watts = min(slot.watts, left)
+    left -= slot.watts
+  }
+
+  @refresh()
+}
+
 fn Load.refresh(edit self) {
   var drawn = 0
   for quarter, rating in @ratings {

@@ -9,19 +9,46 @@ pub fn plan(depot: Depot, prices: [Int], max_effort: Int = full_effort) -> Sched
   require prices.size == depot.quarters.size
   claim is_sound(depot, result)
 
-  // Looking at prices takes no charge from any van, so it can't be what leaves one short.
-  claim every van in 0..depot.vans.size {
-    result.drawn[van] >= plan_without_prices(depot, max_effort).drawn[van]
-  }
+  // Looking at prices takes nothing from any route, so it can't be what leaves a van short.
+  claim serves_as_well(depot, result, plan_without_prices(depot, max_effort))
 
   draft = draft_without_prices(depot, max_effort)
   baseline = carry_out(depot, draft)
   cheaper = cheaper_plan(depot, prices, draft, baseline, max_effort)
-  for van in 0..depot.vans.size {
-    if cheaper.drawn[van] < baseline.drawn[van] { return baseline }
+  if loses_charge(depot, cheaper, baseline) { baseline } else { cheaper }
+}
+
+// No van gets less for its route, and none gets less of its reserve unless a short van gets more.
+spec fn serves_as_well(depot: Depot, planned: Schedule, baseline: Schedule) -> Bool {
+  is_for_a_route = any position, van in depot.vans {
+    baseline.drawn[position] < min(planned.drawn[position], van.route_draw())
   }
 
-  cheaper
+  every position, van in depot.vans {
+    planned.drawn[position] >= baseline.drawn[position]
+      or (planned.drawn[position] >= van.route_draw() and is_for_a_route)
+  }
+}
+
+fn loses_charge(depot: Depot, planned: Schedule, baseline: Schedule) -> Bool {
+  claim result != serves_as_well(depot, planned, baseline)
+
+  may_lose_reserve = helps_a_route(depot, planned.drawn, baseline.drawn)
+  for position, van in depot.vans {
+    had = baseline.drawn[position]
+    floor = if may_lose_reserve { min(had, van.route_draw()) } else { had }
+    if planned.drawn[position] < floor { return true }
+  }
+
+  false
+}
+
+fn helps_a_route(depot: Depot, drawn: [Int], before: [Int]) -> Bool {
+  for position, van in depot.vans {
+    if before[position] < van.route_draw() and drawn[position] > before[position] { return true }
+  }
+
+  false
 }
 
 // `baseline` is what came of carrying out `draft`, and may give a van more. The search has to start
@@ -34,11 +61,27 @@ fn cheaper_plan(
   max_effort: Int,
 ) -> Schedule {
   draft.adopt(depot, baseline)
-  carry_out(depot, search.cut_cost(depot, prices, draft, max_effort))
+  cheapest = search.cut_cost(depot, prices, draft, max_effort)
+  carry_out(depot, put_routes_first(depot, prices, cheapest))
 }
 
 fn draft_without_prices(depot: Depot, max_effort: Int) -> Draft {
-  search.fill_reserves(depot, search.cover_routes(depot, max_effort), max_effort)
+  draft = search.fill_reserves(depot, search.cover_routes(depot, max_effort), max_effort)
+  put_routes_first(depot, List.filled(depot.quarters.size, 0), draft)
+}
+
+// A search that runs out of effort can leave power or a charger with a reserve, where a short van
+// could use it.
+fn put_routes_first(depot: Depot, prices: [Int], take draft: Draft) -> Draft {
+  // This ends, since each turn gives one route more and no route less.
+  loop {
+    var bare = copy draft
+    bare.give_up_reserves(depot, prices)
+    for_routes = carry_out(depot, bare)
+    if not helps_a_route(depot, for_routes.drawn, draft.totals()) { return draft }
+    draft.adopt(depot, for_routes)
+    draft.restore_reserves(depot, prices)
+  }
 }
 
 spec fn plan_without_prices(depot: Depot, max_effort: Int) -> Schedule {

@@ -38,12 +38,7 @@ Score is Ordered
 
 // Gets as many vans ready for their routes as it can, without seeing any prices.
 pub fn cover_routes(depot: Depot, max_effort: Int) -> Draft {
-  aim = Aim {
-    floors: List.filled(depot.vans.size, 0),
-    targets: depot.vans.map(van => van.route_draw()),
-    prices: List.filled(depot.quarters.size, 0),
-  }
-
+  aim = route_aim(depot, List.filled(depot.quarters.size, 0))
   var draft = Draft {
     rota: opening.first_come_first_served(depot),
     allocation: Allocation.new(depot),
@@ -62,8 +57,30 @@ pub fn fill_reserves(depot: Depot, take draft: Draft, max_effort: Int) -> Draft 
 // Looks for a cheaper way to give every van at least what it has in `draft`. More charge toward a
 // route or a reserve outranks any saving.
 pub fn cut_cost(depot: Depot, prices: [Int], take draft: Draft, max_effort: Int) -> Draft {
-  aim = Aim { floors: draft.totals(), targets: depot.vans.map(van => van.goal_draw()), prices }
-  improve(depot, aim, draft, max_effort)
+  improve(depot, draft.reserve_aim(depot, prices), draft, max_effort)
+}
+
+fn route_aim(depot: Depot, prices: [Int]) -> Aim {
+  Aim {
+    floors: List.filled(depot.vans.size, 0),
+    targets: depot.vans.map(van => van.route_draw()),
+    prices,
+  }
+}
+
+fn Draft.reserve_aim(self, depot: Depot, prices: [Int]) -> Aim {
+  Aim { floors: @totals(), targets: depot.vans.map(van => van.goal_draw()), prices }
+}
+
+// Takes back every reserve, and gives the routes all that they can use of it on the same plugs.
+pub fn Draft.give_up_reserves(edit self, depot: Depot, prices: [Int]) {
+  @allocation.drop_reserves(depot)
+  @top_up(depot, route_aim(depot, prices))
+}
+
+// Gives the reserves the power that's left, on the same plugs.
+pub fn Draft.restore_reserves(edit self, depot: Depot, prices: [Int]) {
+  @top_up(depot, @reserve_aim(depot, prices))
 }
 
 // Takes on a schedule's plugs and settings.
@@ -76,7 +93,7 @@ pub fn Draft.adopt(edit self, depot: Depot, planned: Schedule) {
   }
 }
 
-fn Draft.totals(self) -> List<Int> { @allocation.loads.map(load => load.drawn) }
+pub fn Draft.totals(self) -> List<Int> { @allocation.loads.map(load => load.drawn) }
 
 // Returns none if a van is below its floor.
 fn Draft.score(self, depot: Depot, aim: Aim) -> Score? {
