@@ -25,6 +25,13 @@ test "a van gives up a cheap quarter to one that has no other" {
   expect allocation.settings() == [[0, 0], [0, 4_000], [4_000, 0]]
 }
 
+test "a van that has to be full also gives up a cheap quarter" {
+  var depot = plain_depot("..", [plain_van(0, 2, 50), plain_van(0, 1, 1)], spare_watts: 4_000)
+  depot.vans[0].battery.start_wh = 49_000
+  allocation = charged(depot, [[4_000, 4_000], [4_000, 0]], [4_000, 4_000], [1, 9])
+  expect allocation.settings() == [[0, 4_000], [4_000, 0]]
+}
+
 test "the slow end of a charge isn't given the cheap quarters" {
   van = slowing_van(18, 44_000)
   prices = List.filled(6, 30_000) + List.filled(4, 10_000) + List.filled(8, 31_000)
