@@ -93,6 +93,16 @@ pub fn Curve.intake(self, drawn: Int) -> Watts {
   min(slowed, min(@max_watts, left))
 }
 
+// The highest power that the battery takes for a quarter hour, by the end of which it has `drawn`.
+pub fn Curve.intake_ending_at(self, drawn: Int) -> Watts {
+  require 0 <= drawn <= @room
+  claim @allows(drawn - result, result) and not @allows(drawn - result - 1, result + 1)
+
+  left = @room - drawn
+  if left >= @slow_span { return @max_watts }
+  @watts_when_full + (@max_watts - @watts_when_full) * left / @slow_span
+}
+
 // The most that the battery can have drawn, and still take `watts` for a whole quarter hour.
 pub fn Curve.last_draw_taking(self, watts: Int) -> Int {
   require 0 < watts <= @max_watts

@@ -11,7 +11,8 @@ pub type Load {
 
 pub data Slot {
   watts: Watts = 0,
-  room: Int = 0,   // how many more watts the van could take here
+  room: Int = 0,  // how many more watts the van could take here
+  room_to_delay: Int = 0,  // the same, if it drew that much less earlier
   slack: Int = 0,  // how much more it could draw earlier, before the battery would refuse `watts`
 }
 
@@ -59,6 +60,9 @@ fn Load.refresh(edit self) {
     }
 
     drawn += slot.watts
+    if rating > 0 {
+      slot.room_to_delay = min(rating, @curve.intake_ending_at(drawn)) - slot.watts
+    }
   }
 
   @drawn = drawn
@@ -112,7 +116,7 @@ pub fn Load.each_opening(self, prices: [Int], visit: fn(Int, Margin)) {
 pub fn Load.each_shift(self, from: Int, visit: fn(Int, Int)) {
   var most: Int = @slots[from].watts
   for to in from + 1..@slots.size {
-    if @slots[to].room > 0 { visit(to, min(most, @slots[to].room)) }
+    if @slots[to].room_to_delay > 0 { visit(to, min(most, @slots[to].room_to_delay)) }
   }
 
   for to in reverse 0..from {

@@ -195,13 +195,13 @@ test "with a charger and power for each van, each gets all that it could use, wh
   }
 }
 
-// A small night whose search is cut short, as a large depot's is. Its batteries don't slow down.
-fn hurried_plan(seed: Int) -> (Depot, Schedule) {
+// A small night whose search is cut short, as a large depot's is.
+fn hurried_plan(seed: Int, may_slow: Bool = false) -> (Depot, Schedule) {
   var rng = random.new(seed)
   var depot = random_depot(edit rng, vans: 8, chargers: rng.between(2, 8), quarters: 10)
   depot.limit_watts += rng.below(8_000)
   for edit van in depot.vans {
-    van.battery.slows_at_wh = van.battery.capacity_wh
+    if not may_slow { van.battery.slows_at_wh = van.battery.capacity_wh }
     van.reserve_wh = 1_000
   }
 
@@ -252,4 +252,36 @@ test "however soon the search stops, no van gets more than its route and reserve
   set_time_limit(120s)
   (depot, planned) = hurried_plan(each(0..400))
   for position, van in depot.vans { expect planned.drawn[position] <= van.goal_draw() }
+}
+
+// What a van could draw on its plugs, from the power that the others leave and `extra` in
+// `changed`.
+fn most_alone(depot: Depot, planned: Schedule, van: Size, changed: Int, extra: Int) -> Int {
+  var drawn = 0
+  for quarter, step in planned.steps {
+    charger = planned.plugs.vans[quarter].find(van) else continue
+    if not depot.vans[van].chargeable.has(quarter) { continue }
+    left = depot.headroom(quarter) - step.watts.sum() + step.watts[van]
+    supply =
+      min(depot.chargers[charger].max_watts, if quarter == changed { left + extra } else { left })
+    drawn += min(supply, depot.vans[van].battery.curve().intake(drawn))
+  }
+
+  drawn
+}
+
+test "however soon the search stops, a slowing battery keeps no quarter that it could do without" {
+  set_time_limit(120s)
+  (depot, planned) = hurried_plan(each(0..400), may_slow: true)
+  for short, van in depot.vans {
+    if not van.needs_more(planned.drawn[short]) { continue }
+    for quarter, step in planned.steps {
+      if most_alone(depot, planned, short, quarter, 100) == planned.drawn[short] { continue }
+      for rival, watts in step.watts {
+        if rival == short or watts < 100 { continue }
+        needed = min(planned.drawn[rival], depot.vans[rival].route_draw())
+        expect most_alone(depot, planned, rival, quarter, -100) < needed
+      }
+    }
+  }
 }
