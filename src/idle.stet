@@ -5,8 +5,8 @@ import ./depot { Depot }
 import ./plugs { Plugs }
 import ./schedule { Schedule }
 
-// A van that leaves short, and not full, would have got no more from a charger that's idle for its
-// whole stay, on the power that the other vans leave.
+// A van that leaves short, and not full, would have got no more by taking an idle charger at its
+// first chance, on the power that the other vans leave.
 pub spec fn wastes_no_charger(depot: Depot, planned: Schedule) -> Bool {
   every van in 0..depot.vans.size {
     if depot.vans[van].needs_more(planned.drawn[van]) { misses_no_charger(depot, planned, van) }
@@ -15,8 +15,47 @@ pub spec fn wastes_no_charger(depot: Depot, planned: Schedule) -> Bool {
 
 spec fn misses_no_charger(depot: Depot, planned: Schedule, van: Size) -> Bool {
   every charger in 0..depot.chargers.size {
-    if stands_idle(depot, planned, van, charger) {
-      planned.drawn[van] >= draw_alone(depot, planned, van, charger, depot.quarters.size)
+    every start in 0..depot.quarters.size {
+      if is_first_chance(depot, planned, van, charger, start) {
+        planned.drawn[van] >= draw_alone(depot, planned, van, charger, start, depot.quarters.size)
+      }
+    }
+  }
+}
+
+spec fn is_first_chance(
+  depot: Depot,
+  planned: Schedule,
+  van: Size,
+  charger: Size,
+  start: Size,
+) -> Bool {
+  is_chance(depot, planned, van, charger, start)
+    and every earlier in 0..start { not is_chance(depot, planned, van, charger, earlier) }
+}
+
+// The driver or the attendant could give the van this charger from `start` until it leaves.
+spec fn is_chance(depot: Depot, planned: Schedule, van: Size, charger: Size, start: Size) -> Bool {
+  parked = depot.vans[van].parked
+  is_for_driver = start == parked.start and stands_idle(depot, planned, van, charger)
+  is_for_attendant = parked.start <= start < parked.end
+    and planned.plugs.leave_time_at(depot, start)
+    and has_finished(depot, planned, van, charger, start)
+  is_for_driver or is_for_attendant
+}
+
+// Any other van that's on the charger from `start` until this one leaves has all its charge by
+// then.
+spec fn has_finished(
+  depot: Depot,
+  planned: Schedule,
+  van: Size,
+  charger: Size,
+  start: Size,
+) -> Bool {
+  every quarter in start..depot.vans[van].parked.end {
+    if planned.plugs.holder(quarter, charger) is some(other) {
+      other == van or planned.drawn.get(other) == planned.steps[start].drawn.get(other)
     }
   }
 }
@@ -30,14 +69,21 @@ spec fn stands_idle(depot: Depot, planned: Schedule, van: Size, charger: Size) -
   }
 }
 
-// What the van would draw before the quarter `end`, if it had this charger from its return.
-spec fn draw_alone(depot: Depot, planned: Schedule, van: Size, charger: Size, end: Size) -> Int {
+// What the van would draw before the quarter `end`, if it had this charger from `start`.
+spec fn draw_alone(
+  depot: Depot,
+  planned: Schedule,
+  van: Size,
+  charger: Size,
+  start: Size,
+  end: Size,
+) -> Int {
   claim 0 <= result <= max_draw
 
   if end == 0 { return 0 }
-  before = draw_alone(depot, planned, van, charger, end - 1)
+  before = draw_alone(depot, planned, van, charger, start, end - 1)
   own = depot.vans.get(van) else return before
-  if not own.chargeable.has(end - 1) { return before }
+  if end <= start or not own.chargeable.has(end - 1) { return before }
   rating = depot.chargers.get(charger)?.max_watts else 0
   before
     + min(min(rating, power_left(depot, planned, van, end - 1)), own.battery.curve().intake(before))
@@ -106,12 +152,12 @@ fn watts_alone(
     spare[quarter] + step.site_watts(depot, quarter) == depot.limit_watts
   }
 
-  claim result.sum() == draw_alone(depot, planned, van, charger, depot.quarters.size)
+  claim result.sum() == draw_alone(depot, planned, van, charger, 0, depot.quarters.size)
 
   curve = depot.vans[van].battery.curve()
   var watts = List<Watts>(), drawn = 0
   for quarter, step in planned.steps {
-    invariant drawn == watts.sum() and drawn == draw_alone(depot, planned, van, charger, quarter)
+    invariant drawn == watts.sum() and drawn == draw_alone(depot, planned, van, charger, 0, quarter)
 
     supply = min(depot.chargers[charger].max_watts, spare[quarter] + step.watts[van])
     given = if depot.vans[van].chargeable.has(quarter) {
@@ -170,6 +216,7 @@ pub proof fn somebody_is_charged(
   require van < depot.vans.size, charger < depot.chargers.size, quarter < depot.quarters.size
   require depot.vans[van].needs_more(0), depot.vans[van].battery.curve().intake(0) > 0
   require depot.vans[van].chargeable.has(quarter), depot.chargers[charger].max_watts > 0
+  require 0 <= depot.vans[van].parked.start <= quarter
   require depot.quarters[quarter].building_watts < depot.limit_watts
   claim any drawn in planned.drawn { drawn > 0 }
 
@@ -180,9 +227,11 @@ pub proof fn somebody_is_charged(
   }
 
   prove planned.steps[quarter].watts.sum() == 0
+  start = depot.vans[van].parked.start
   prove stands_idle(depot, planned, van, charger)
-  prove draw_alone(depot, planned, van, charger, quarter + 1) > 0
+  prove is_first_chance(depot, planned, van, charger, start)
+  prove draw_alone(depot, planned, van, charger, start, quarter + 1) > 0
   prove every end in quarter + 1..=depot.quarters.size {
-    draw_alone(depot, planned, van, charger, end) > 0
+    draw_alone(depot, planned, van, charger, start, end) > 0
   }
 }

@@ -63,6 +63,13 @@ spec fn Plugs.workload_before(self, depot: Depot, end: Int) -> Int {
   range_list(0, end).sum(quarter => @workload(depot, quarter))
 }
 
+// The attendant is there as this quarter starts, and could make one more change.
+pub spec fn Plugs.leave_time_at(self, depot: Depot, quarter: Int) -> Bool {
+  depot.quarters.get(quarter)?.is_attended == true
+    and @workload(depot, quarter) < depot.attendant.max_changes_per_quarter
+    and @workload_before(depot, depot.quarters.size) < depot.attendant.max_changes
+}
+
 pub fn Plugs.changes(self, depot: Depot, quarter: Int) -> List<Change> {
   claim result.size == @workload(depot, quarter)
   claim every change in result { @is_needed(depot, quarter, change) }
