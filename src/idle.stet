@@ -95,23 +95,33 @@ spec fn power_left(depot: Depot, planned: Schedule, van: Size, quarter: Size) ->
   max(depot.limit_watts - (depot.quarters.get(quarter)?.building_watts else 0) - others, 0)
 }
 
-// A charger for a van to have for its whole stay, with the most that it could draw in each quarter.
-pub data Offer { van: Size, charger: Size, watts: List<Watts> }
+// A charger for a van to have from `start` until it leaves, with the most that it could draw in
+// each quarter.
+pub data Offer { van: Size, charger: Size, start: Size, watts: List<Watts> }
 
+// The vans that lack the least come first, since they're the likeliest to be made ready.
 pub fn find_offer(depot: Depot, planned: Schedule) -> Offer? {
   proved require planned.is_safe(depot) and planned.adds_up(depot)
   claim if result is none { wastes_no_charger(depot, planned) }
 
-  for van in 0..depot.vans.size {
+  has_time = planned.plugs.spare_times(depot)
+  vans = List.filled_by(depot.vans.size, van => van)
+  for van in vans.sorted_by(van => depot.vans[van].route_draw() - planned.drawn[van]) {
     if not depot.vans[van].needs_more(planned.drawn[van]) { continue }
-    if offer_for(depot, planned, van) is some(offer) { return offer }
+    if offer_for(depot, planned, has_time, van) is some(offer) { return offer }
   }
 
   none
 }
 
-fn offer_for(depot: Depot, planned: Schedule, van: Size) -> Offer? {
+spec fn are_spare_times(depot: Depot, planned: Schedule, has_time: [Bool]) -> Bool {
+  has_time.size == depot.quarters.size
+    and every quarter, each in has_time { each == planned.plugs.leave_time_at(depot, quarter) }
+}
+
+fn offer_for(depot: Depot, planned: Schedule, has_time: [Bool], van: Size) -> Offer? {
   proved require planned.is_safe(depot) and planned.adds_up(depot) and van < depot.vans.size
+  proved require are_spare_times(depot, planned, has_time)
   claim (result is none) == misses_no_charger(depot, planned, van)
 
   spare = List.filled_by(
@@ -119,12 +129,49 @@ fn offer_for(depot: Depot, planned: Schedule, van: Size) -> Offer? {
     quarter => depot.headroom(quarter) - planned.steps[quarter].watts.sum(),
   )
   for charger in 0..depot.chargers.size {
-    if not is_idle(depot, planned, van, charger) { continue }
-    watts = watts_alone(depot, planned, spare, van, charger)
-    if watts.sum() > planned.drawn[van] { return Offer { van, charger, watts } }
+    start = first_chance(depot, planned, has_time, van, charger) else continue
+    watts = watts_alone(depot, planned, spare, van, charger, start)
+    if watts.sum() > planned.drawn[van] { return Offer { van, charger, start, watts } }
   }
 
   none
+}
+
+fn first_chance(
+  depot: Depot,
+  planned: Schedule,
+  has_time: [Bool],
+  van: Size,
+  charger: Size,
+) -> Size? {
+  proved require planned.is_safe(depot) and van < depot.vans.size
+  proved require are_spare_times(depot, planned, has_time)
+  claim if result is some(start) { start < depot.quarters.size }
+  claim every start in 0..depot.quarters.size {
+    (result == start) == is_first_chance(depot, planned, van, charger, start)
+  }
+
+  parked = depot.vans[van].parked
+  for start in 0..depot.quarters.size {
+    if start == parked.start and is_idle(depot, planned, van, charger) { return start }
+    if parked.has(start) and has_time[start] and is_done(depot, planned, van, charger, start) {
+      return start
+    }
+  }
+
+  none
+}
+
+fn is_done(depot: Depot, planned: Schedule, van: Size, charger: Size, start: Size) -> Bool {
+  proved require start < planned.steps.size
+  claim result == has_finished(depot, planned, van, charger, start)
+
+  for quarter in start..depot.vans[van].parked.end {
+    other = planned.plugs.vans[quarter][charger] else continue
+    if other != van and planned.drawn[other] != planned.steps[start].drawn[other] { return false }
+  }
+
+  true
 }
 
 fn is_idle(depot: Depot, planned: Schedule, van: Size, charger: Size) -> Bool {
@@ -146,21 +193,23 @@ fn watts_alone(
   spare: [Int],
   van: Size,
   charger: Size,
+  start: Size,
 ) -> List<Watts> {
   proved require planned.is_safe(depot) and spare.size == planned.steps.size
   proved require every quarter, step in planned.steps {
     spare[quarter] + step.site_watts(depot, quarter) == depot.limit_watts
   }
 
-  claim result.sum() == draw_alone(depot, planned, van, charger, 0, depot.quarters.size)
+  claim result.sum() == draw_alone(depot, planned, van, charger, start, depot.quarters.size)
 
   curve = depot.vans[van].battery.curve()
   var watts = List<Watts>(), drawn = 0
   for quarter, step in planned.steps {
-    invariant drawn == watts.sum() and drawn == draw_alone(depot, planned, van, charger, 0, quarter)
+    invariant drawn == watts.sum()
+      and drawn == draw_alone(depot, planned, van, charger, start, quarter)
 
     supply = min(depot.chargers[charger].max_watts, spare[quarter] + step.watts[van])
-    given = if depot.vans[van].chargeable.has(quarter) {
+    given = if quarter >= start and depot.vans[van].chargeable.has(quarter) {
       min(supply, curve.intake(drawn))
     } else {
       0
@@ -173,20 +222,20 @@ fn watts_alone(
   watts
 }
 
-// The van leaves any other charger, and the idle vans that it displaces are never plugged in. Its
-// driver does the rest, so this gives the attendant no more to do.
+// The van leaves any other charger. Those that it displaces are never plugged in if they draw
+// nothing, and otherwise lose just this charger. So the only new change is this one, at `start`.
 pub fn Offer.plugs(self, depot: Depot, planned: Schedule) -> Plugs {
-  parked = depot.vans[@van].parked
-  var moved = Set.of(planned.plugs.vans[parked.start..parked.end].filter_map(row => row[@charger]))
-  moved.add(@van)
-
+  end = depot.vans[@van].parked.end
+  displaced = Set.of(planned.plugs.vans[@start..end].filter_map(row => row[@charger]))
   var plugs = planned.plugs
   for quarter, edit holders in plugs.vans {
-    for edit holder in holders {
-      if holder is some(van) and moved.has(van) { holder = none }
+    for charger, edit holder in holders {
+      van = holder else continue
+      is_unused = planned.drawn[van] == 0 or (charger == @charger and quarter >= @start)
+      if van == @van or (is_unused and displaced.has(van)) { holder = none }
     }
 
-    if parked.has(quarter) { holders[@charger] = @van }
+    if @start <= quarter < end { holders[@charger] = @van }
   }
 
   plugs

@@ -30,6 +30,17 @@ test "a van that draws nothing makes way, but one that charges doesn't" {
   expect offered_plugs(depot, "0000") is none
 }
 
+test "a van that has finished makes way, if the attendant is there and has a change left" {
+  vans: List<Van> = [plain_van(0, 4, 1), plain_van(0, 3, 1)]
+  (shifts, max_changes, expected) =
+    each(("aaaa", 1, "011."), ("a.aa", 1, "001."), ("a..a", 1, "0000"), ("aaaa", 0, "0000"))
+
+  depot = plain_depot(shifts, vans, max_changes: max_changes)
+  planned = settle(depot, drawn_plugs("0000"), [[4_000, 0], [0, 0], [0, 0], [0, 0]])
+  plugs = find_offer(depot, planned)?.plugs(depot, planned) else planned.plugs
+  expect plugs == drawn_plugs(expected)
+}
+
 test "a short van moves to a faster charger, if there's power for it" {
   var depot = plain_depot("..", [plain_van(0, 2, 2)], chargers: 2)
   depot.chargers[0].max_watts = 2_000
@@ -39,8 +50,8 @@ test "a short van moves to a faster charger, if there's power for it" {
   expect offered_plugs(depot, "00 ..") is none
 }
 
-test "an offer gives its van more, takes from no other, and adds no work" {
-  var rng = random.new(each(0..300))
+test "an offer gives its van more, takes from no other, and adds at most its own change" {
+  var rng = random.new(each(0..1_000))
   depot = random_depot(edit rng, vans: 4, chargers: 3, quarters: 8)
   bookings = List.filled_by(rng.below(7), _ => Booking {
     van: rng.below(4),
@@ -52,7 +63,8 @@ test "an offer gives its van more, takes from no other, and adds no work" {
   offer = find_offer(depot, before) else return
   after = settle(depot, offer.plugs(depot, before), offer.settings(depot, before))
   expect after.plugs.are_workable(depot)
-  expect after.plugs.swaps(depot).size <= before.plugs.swaps(depot).size
+  added = after.plugs.swaps(depot).size - before.plugs.swaps(depot).size
+  expect added <= if is_idle(depot, before, offer.van, offer.charger) { 0 } else { 1 }
   expect after.drawn[offer.van] > before.drawn[offer.van]
   for van, drawn in before.drawn { expect after.drawn[van] >= drawn }
 }

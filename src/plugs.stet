@@ -108,6 +108,19 @@ pub fn Plugs.swaps(self, depot: Depot) -> List<Swap> {
   swaps
 }
 
+// For each quarter, whether the attendant could make one more change as it starts.
+pub fn Plugs.spare_times(self, depot: Depot) -> List<Bool> {
+  claim result.size == depot.quarters.size
+  claim every quarter, has_time in result { has_time == @leave_time_at(depot, quarter) }
+
+  has_change_left = @swaps(depot).size < depot.attendant.max_changes
+  List.filled_by(depot.quarters.size, quarter => {
+    has_change_left
+      and depot.quarters[quarter].is_attended
+      and @changes(depot, quarter).size < depot.attendant.max_changes_per_quarter
+  })
+}
+
 // Whether every van on a charger is at the depot and on no other, and the attendant is there for
 // every change and has agreed to that many.
 pub fn Plugs.are_workable(self, depot: Depot) -> Bool {
