@@ -15,7 +15,8 @@ pub fn plan(depot: Depot, prices: [Int], max_effort: Int = full_effort) -> Sched
   draft = draft_without_prices(depot, max_effort)
   baseline = carry_out(depot, draft)
   cheaper = cheaper_plan(depot, prices, draft, baseline, max_effort)
-  if loses_charge(depot, cheaper, baseline) { baseline } else { cheaper }
+  if loses_charge(depot, cheaper, baseline) { panic("the cheaper plan takes charge from a van") }
+  cheaper
 }
 
 // No van gets less for its route, and none gets less of its reserve unless a short van gets more.
@@ -31,6 +32,7 @@ spec fn serves_as_well(depot: Depot, planned: Schedule, baseline: Schedule) -> B
 }
 
 fn loses_charge(depot: Depot, planned: Schedule, baseline: Schedule) -> Bool {
+  require planned.drawn.size == depot.vans.size, baseline.drawn.size == depot.vans.size
   claim result != serves_as_well(depot, planned, baseline)
 
   may_lose_reserve = helps_a_route(depot, planned.drawn, baseline.drawn)
@@ -52,7 +54,7 @@ fn helps_a_route(depot: Depot, drawn: [Int], before: [Int]) -> Bool {
 }
 
 // `baseline` is what came of carrying out `draft`, and may give a van more. The search has to start
-// from that, or its plan would be thrown away for giving less.
+// from that, or its plan could give less.
 fn cheaper_plan(
   depot: Depot,
   prices: [Int],

@@ -151,7 +151,7 @@ const tariff = [
   38_000, 38_000, 38_000, 24_000, 24_000, 24_000, 9_000, 9_000, 9_000, 9_000, 22_000, 22_000,
 ]
 
-// Falling back to the plan without prices keeps every claim, so only a test can notice it.
+// Returning the plan without prices would keep every claim, so only a test can notice it.
 test "on an ordinary night, with batteries that slow down, the cheaper plan is the one that's used" {
   set_time_limit(120s)
   var rng = random.new(each(0..30))

@@ -1,8 +1,8 @@
 #!/usr/bin/env python3
 """Checks that prices save money on ordinary nights, and leave no van short.
 
-Each night is also planned with free electricity. If the program fell back to its plan without
-prices, the two plans would cost about the same at the real prices.
+Each night is also planned with free electricity. If the program ignored the prices, the two
+plans would cost about the same at the real prices.
 """
 from audit import audit, cost_of
 from nights import ordinary_night
