@@ -69,6 +69,18 @@ test "a van that only misses its reserve isn't short" with scenarios {
   })
 }
 
+test "when the clocks go back, no driver is sent to a charger that's still taken" with scenarios {
+  // Elm returns at 01:10, and Ash leaves at 01:40. Both times come twice.
+  overlapping = small_night
+    .replace("01-08", "10-30")
+    .replace(`"max_changes": 2`, `"max_changes": 0`)
+    .replace("00:00", "01:10")
+    .replace("01:30", "04:00")
+  with_tool(() => {
+    expect run_command("-", input: overlapping).stdout.contains("1 of 2, with 1 SHORT\n")
+  })
+}
+
 test "a night with no vans needs nothing" with scenarios {
   with_tool(() => {
     empty = run_command("-", input: small_night.cut_text(`"vans"`).0 + `"vans": []}`)
