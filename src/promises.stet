@@ -62,6 +62,16 @@ pub proof fn van_is_there(given: Form, night: Night, planned: Schedule, minute: 
   prove line.is_before(line.ending(given.vans[van].leaves), 15 * quarter + 14)
 }
 
+// While the clock is between a van's return and its departure, the plan never takes it to be away,
+// and its plug to be free. That goes for both showings of a time that comes twice.
+pub proof fn van_is_not_taken_for_away(given: Form, night: Night, minute: Size, van: Size) {
+  require night.is_true_to(given), minute < night.timeline.readings.size, van < given.vans.size
+  require night.timeline.beginning(given.vans[van].returns)
+    <= night.timeline.readings[minute]
+    < night.timeline.ending(given.vans[van].leaves)
+  claim night.depot.vans[van].parked.start <= minute / 15 < night.depot.vans[van].parked.end
+}
+
 // A van that draws power is on a charger that can supply it, and its battery can take it.
 pub proof fn van_can_take_it(
   depot: Depot,
