@@ -13,9 +13,12 @@ pub data Van {
   battery: Battery,
   route_wh: Int,
   reserve_wh: Int = 0,  // wanted on top of the route, but never at the cost of any van's route
-  parked: Span,  // the quarters that it spends any part of at the depot, and can hold a plug in
-  chargeable: Span,  // the quarters that it spends all of there
+  parked: Span,  // the quarters that it may spend any part of at the depot, and can hold a plug in
+  chargeable: Span,  // the quarters that it surely spends all of there
 }
+
+// The van may or may not be back as this quarter starts, because its time of return comes twice.
+pub fn Van.is_awaited(self, quarter: Int) -> Bool { @parked.start < quarter < @chargeable.start }
 
 pub fn Van.is_short(self, drawn: Int) -> Bool { @battery.charge_after(drawn) < @route_wh }
 

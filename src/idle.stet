@@ -39,6 +39,7 @@ spec fn is_chance(depot: Depot, planned: Schedule, van: Size, charger: Size, sta
   parked = depot.vans[van].parked
   is_for_driver = start == parked.start and stands_idle(depot, planned, van, charger)
   is_for_attendant = parked.start <= start < parked.end
+    and not depot.vans[van].is_awaited(start)
     and planned.plugs.leave_time_at(depot, start)
     and has_finished(depot, planned, van, charger, start)
   is_for_driver or is_for_attendant
@@ -154,9 +155,8 @@ fn first_chance(
   parked = depot.vans[van].parked
   for start in 0..depot.quarters.size {
     if start == parked.start and is_idle(depot, planned, van, charger) { return start }
-    if parked.has(start) and has_time[start] and is_done(depot, planned, van, charger, start) {
-      return start
-    }
+    if not parked.has(start) or depot.vans[van].is_awaited(start) { continue }
+    if has_time[start] and is_done(depot, planned, van, charger, start) { return start }
   }
 
   none

@@ -1,7 +1,7 @@
 import random
 import ./depot { Van }
 import ./rota { Booking, Rota }
-import ./samples { drawn_plugs, plain_depot, plain_van, random_depot }
+import ./samples { blur_return, drawn_plugs, plain_depot, plain_van, random_depot }
 import ./schedule { settle }
 
 // Each van that's plugged in and short draws all that it can.
@@ -52,7 +52,8 @@ test "a short van moves to a faster charger, if there's power for it" {
 
 test "an offer gives its van more, takes from no other, and adds at most its own change" {
   var rng = random.new(each(0..1_000))
-  depot = random_depot(edit rng, vans: 4, chargers: 3, quarters: 8)
+  var depot = random_depot(edit rng, vans: 4, chargers: 3, quarters: 8)
+  blur_return(edit depot.vans[0], rng.below(3))
   bookings = List.filled_by(rng.below(7), _ => Booking {
     van: rng.below(4),
     charger: rng.below(3),

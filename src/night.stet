@@ -16,7 +16,7 @@ pub data Night {
   depot: Depot,
   timeline: Timeline,
   prices: List<Price>,    // for each quarter
-  visits: List<Minutes>,  // for each van, its time at the depot
+  visits: List<Minutes>,  // for each van, when it's surely at the depot
 }
 
 pub data Refusal { message: Text }
@@ -65,7 +65,9 @@ pub fn Night.from_form(given: Form) -> Night {
   check_names("vans", given.vans.map(van => van.name))
 
   visits = read_visits(given, line)
-  quarter_count = quarters_to_cover(visits)
+  longest_visits = given.vans.map(van => longest_visit(line, van))
+  prove every position, visit in visits { visit.end <= longest_visits[position].end }
+  quarter_count = quarters_to_cover(longest_visits)
   Night {
     depot: Depot {
       limit_watts: given.site_limit_watts,
@@ -114,6 +116,16 @@ fn read_visits(given: Form, line: Timeline) -> List<Minutes> {
   visits
 }
 
+// A van may hold its plug for longer than it can be counted on to charge, if a time comes twice.
+fn longest_visit(line: Timeline, van: form.Van) -> Minutes {
+  claim not line.is_before(line.ending(van.leaves), result.end) or result.end == line.readings.size
+
+  Minutes {
+    start: line.earliest(line.beginning(van.returns)),
+    end: line.latest(line.ending(van.leaves)),
+  }
+}
+
 fn quarters_to_cover(visits: [Minutes]) -> Int {
   claim every visit in visits { visit.end <= first_minute(result) }
   claim result == 0 or any visit in visits { visit.end > first_minute(result - 1) }
@@ -159,7 +171,7 @@ fn read_van(given: Form, line: Timeline, position: Int, visit: Minutes) -> Van {
     },
     route_wh: (van.route_km.units * model.wh_per_km).ceil_div(1_000),
     reserve_wh: (capacity_wh * given.reserve_percent.units).ceil_div(10_000),
-    parked: visit.touched_quarters(),
+    parked: longest_visit(line, van).touched_quarters(),
     chargeable: visit.whole_quarters(),
   }
 }

@@ -31,6 +31,8 @@ test "a time that comes twice is read the safe way" {
     .replace("00:45", "01:30")
   depot = Night.read(text).depot
   expect depot.vans.map(van => van.parked)
+    == [Span { start: 6, end: 14 }, Span { start: 2, end: 12 }]
+  expect depot.vans.map(van => van.chargeable)
     == [Span { start: 10, end: 14 }, Span { start: 2, end: 8 }]
   expect depot.quarters.count(quarter => quarter.building_watts == 5_000) == 11
   expect depot.quarters.count(quarter => quarter.is_attended) == 5

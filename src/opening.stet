@@ -23,7 +23,7 @@ pub fn first_come_first_served(depot: Depot) -> Rota {
 fn first_chance(depot: Depot, booked: Rota, van: Van, free_from: Int) -> Int? {
   if free_from == 0 { return on_return }
   for quarter in max(free_from, van.parked.start)..van.parked.end {
-    if booked.has_time_at(depot, quarter) { return quarter }
+    if booked.has_time_at(depot, quarter) and not van.is_awaited(quarter) { return quarter }
   }
 
   none

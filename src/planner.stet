@@ -97,6 +97,7 @@ pub spec fn is_sound(depot: Depot, planned: Schedule) -> Bool {
     and idle.wastes_no_charger(depot, planned)
     and planned.plugs.hold_parked_vans_once(depot)
     and planned.plugs.move_only_by_hand(depot)
+    and planned.plugs.wait_for_returns(depot)
     and planned.plugs.keep_change_limits(depot)
 }
 

@@ -122,15 +122,19 @@ pub fn Plugs.spare_times(self, depot: Depot) -> List<Bool> {
 }
 
 // Whether every van on a charger is at the depot and on no other, and the attendant is there for
-// every change and has agreed to that many.
+// every change, finds its vans there and has agreed to that many.
 pub fn Plugs.are_workable(self, depot: Depot) -> Bool {
   claim result
-    == (@hold_parked_vans_once(depot) and @move_only_by_hand(depot) and @keep_change_limits(depot))
+    == (@hold_parked_vans_once(depot)
+      and @move_only_by_hand(depot)
+      and @wait_for_returns(depot)
+      and @keep_change_limits(depot))
 
   if @vans.size != depot.quarters.size { return false }
   var total = 0
   for quarter in 0..depot.quarters.size {
     if not are_present_once(@vans[quarter], depot, quarter) { return false }
+    if not @move_no_awaited_van(depot, quarter) { return false }
     count = @changes(depot, quarter).size
     if count > 0 and not depot.quarters[quarter].is_attended { return false }
     if count > depot.attendant.max_changes_per_quarter { return false }
@@ -145,6 +149,35 @@ pub spec fn Plugs.move_only_by_hand(self, depot: Depot) -> Bool {
     depot.quarters[quarter].is_attended
       or every charger in 0..depot.chargers.size { @needs_only_drivers(depot, quarter, charger) }
   }
+}
+
+// No van gets or loses a plug while it may or may not be back.
+pub spec fn Plugs.wait_for_returns(self, depot: Depot) -> Bool {
+  every quarter in 0..depot.quarters.size { @wait_for_returns_at(depot, quarter) }
+}
+
+spec fn Plugs.wait_for_returns_at(self, depot: Depot, quarter: Int) -> Bool {
+  every position, van in depot.vans {
+    if van.parked.start < quarter < van.chargeable.start {
+      every charger in 0..depot.chargers.size {
+        (@holder(quarter - 1, charger) == position) == (@holder(quarter, charger) == position)
+      }
+    }
+  }
+}
+
+fn Plugs.move_no_awaited_van(self, depot: Depot, quarter: Size) -> Bool {
+  claim result == @wait_for_returns_at(depot, quarter)
+
+  for position, van in depot.vans {
+    if not van.is_awaited(quarter) { continue }
+    for charger in 0..depot.chargers.size {
+      had_it = @van_before(quarter, charger) == position
+      if had_it != (@vans[quarter][charger] == position) { return false }
+    }
+  }
+
+  true
 }
 
 pub spec fn Plugs.keep_change_limits(self, depot: Depot) -> Bool {

@@ -19,6 +19,13 @@ test "a returning driver doesn't unplug someone else's van" {
   expect drawn_plugs("0011").changes(depot, 2) == [Change { charger: 0, unplug: 0, plug_in: none }]
 }
 
+test "the attendant leaves a van alone until it's surely back" {
+  var depot = plain_depot("aaaa", [plain_van(0, 4, 1)])
+  depot.vans[0].chargeable.start = 2
+  expect drawn_plugs(each("0000", "..00", "00..")).are_workable(depot)
+  expect not drawn_plugs(each(".000", "0...")).are_workable(depot)
+}
+
 test "the attendant's changes are limited for the night and for each quarter" {
   var depot = plain_depot("aaaa", List.filled(4, plain_van(0, 4, 1)), chargers: 2, max_changes: 2)
   expect drawn_plugs("0011 2233").are_workable(depot)

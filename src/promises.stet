@@ -3,7 +3,7 @@
 import ./battery { Watts }
 import ./depot { Depot }
 import ./form { Form }
-import ./night { Night }
+import ./night { Night, has_given_times }
 import ./planner { is_sound }
 import ./schedule { Schedule }
 
@@ -46,6 +46,24 @@ pub proof fn attendant_is_there(
   }
 }
 
+// A van that gets or loses a plug after its driver's turn is back by then, however its time was
+// meant.
+pub proof fn van_is_back(
+  given: Form,
+  night: Night,
+  planned: Schedule,
+  quarter: Size,
+  charger: Size,
+  van: Size,
+) {
+  require night.is_true_to(given), is_sound(night.depot, planned)
+  require quarter < planned.steps.size, charger < given.chargers.size, van < given.vans.size
+  require (planned.plugs.holder(quarter - 1, charger) == van)
+    != (planned.plugs.holder(quarter, charger) == van)
+  require quarter > night.depot.vans[van].parked.start
+  claim night.timeline.has_reached(night.timeline.beginning(given.vans[van].returns), 15 * quarter)
+}
+
 // At each minute that a van draws power, the clock is between its return and its departure.
 pub proof fn van_is_there(given: Form, night: Night, planned: Schedule, minute: Size, van: Size) {
   require night.is_true_to(given), is_sound(night.depot, planned)
@@ -70,6 +88,12 @@ pub proof fn van_is_not_taken_for_away(given: Form, night: Night, minute: Size, 
     <= night.timeline.readings[minute]
     < night.timeline.ending(given.vans[van].leaves)
   claim night.depot.vans[van].parked.start <= minute / 15 < night.depot.vans[van].parked.end
+
+  quarter = minute / 15
+  line = night.timeline
+  prove not line.is_before(line.beginning(given.vans[van].returns), 15 * quarter + 14)
+  prove not line.has_reached(line.ending(given.vans[van].leaves), 15 * quarter)
+  prove has_given_times(line, given.vans[van], night.depot.vans[van], quarter)
 }
 
 // A van that draws power is on a charger that can supply it, and its battery can take it.

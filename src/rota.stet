@@ -60,10 +60,9 @@ pub fn Rota.from_plugs(depot: Depot, plugs: Plugs) -> Rota {
 fn Rota.add(edit self, depot: Depot, booking: Booking) -> Int? {
   parked = depot.vans[booking.van].parked
   start = booking.start(depot)
+  if start >= parked.end or depot.vans[booking.van].is_awaited(start) { return @bookings.size }
   is_by_driver = start == parked.start
-  if start >= parked.end or not (is_by_driver or depot.quarters[start].is_attended) {
-    return @bookings.size
-  }
+  if not (is_by_driver or depot.quarters[start].is_attended) { return @bookings.size }
 
   if @still_plugged(start, other => other.van == booking.van) is some(earlier) {
     if @bookings[earlier].charger == booking.charger { return @bookings.size }
@@ -74,7 +73,10 @@ fn Rota.add(edit self, depot: Depot, booking: Booking) -> Int? {
   if @still_plugged(start, other => other.charger == booking.charger) is some(earlier) {
     // To free a charger for a returning driver, the attendant may have to act well before.
     end = if is_by_driver { @last_free_quarter(depot, start) else return earlier } else { start }
-    if end <= @spans[earlier].start { return earlier }
+    if end <= @spans[earlier].start or depot.vans[@bookings[earlier].van].is_awaited(end) {
+      return earlier
+    }
+
     @unplug(earlier, end)
   }
 

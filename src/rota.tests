@@ -1,5 +1,5 @@
 import random
-import ./samples { drawn_plugs, plain_depot, plain_van, random_depot }
+import ./samples { blur_return, drawn_plugs, plain_depot, plain_van, random_depot }
 
 // Each booking is a van, a charger and a quarter.
 fn plugs_for(depot: Depot, wishes: [(Int, Int, Int)]) -> Plugs? {
@@ -27,7 +27,8 @@ test "the attendant frees chargers, one at a time, for vans that return after th
 
 test "any rota is workable, and counts the attendant's changes rightly" (seed: u32) {
   var rng = random.new(seed)
-  depot = random_depot(edit rng, vans: 4, chargers: 2, quarters: 8)
+  var depot = random_depot(edit rng, vans: 4, chargers: 2, quarters: 8)
+  blur_return(edit depot.vans[0], rng.below(3))
   bookings = List.filled_by(rng.below(9), _ => Booking {
     van: rng.below(4),
     charger: rng.below(2),

@@ -42,17 +42,18 @@ spec fn are_given_vans(given: Form, line: Timeline, vans: [Van]) -> Bool {
 spec fn first_minute(quarter: Int) -> Int { 15 * quarter }
 spec fn last_minute(quarter: Int) -> Int { 15 * quarter + 14 }
 
-// A van can charge in the quarters that it's there for all of, and hold a plug in those that it's
-// there for any of.
-spec fn has_given_times(line: Timeline, written: form.Van, van: Van, quarter: Int) -> Bool {
+// A van can charge in the quarters that it's surely there for all of, and holds its plug in those
+// that it may be there for any of.
+pub spec fn has_given_times(line: Timeline, written: form.Van, van: Van, quarter: Int) -> Bool {
   arrival = line.beginning(written.returns)
   departure = line.ending(written.leaves)
   is_there_for_all = line.has_reached(arrival, first_minute(quarter))
     and line.is_before(departure, last_minute(quarter))
-  is_there_for_any = line.has_reached(arrival, last_minute(quarter))
-    and line.is_before(departure, first_minute(quarter))
+  may_be_there = not line.is_before(arrival, last_minute(quarter))
+    and not line.has_reached(departure, first_minute(quarter))
   (van.chargeable.start <= quarter < van.chargeable.end) == is_there_for_all
-    and (van.parked.start <= quarter < van.parked.end) == is_there_for_any
+    and (van.parked.start <= quarter < van.parked.end) == may_be_there
+    and (van.chargeable.start <= quarter) == line.has_reached(arrival, first_minute(quarter))
 }
 
 // The battery is its model's. Its charge is rounded down to a watt-hour, and the route is rounded

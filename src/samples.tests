@@ -74,6 +74,12 @@ fn random_van(edit rng: random.Rng, quarters: Int) -> Van {
   }
 }
 
+// The van may be back this many quarters later, as when its time comes twice. A night is refused if
+// that's after it leaves.
+pub fn blur_return(edit van: Van, quarters: Int) {
+  van.chargeable.start = min(van.chargeable.start + quarters, van.parked.end)
+}
+
 pub fn random_depot(edit rng: random.Rng, vans: Size, chargers: Size, quarters: Size) -> Depot {
   Depot {
     limit_watts: 10_000,
