@@ -151,6 +151,7 @@ fn read_van(given: Form, line: Timeline, position: Int, visit: Minutes) -> Van {
     }
   }
 
+  claim if succeeds { result.name == given.vans[position].name }
   claim if succeeds { has_given_energy(given, given.vans[position], result) }
 
   van = given.vans[position]

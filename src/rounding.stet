@@ -18,7 +18,8 @@ spec fn Night.has_given_limits(self, given: Form) -> Bool {
       == (agreed.max_changes_per_quarter else agreed.max_changes)
     and @depot.chargers.size == given.chargers.size
     and every position, charger in given.chargers {
-      @depot.chargers[position].max_watts == charger.max_watts
+      @depot.chargers[position].name == charger.name
+        and @depot.chargers[position].max_watts == charger.max_watts
     }
 }
 
@@ -33,9 +34,11 @@ spec fn Night.has_given_quarters(self, given: Form) -> Bool {
 
 spec fn are_given_vans(given: Form, line: Timeline, vans: [Van]) -> Bool {
   vans.size == given.vans.size and every position, van in vans {
-    has_given_energy(given, given.vans[position], van) and every quarter in 0..max_quarters {
-      has_given_times(line, given.vans[position], van, quarter)
-    }
+    van.name == given.vans[position].name
+      and has_given_energy(given, given.vans[position], van)
+      and every quarter in 0..max_quarters {
+        has_given_times(line, given.vans[position], van, quarter)
+      }
   }
 }
 
@@ -56,8 +59,8 @@ pub spec fn has_given_times(line: Timeline, written: form.Van, van: Van, quarter
     and (van.chargeable.start <= quarter) == line.has_reached(arrival, first_minute(quarter))
 }
 
-// The battery is its model's. Its charge is rounded down to a watt-hour, and the route is rounded
-// up.
+// The battery is its model's. Its charge is rounded down to a watt-hour, and the route and reserve
+// are rounded up.
 spec fn has_given_energy(given: Form, written: form.Van, van: Van) -> Bool {
   any model in given.models {
     capacity_wh = model.battery_kwh.units
@@ -71,6 +74,7 @@ spec fn has_given_energy(given: Form, written: form.Van, van: Van) -> Bool {
         < 10_000
       and 0 <= capacity_wh * written.battery_percent.units - van.battery.start_wh * 10_000 < 10_000
       and 0 <= van.route_wh * 1_000 - written.route_km.units * model.wh_per_km < 1_000
+      and 0 <= van.reserve_wh * 10_000 - capacity_wh * given.reserve_percent.units < 10_000
   }
 }
 
