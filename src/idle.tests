@@ -41,6 +41,13 @@ test "a van that has finished makes way, if the attendant is there and has a cha
   expect plugs == drawn_plugs(expected)
 }
 
+test "a short van borrows an empty charger, until the attendant's last chance to free it" {
+  vans: List<Van> = [plain_van(0, 4, 2), plain_van(3, 4, 1)]
+  expect offered_plugs(plain_depot("aaa.", vans), "...1") == drawn_plugs("00.1")
+  expect offered_plugs(plain_depot("a...", vans), "...1") is none
+  expect offered_plugs(plain_depot("aaaa", vans, max_changes: 0), "...1") is none
+}
+
 test "a short van moves to a faster charger, if there's power for it" {
   var depot = plain_depot("..", [plain_van(0, 2, 2)], chargers: 2)
   depot.chargers[0].max_watts = 2_000
