@@ -6,7 +6,8 @@ import ./plugs { Plugs }
 import ./schedule { Schedule }
 
 // A van that leaves short, and not full, would have got no more by taking an idle charger at its
-// first chance, on the power that the other vans leave.
+// first chance, or by borrowing an empty one for as long as it could, on the power that the other
+// vans leave.
 pub spec fn wastes_no_charger(depot: Depot, planned: Schedule) -> Bool {
   every van in 0..depot.vans.size {
     if depot.vans[van].needs_more(planned.drawn[van]) { misses_no_charger(depot, planned, van) }
@@ -14,13 +15,47 @@ pub spec fn wastes_no_charger(depot: Depot, planned: Schedule) -> Bool {
 }
 
 spec fn misses_no_charger(depot: Depot, planned: Schedule, van: Size) -> Bool {
-  every charger in 0..depot.chargers.size {
-    every start in 0..depot.quarters.size {
-      if is_first_chance(depot, planned, van, charger, start) {
-        planned.drawn[van] >= draw_alone(depot, planned, van, charger, start, depot.quarters.size)
-      }
+  every charger in 0..depot.chargers.size { gains_nothing_from(depot, planned, van, charger) }
+}
+
+spec fn gains_nothing_from(depot: Depot, planned: Schedule, van: Size, charger: Size) -> Bool {
+  by_taking = every start in 0..depot.quarters.size {
+    if is_first_chance(depot, planned, van, charger, start) {
+      planned.drawn[van] >= draw_alone(depot, planned, van, charger, start, depot.quarters.size)
     }
   }
+
+  by_borrowing = every end in 0..depot.quarters.size {
+    if is_longest_loan(depot, planned, van, charger, end) {
+      planned.drawn[van] >= draw_alone(depot, planned, van, charger, 0, end)
+    }
+  }
+
+  by_taking and by_borrowing
+}
+
+spec fn is_longest_loan(
+  depot: Depot,
+  planned: Schedule,
+  van: Size,
+  charger: Size,
+  end: Size,
+) -> Bool {
+  is_loan(depot, planned, van, charger, end) and every later in end + 1..depot.quarters.size {
+    not is_loan(depot, planned, van, charger, later)
+  }
+}
+
+// No other van is on the charger from this one's return until `end`, when the attendant could free
+// it.
+spec fn is_loan(depot: Depot, planned: Schedule, van: Size, charger: Size, end: Size) -> Bool {
+  parked = depot.vans[van].parked
+  parked.start < end < parked.end
+    and not depot.vans[van].is_awaited(end)
+    and planned.plugs.leave_time_at(depot, end)
+    and every quarter in parked.start..end {
+      (planned.plugs.holder(quarter, charger) else van) == van
+    }
 }
 
 spec fn is_first_chance(
