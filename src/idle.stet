@@ -1,7 +1,7 @@
 // Finds chargers that stand idle while a van goes short. The search can miss them in a large depot,
 // where its effort runs out before it has tried each van.
 import ./battery { Watts, max_draw }
-import ./depot { Depot }
+import ./depot { Depot, Span }
 import ./plugs { Plugs }
 import ./schedule { Schedule }
 
@@ -131,9 +131,9 @@ spec fn power_left(depot: Depot, planned: Schedule, van: Size, quarter: Size) ->
   max(depot.limit_watts - (depot.quarters.get(quarter)?.building_watts else 0) - others, 0)
 }
 
-// A charger for a van to have from `start` until it leaves, with the most that it could draw in
+// A charger for a van to have while it's parked within `span`, with the most that it could draw in
 // each quarter.
-pub data Offer { van: Size, charger: Size, start: Size, watts: List<Watts> }
+pub data Offer { van: Size, charger: Size, span: Span, watts: List<Watts> }
 
 // The vans that lack the least come first, since they're the likeliest to be made ready.
 pub fn find_offer(depot: Depot, planned: Schedule) -> Offer? {
@@ -165,9 +165,43 @@ fn offer_for(depot: Depot, planned: Schedule, has_time: [Bool], van: Size) -> Of
     quarter => depot.headroom(quarter) - planned.steps[quarter].watts.sum(),
   )
   for charger in 0..depot.chargers.size {
-    start = first_chance(depot, planned, has_time, van, charger) else continue
-    watts = watts_alone(depot, planned, spare, van, charger, start)
-    if watts.sum() > planned.drawn[van] { return Offer { van, charger, start, watts } }
+    if first_chance(depot, planned, has_time, van, charger) is some(start) {
+      span = Span { start, end: depot.quarters.size }
+      watts = watts_alone(depot, planned, spare, van, charger, span)
+      if watts.sum() > planned.drawn[van] { return Offer { van, charger, span, watts } }
+    }
+
+    if longest_loan(depot, planned, has_time, van, charger) is some(end) {
+      span = Span { start: 0, end }
+      watts = watts_alone(depot, planned, spare, van, charger, span)
+      if watts.sum() > planned.drawn[van] { return Offer { van, charger, span, watts } }
+    }
+  }
+
+  none
+}
+
+fn longest_loan(
+  depot: Depot,
+  planned: Schedule,
+  has_time: [Bool],
+  van: Size,
+  charger: Size,
+) -> Size? {
+  proved require van < depot.vans.size and are_spare_times(depot, planned, has_time)
+  claim if result is some(end) { end < depot.quarters.size }
+  claim every end in 0..depot.quarters.size {
+    (result == end) == is_longest_loan(depot, planned, van, charger, end)
+  }
+
+  parked = depot.vans[van].parked
+  var latest = parked.start
+  while latest + 1 < parked.end and (planned.plugs.vans[latest][charger] else van) == van {
+    latest += 1
+  }
+
+  for end in reverse parked.start + 1..latest + 1 {
+    if has_time[end] and not depot.vans[van].is_awaited(end) { return end }
   }
 
   none
@@ -228,23 +262,24 @@ fn watts_alone(
   spare: [Int],
   van: Size,
   charger: Size,
-  start: Size,
+  span: Span,
 ) -> List<Watts> {
+  proved require 0 <= span.start <= span.end <= depot.quarters.size
   proved require planned.is_safe(depot) and spare.size == planned.steps.size
   proved require every quarter, step in planned.steps {
     spare[quarter] + step.site_watts(depot, quarter) == depot.limit_watts
   }
 
-  claim result.sum() == draw_alone(depot, planned, van, charger, start, depot.quarters.size)
+  claim result.sum() == draw_alone(depot, planned, van, charger, span.start, span.end)
 
   curve = depot.vans[van].battery.curve()
   var watts = List<Watts>(), drawn = 0
   for quarter, step in planned.steps {
     invariant drawn == watts.sum()
-      and drawn == draw_alone(depot, planned, van, charger, start, quarter)
+      and drawn == draw_alone(depot, planned, van, charger, span.start, min(quarter, span.end))
 
     supply = min(depot.chargers[charger].max_watts, spare[quarter] + step.watts[van])
-    given = if quarter >= start and depot.vans[van].chargeable.has(quarter) {
+    given = if span.has(quarter) and depot.vans[van].chargeable.has(quarter) {
       min(supply, curve.intake(drawn))
     } else {
       0
@@ -258,19 +293,20 @@ fn watts_alone(
 }
 
 // The van leaves any other charger. Those that it displaces are never plugged in if they draw
-// nothing, and otherwise lose just this charger. So the only new change is this one, at `start`.
+// nothing, and otherwise lose just this charger. So the attendant has at most one more change.
 pub fn Offer.plugs(self, depot: Depot, planned: Schedule) -> Plugs {
-  end = depot.vans[@van].parked.end
-  displaced = Set.of(planned.plugs.vans[@start..end].filter_map(row => row[@charger]))
+  start = max(@span.start, depot.vans[@van].parked.start)
+  end = min(@span.end, depot.vans[@van].parked.end)
+  displaced = Set.of(planned.plugs.vans[start..end].filter_map(row => row[@charger]))
   var plugs = planned.plugs
   for quarter, edit holders in plugs.vans {
     for charger, edit holder in holders {
       van = holder else continue
-      is_unused = planned.drawn[van] == 0 or (charger == @charger and quarter >= @start)
+      is_unused = planned.drawn[van] == 0 or (charger == @charger and quarter >= start)
       if van == @van or (is_unused and displaced.has(van)) { holder = none }
     }
 
-    if @start <= quarter < end { holders[@charger] = @van }
+    if start <= quarter < end { holders[@charger] = @van }
   }
 
   plugs
