@@ -134,14 +134,13 @@ pub fn Plugs.are_workable(self, depot: Depot) -> Bool {
   var total = 0
   for quarter in 0..depot.quarters.size {
     if not are_present_once(@vans[quarter], depot, quarter) { return false }
-    if not @move_no_awaited_van(depot, quarter) { return false }
     count = @changes(depot, quarter).size
     if count > 0 and not depot.quarters[quarter].is_attended { return false }
     if count > depot.attendant.max_changes_per_quarter { return false }
     total += count
   }
 
-  total <= depot.attendant.max_changes
+  total <= depot.attendant.max_changes and @move_no_awaited_van(depot)
 }
 
 pub spec fn Plugs.move_only_by_hand(self, depot: Depot) -> Bool {
@@ -153,12 +152,8 @@ pub spec fn Plugs.move_only_by_hand(self, depot: Depot) -> Bool {
 
 // No van gets or loses a plug while it may or may not be back.
 pub spec fn Plugs.wait_for_returns(self, depot: Depot) -> Bool {
-  every quarter in 0..depot.quarters.size { @wait_for_returns_at(depot, quarter) }
-}
-
-spec fn Plugs.wait_for_returns_at(self, depot: Depot, quarter: Int) -> Bool {
   every position, van in depot.vans {
-    if van.parked.start < quarter < van.chargeable.start {
+    every quarter in van.parked.start + 1..van.chargeable.start {
       every charger in 0..depot.chargers.size {
         (@holder(quarter - 1, charger) == position) == (@holder(quarter, charger) == position)
       }
@@ -166,14 +161,15 @@ spec fn Plugs.wait_for_returns_at(self, depot: Depot, quarter: Int) -> Bool {
   }
 }
 
-fn Plugs.move_no_awaited_van(self, depot: Depot, quarter: Size) -> Bool {
-  claim result == @wait_for_returns_at(depot, quarter)
+fn Plugs.move_no_awaited_van(self, depot: Depot) -> Bool {
+  claim result == @wait_for_returns(depot)
 
   for position, van in depot.vans {
-    if not van.is_awaited(quarter) { continue }
-    for charger in 0..depot.chargers.size {
-      had_it = @van_before(quarter, charger) == position
-      if had_it != (@vans[quarter][charger] == position) { return false }
+    for quarter in van.parked.start + 1..van.chargeable.start {
+      for charger in 0..depot.chargers.size {
+        had_it = @van_before(quarter, charger) == position
+        if had_it != (@vans[quarter][charger] == position) { return false }
+      }
     }
   }
 
