@@ -348,9 +348,7 @@ pub proof fn somebody_is_charged(
 
   prove planned.steps[quarter].watts.sum() == 0
   start = depot.vans[van].parked.start
-  prove stands_idle(depot, planned, van, charger)
   prove is_first_chance(depot, planned, van, charger, start)
-  prove draw_alone(depot, planned, van, charger, start, quarter + 1) > 0
   prove every end in quarter + 1..=depot.quarters.size {
     draw_alone(depot, planned, van, charger, start, end) > 0
   }

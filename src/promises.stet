@@ -91,8 +91,6 @@ pub proof fn van_is_not_taken_for_away(given: Form, night: Night, minute: Size, 
 
   quarter = minute / 15
   line = night.timeline
-  prove not line.is_before(line.beginning(given.vans[van].returns), 15 * quarter + 14)
-  prove not line.has_reached(line.ending(given.vans[van].leaves), 15 * quarter)
   prove has_given_times(line, given.vans[van], night.depot.vans[van], quarter)
 }
 
