@@ -19,17 +19,17 @@ Use `-` to read standard input. The plan for that example includes:
 
     CHARGER SETTINGS
     Charger  From   To     Watts  Van
-    A        17:00  18:00      0  -
-    A        18:00  20:00      0  Cedar
-    A        20:00  23:15   7400  Cedar
-    A        23:15  23:30   5800  Cedar
+    A        17:00  19:00      0  -
+    A        19:00  20:00      0  Elm
+    A        20:00  21:00   7400  Elm
+    A        21:00  21:15   5995  Elm
     ...
 
     ATTENDANT'S SWAP LIST
     Time   Charger  Unplug  Plug in
-    22:45  C        Elm     Hazel
-    23:30  A        Cedar   Birch
-    02:45  B        Alder   Maple
+    01:00  A        Elm     Birch
+    01:30  B        Alder   Maple
+    01:45  C        Cedar   Hazel
 
     CHARGE AT DEPARTURE
     Van    Leaves  Battery     Charge      Route  Status
@@ -37,16 +37,16 @@ Use `-` to read standard input. The plan for that example includes:
     Birch  07:00       96%  65.70 kWh  58.90 kWh  ready
     ...
 
-The exit code is 0 if every van is ready, 1 if the plan leaves a van short, 2 if the input is refused, and 3 if the plan couldn't be written.
+The exit code is 0 if every van is ready, 1 if the plan leaves a van short, 2 if the input is refused, and 3 if the plan couldn't be written. A closed pipe gives 141.
 
-Planning takes far longer when the site's limit binds, so allow minutes for a large depot. slow/timings.py measured these nights, which have three models, routes of 40% to 88% of a battery and a 10% reserve. They're examples, and not limits: other such nights took 29 s for the 20 vans, and 146 s for the 1,000.
+Planning takes far longer when the site's limit binds, so allow minutes for a large depot. slow/timings.py measured these nights, which have three models, routes of 40% to 88% of a battery and a 10% reserve. They're examples, and not limits, and they've taken nearly twice as long on another run.
 
 | Vans | Chargers | With power to spare | Under a limit that binds |
 |-:|-:|-:|-:|
 | 7 | 4 | 1 s | 5 s at 15 kW |
-| 20 | 12 | 3 s | 45 s at 42 kW |
-| 50 | 33 | 13 s | 117 s at 81 kW |
-| 1,000 | 660 | 25 s | 248 s at 1,620 kW |
+| 20 | 12 | 3 s | 32 s at 42 kW |
+| 50 | 33 | 10 s | 87 s at 81 kW |
+| 1,000 | 660 | 19 s | 143 s at 1,620 kW |
 
 ## The input
 
@@ -74,20 +74,28 @@ A plug change is one line of the swap list: one charger's plug comes out of a va
 **Proved,** of any plan that's printed. The proofs run from the fields of the input to the numbers that go into the plan's tables. src/promises.stet states the main ones.
 - At every minute of the plan, the building and the chargers together keep the site's limit. Each quarter hour carries the building's highest use in it.
 - A van draws power only while it's plugged in, in quarter hours that it's at the depot for the whole of.
+- A van is never taken to be away, and its plug to be free, while the clock is within its stay. That goes for both showings of a time that comes twice.
 - A van draws no more than its charger's rating, or than its battery takes by the end of the quarter hour, on the curve described above. Charges are in whole watt-hours, and the curve is read to within two.
 - The attendant counts as there for just the quarter hours that start within a shift.
 - The swap list has every plug change that the settings need and the drivers don't make, with the right vans, in order of time, and no other.
 - Each van's charge is what its settings add up to, less its losses. A van is marked and counted as `SHORT` just when that's below its route.
 - A van that leaves short, and not full, passed up no power while it was plugged in: in each whole quarter hour, it drew all that its charger and battery allow, or the site was at its limit.
-- Nor would it have got more by spending its stay on an idle charger, with the power that the other vans leave. A charger is idle if no other van that charges that night is on it during that stay. So somebody is charged, if any van that needs it can be. This doesn't cover a charger that's free for only part of the stay.
-- Prices take no charge from any van: each gets at least what it does in the program's own plan made without prices. That plan keeps all the rules above, but beyond them, how good it is is only tested.
+- Nor would it have got more, with the power that the other vans leave, by trading its plugs for any one of these. So somebody is charged, if any van that needs it can be.
+  - A charger for its whole stay, if no other van that charges that night is on it then.
+  - A charger until it leaves, from the attendant's first chance after that charger's vans have finished.
+  - A charger that's empty when it returns, until the attendant's last chance to free it.
 
-**Checked on every run,** before anything is printed: plugs change only when the driver or the attendant is there, both of the attendant's limits are kept, and a van on a charger is at the depot and on no other. The check is proved to accept just the plans that keep those rules. If it failed, the program would stop with no plan. That it doesn't fail is only tested.
+That last rule doesn't cover a gap between two other vans, or a second turn on top of the one that the van has.
+
+**Checked on every run,** before anything is printed. Each check is proved to accept just the plans that keep its rules. If one failed, the program would stop with no plan. That they don't fail is only tested.
+- Plugs change only when the driver or the attendant is there, both of the attendant's limits are kept, the attendant handles no van before it's surely back, and a van on a charger is within its stay and on no other.
+- Prices take nothing from any route: each van gets at least as much for it as in the program's own plan made without prices. A reserve gets less only if a short van gets more. That plan keeps all the rules above, but beyond them, how good it is is only tested.
 
 **Only tested:**
 - Parsing the JSON, accepting a valid night, matching names, and what the clock shows at each minute in a time zone.
-- Laying out the printed tables, the drivers' list, and the totals for energy, cost and peak draw. test/audit.py acts out printed plans minute by minute, on nights when the clocks don't change.
+- Laying out the printed tables, the drivers' list, the totals for energy, cost and peak draw, and the exit code. test/audit.py acts out printed plans minute by minute, on nights when the clocks don't change.
 - That planning ends, and doesn't crash.
-- That prices save money. If the cheaper plan gave any van less, the plan without prices would be printed, with no sign of it. Tests fail if that happens on their ordinary nights, with batteries that slow down.
-- That reserves are charged, and that no van is short of power that went to another's reserve, or to a van that could have charged at another time. That test uses batteries that don't slow down.
-- How good the plan is. It comes from a search, which matches trying every plan on small one-charger nights, does all that can be done on small nights with a charger and power for each van, and solves tight nights that are known to be solvable. It can miss the best plan, so `SHORT` means that it found no way, and not that there is none.
+- That each quarter hour has the right price, and that prices save money.
+- That reserves are charged, that no van gets more than its route and reserve, and that no reserve keeps a short van off a charger.
+- That no van is short of power that went to another's reserve, or to a van that could have charged at a dearer time. With batteries that don't slow down, the routes get all that a maximum flow could give them on the plan's plugs. With those that do, the test only tries moving one other van. These tests also cut the search short, as a large depot does.
+- How good the plan is. It comes from a search, which matches trying every plan on small one-charger nights, does all that can be done on small nights with a charger and power for each van, and solves tight nights that are known to be solvable. It can miss the best plan, so `SHORT` means that it found no way, and not that there is none. It can miss by a lot with hundreds of vans, a limit that binds and chargers of very different speeds.
