@@ -2,7 +2,7 @@ import cli
 import io
 import system
 import ./night { Night }
-import ./planner
+import ./planner { Plan }
 import ./report
 
 // Plans a night's charging for a depot's electric vans.
@@ -31,7 +31,19 @@ fn main() -> u8 {
 
   text = bytes.utf8() else return complain(:bad_input, "the input isn't UTF-8")
   tonight = Night.read(text) catch e { return complain(:bad_input, e.message) }
-  planned = planner.plan(tonight.depot, tonight.prices.map(price => price.units))
+  print_plan(tonight, planner.plan(tonight.depot, tonight.prices.map(price => price.units)))
+}
+
+fn print_plan(tonight: Night, plan: Plan) -> u8 {
+  proved require planner.is_sound(tonight.depot, plan.schedule)
+
+  if plan.is_fallback {
+    Log.line(
+      "vancharge: warning: planned without prices, as the cheaper plan took charge from a van"
+    )
+  }
+
+  planned = plan.schedule
   io.with_stdout(add => add(report.render(tonight, planned))) catch e {
     return complain(:output_lost, "the plan is incomplete: {e}")
   }

@@ -46,6 +46,22 @@ test "the whole plan for a small night" with scenarios {
   })
 }
 
+// No night is known to need the fallback, so this stands in for main on one that does.
+fn main_with_fallback() -> u8 {
+  tonight = Night.read(small_night) catch _ { panic("the sample is valid") }
+  chosen = planner.plan(tonight.depot, tonight.prices.map(price => price.units))
+  print_plan(tonight, Plan { ..chosen, is_fallback: true })
+}
+
+test "a plan made without prices is printed, with a warning" with scenarios {
+  scenarios.run(main_with_fallback, autostart: false, () => {
+    expect run_command("") == CommandResult {
+      stdout: small_plan,
+      stderr: "vancharge: warning: planned without prices, as the cheaper plan took charge from a van\n",
+    }
+  })
+}
+
 test "a short van is named, and the plan is still printed" with scenarios {
   with_tool(() => {
     unattended =

@@ -4,19 +4,26 @@ import ./idle
 import ./schedule { Schedule, settle }
 import ./search { Draft, full_effort }
 
+// `is_fallback` means that the cheaper plan was set aside, for the one made without prices.
+pub data Plan { schedule: Schedule, is_fallback: Bool }
+
 // `prices` has an item for each quarter, in any unit.
-pub fn plan(depot: Depot, prices: [Int], max_effort: Int = full_effort) -> Schedule {
+pub fn plan(depot: Depot, prices: [Int], max_effort: Int = full_effort) -> Plan {
   require prices.size == depot.quarters.size
-  claim is_sound(depot, result)
+  claim is_sound(depot, result.schedule)
 
   // Looking at prices takes nothing from any route, so it can't be what leaves a van short.
-  claim serves_as_well(depot, result, plan_without_prices(depot, max_effort))
+  claim serves_as_well(depot, result.schedule, plan_without_prices(depot, max_effort))
 
   draft = draft_without_prices(depot, max_effort)
   baseline = carry_out(depot, draft)
-  cheaper = cheaper_plan(depot, prices, draft, baseline, max_effort)
-  if loses_charge(depot, cheaper, baseline) { panic("the cheaper plan takes charge from a van") }
-  cheaper
+  choose(depot, cheaper_plan(depot, prices, draft, baseline, max_effort), baseline)
+}
+
+// Only a bug should make the cheaper plan lose charge, but a dear plan is better than none.
+fn choose(depot: Depot, take cheaper: Schedule, take baseline: Schedule) -> Plan {
+  is_fallback = loses_charge(depot, cheaper, baseline)
+  Plan { schedule: if is_fallback { baseline } else { cheaper }, is_fallback }
 }
 
 // No van gets less for its route, and none gets less of its reserve unless a short van gets more.

@@ -8,6 +8,13 @@ import ./samples {
   drawn_plugs, ordinary_depot, plain_depot, plain_van, random_depot, solvable_depot,
 }
 
+// No night in these tests should need the fallback.
+fn priced_plan(depot: Depot, prices: [Int], max_effort: Int = full_effort) -> Schedule {
+  chosen = plan(depot, prices, max_effort)
+  expect not chosen.is_fallback
+  chosen.schedule
+}
+
 fn site_draws(planned: Schedule) -> List<Int> { planned.steps.map(step => step.watts.sum()) }
 
 // How many vans are short, and by how many watt-hours in all.
@@ -23,43 +30,44 @@ fn shortage(depot: Depot, drawn: [Int]) -> (Int, Int) {
 
 test "a van takes the cheapest quarters, and dear ones only as its route needs" {
   prices = [900, 1, 5, -2]
-  expect site_draws(plan(plain_depot("....", [plain_van(0, 4, 2)]), prices)) == [0, 4_000, 0, 4_000]
-  expect site_draws(plan(plain_depot("....", [plain_van(0, 4, 4)]), prices))
+  expect site_draws(priced_plan(plain_depot("....", [plain_van(0, 4, 2)]), prices))
+    == [0, 4_000, 0, 4_000]
+  expect site_draws(priced_plan(plain_depot("....", [plain_van(0, 4, 4)]), prices))
     == List.filled(4, 4_000)
 }
 
 test "a van whose route is beyond its battery is filled, and still in the cheap quarters" {
   var van = plain_van(0, 3, 60)
   van.battery.start_wh = 49_000
-  expect site_draws(plan(plain_depot("...", [van]), [900, 1, 900])) == [0, 4_000, 0]
+  expect site_draws(priced_plan(plain_depot("...", [van]), [900, 1, 900])) == [0, 4_000, 0]
 }
 
 test "a van charges at the dear rate if waiting would keep another off the charger" {
   depot = plain_depot("..a.", [plain_van(0, 4, 2), plain_van(1, 4, 2)])
-  planned = plan(depot, [900, 900, 1, 1])
+  planned = priced_plan(depot, [900, 900, 1, 1])
   expect planned.plugs == drawn_plugs("0011")
   expect planned.drawn == [8_000, 8_000]
 }
 
 test "a van is plugged in again after making way for a brief visitor" {
   depot = plain_depot("aaaaaa", [plain_van(0, 6, 4), plain_van(2, 4, 2)])
-  expect plan(depot, List.filled(6, 1)).plugs == drawn_plugs("001100")
+  expect priced_plan(depot, List.filled(6, 1)).plugs == drawn_plugs("001100")
 }
 
 test "with too little power, one van goes short and not all three" {
   depot = plain_depot("....", List.filled(3, plain_van(0, 4, 2)), chargers: 3, spare_watts: 5_000)
-  expect plan(depot, [1, 2, 3, 4]).drawn.sorted() == [4_000, 8_000, 8_000]
+  expect priced_plan(depot, [1, 2, 3, 4]).drawn.sorted() == [4_000, 8_000, 8_000]
 }
 
 test "reserves are bought at any price, but only after every route" {
   var vans = List.filled(3, plain_van(0, 4, 1))
   for edit van in vans { van.reserve_wh = 1_000 }
-  expect plan(plain_depot("....", vans, chargers: 3), [1, 900, 900, 900]).drawn
+  expect priced_plan(plain_depot("....", vans, chargers: 3), [1, 900, 900, 900]).drawn
     == [8_000, 8_000, 8_000]
 
   vans[2].route_wh = 4_000
   tight = plain_depot("....", vans, chargers: 3, spare_watts: 6_000)
-  expect plan(tight, [1, 900, 900, 900]).drawn == [4_000, 4_000, 16_000]
+  expect priced_plan(tight, [1, 900, 900, 900]).drawn == [4_000, 4_000, 16_000]
 }
 
 test "a depot with no vans, chargers or power gets an empty plan" {
@@ -69,7 +77,7 @@ test "a depot with no vans, chargers or power gets an empty plan" {
     plain_depot("aa", vans, chargers: 0),
     plain_depot("aa", vans, spare_watts: 0),
   )
-  expect site_draws(plan(depot, [1, 1])) == [0, 0]
+  expect site_draws(priced_plan(depot, [1, 1])) == [0, 0]
 }
 
 // Tries every way to share one charger among three vans for six quarters, always at full power.
@@ -97,7 +105,7 @@ test "on small nights, no other plan leaves less of a shortage, whatever the pri
   set_time_limit(120s)
   var rng = random.new(each(0..400))
   depot = random_depot(edit rng, vans: 3, chargers: 1, quarters: 6)
-  planned = plan(depot, List.filled_by(6, _ => rng.between(-1_000, 90_000)))
+  planned = priced_plan(depot, List.filled_by(6, _ => rng.between(-1_000, 90_000)))
   expect shortage(depot, planned.drawn) == least_shortage(depot)
 }
 
@@ -105,7 +113,7 @@ test "on a tight night that's known to be solvable, every van is ready" {
   set_time_limit(120s)
   var rng = random.new(each(0..3))
   depot = solvable_depot(edit rng, charger_count: 3, percent: 95)
-  planned = plan(depot, List.filled_by(56, _ => rng.below(50_000)))
+  planned = priced_plan(depot, List.filled_by(56, _ => rng.below(50_000)))
   expect shortage(depot, planned.drawn) == (0, 0)
 }
 
@@ -125,7 +133,7 @@ test "no van is short of power that went to a reserve, or to a van that could ch
     van.reserve_wh = 500
   }
 
-  planned = plan(depot, List.filled_by(8, _ => rng.below(90_000)))
+  planned = priced_plan(depot, List.filled_by(8, _ => rng.below(90_000)))
   draws = site_draws(planned)
   for short, van in depot.vans {
     if not van.needs_more(planned.drawn[short]) { continue }
@@ -158,9 +166,18 @@ test "on an ordinary night, with batteries that slow down, the cheaper plan is t
   depot = ordinary_depot(edit rng)
   draft = draft_without_prices(depot, full_effort)
   baseline = carry_out(depot, draft)
-  planned = plan(depot, tariff)
+  planned = priced_plan(depot, tariff)
   expect planned == cheaper_plan(depot, tariff, draft, baseline, full_effort)
   expect cost_of(planned, tariff) < cost_of(baseline, tariff)
+}
+
+test "a cheaper plan that takes charge from a van gives way to the plan without prices" {
+  depot = plain_depot("..", [plain_van(0, 2, 1)])
+  baseline = settle(depot, drawn_plugs("00"), [[4_000], [0]])
+  later = settle(depot, drawn_plugs("00"), [[0], [4_000]])
+  unplugged = settle(depot, drawn_plugs(".."), [[0], [0]])
+  expect choose(depot, later, baseline) == Plan { schedule: later, is_fallback: false }
+  expect choose(depot, unplugged, baseline) == Plan { schedule: baseline, is_fallback: true }
 }
 
 test "a search that charges nobody is put right, and the cheaper plan loses none of that" {
@@ -186,7 +203,7 @@ test "with a charger and power for each van, each gets all that it could use, wh
   depot.limit_watts = 100_000
   for edit charger in depot.chargers { charger.max_watts = 4_000 }
 
-  planned = plan(depot, List.filled_by(8, _ => rng.between(-1_000, 90_000)))
+  planned = priced_plan(depot, List.filled_by(8, _ => rng.between(-1_000, 90_000)))
   for position, van in depot.vans {
     var most = 0
     for _ in van.chargeable.start..van.chargeable.end {
@@ -209,7 +226,7 @@ fn hurried_plan(seed: Int, may_slow: Bool = false) -> (Depot, Schedule) {
   }
 
   prices = List.filled_by(10, _ => rng.below(90_000))
-  (depot, plan(depot, prices, max_effort: rng.below(40_000)))
+  (depot, priced_plan(depot, prices, max_effort: rng.below(40_000)))
 }
 
 // The most that any settings for these plugs could give the routes, by the library's flow.
