@@ -37,7 +37,16 @@ pub fn Van.goal_draw(self) -> Int {
   @battery.draw_to_reach(min(@route_wh + @reserve_wh, @battery.capacity_wh))
 }
 
-pub data Charger { name: Text, max_watts: Watts }
+pub data Charger {
+  name: Text,
+  max_watts: Watts,
+  outages: List<Span> = [],  // the quarters that it may be out of service for any part of
+}
+
+// The most that the charger can give in this quarter.
+pub fn Charger.rating(self, quarter: Int) -> Watts {
+  if @outages.any(outage => outage.has(quarter)) { 0 } else { @max_watts }
+}
 
 pub data Attendant { max_changes: Size, max_changes_per_quarter: Size }
 

@@ -31,9 +31,9 @@ pub Form is Json
 
 pub data BuildingUse { from: ClockTime, watts: Watts }
 pub data Rate { from: QuarterTime, per_kwh: Price }
-pub data Shift { from: ClockTime, to: ClockTime }
-pub data Attendant { hours: List<Shift>, max_changes: Size, max_changes_per_quarter: Size? = none }
-pub data Charger { name: Name, max_watts: Watts }
+pub data Period { from: ClockTime, to: ClockTime }
+pub data Attendant { hours: List<Period>, max_changes: Size, max_changes_per_quarter: Size? = none }
+pub data Charger { name: Name, max_watts: Watts, out_of_service: List<Period> = [] }
 
 pub data Model {
   name: Name,

@@ -57,6 +57,13 @@ test "a short van moves to a faster charger, if there's power for it" {
   expect offered_plugs(depot, "00 ..") is none
 }
 
+test "a short van is offered the charger that comes back into service, and waits on it" {
+  var depot = plain_depot("...", [plain_van(0, 3, 1)], chargers: 2)
+  depot.chargers[0].outages = [Span { start: 0, end: 3 }]
+  depot.chargers[1].outages = [Span { start: 0, end: 2 }]
+  expect offered_plugs(depot, "000 ...") == drawn_plugs("... 000")
+}
+
 test "an offer gives its van more, takes from no other, and adds at most its own change" {
   var rng = random.new(each(0..1_000))
   var depot = random_depot(edit rng, vans: 4, chargers: 3, quarters: 8)

@@ -122,3 +122,63 @@ test "a reader that goes away ends the tool with 141" with scenarios {
     expect process.wait_for_exit(1m) == 141
   })
 }
+
+// The nights below share these fields.
+const evening = `
+  "start": "2027-01-08T18:00", "time_zone": "Europe/London",
+  "building": [{"from": "18:00", "watts": 16000}, {"from": "22:00", "watts": 4000}],
+  "prices": [{"from": "18:00", "per_kwh": 0.3}, {"from": "00:30", "per_kwh": 0.1},
+    {"from": "03:00", "per_kwh": 0.2}],
+  "models": [{"name": "Van", "battery_kwh": 50, "wh_per_km": 200, "max_watts": 10000,
+    "slows_at_percent": 100, "efficiency_percent": 100}],
+  `
+
+fn expect_plan(fields: Str, exit_code: Int, expected: Str) {
+  with_tool(() => {
+    run = run_command("-", input: `{` + evening + fields + `}`)
+    expect run.stdout == expected
+    expect run.exit_code == exit_code and not run.stderr.contains("warning")
+  })
+}
+
+test "a van is plugged in to wait, and stays on a charger that goes out of service" with scenarios {
+  fields = `
+    "site_limit_watts": 20000,
+    "chargers": [
+      {"name": "A", "max_watts": 10000,
+        "out_of_service": [{"from": "23:00", "to": "00:00"}, {"from": "01:10", "to": "01:50"}]}
+    ],
+    "vans": [
+      {"name": "Elm", "model": "Van", "returns": "23:30", "battery_percent": 10,
+        "leaves": "03:00", "route_km": 150}
+    ]
+    `
+  expected = """
+    CHARGING PLAN FOR FRI 8 JAN 2027
+    Vans ready     0 of 1, with 1 SHORT
+    Energy bought  20.00 kWh
+    Cost           3.00
+    Peak draw      16000 W of 20000 W, counting the building
+
+    CHARGER SETTINGS
+    Charger  From   To     Watts  Van
+    A        18:00  23:30      0  -
+    A        23:30  00:00      0  Elm
+    A        00:00  01:00  10000  Elm
+    A        01:00  02:00      0  Elm
+    A        02:00  03:00  10000  Elm
+
+    DRIVERS ON RETURN
+    Van  Returns  Plug into
+    Elm  23:30    A
+
+    ATTENDANT'S SWAP LIST
+    None
+
+    CHARGE AT DEPARTURE
+    Van  Leaves  Battery     Charge      Route  Status
+    Elm  03:00       50%  25.00 kWh  30.00 kWh  SHORT by 5.00 kWh
+
+    """
+  expect_plan(fields, 1, expected)
+}

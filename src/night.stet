@@ -9,7 +9,7 @@ import tzdata
 import unicode
 import ./battery { Battery, Watts }
 import ./depot { Attendant, Charger, Depot, Quarter, Span, Van }
-import ./form { Form, Price }
+import ./form { Form, Period, Price }
 import ./timeline { ClockTime, Timeline, max_quarters, minutes_per_quarter }
 
 pub data Night {
@@ -65,14 +65,14 @@ pub fn Night.from_form(given: Form) -> Night {
   check_names("vans", given.vans.map(van => van.name))
 
   visits = read_visits(given, line)
-  longest_visits = given.vans.map(van => longest_visit(line, van))
+  longest_visits = given.vans.map(van => longest_between(line, van.returns, van.leaves))
   prove every position, visit in visits { visit.end <= longest_visits[position].end }
   quarter_count = quarters_to_cover(longest_visits)
   Night {
     depot: Depot {
       limit_watts: given.site_limit_watts,
       quarters: read_quarters(given, line, quarter_count),
-      chargers: given.chargers.map(each => Charger { name: each.name, max_watts: each.max_watts }),
+      chargers: read_chargers(given, line),
       vans: read_vans(given, line, visits),
       attendant: Attendant {
         max_changes: given.attendant.max_changes,
@@ -116,14 +116,12 @@ fn read_visits(given: Form, line: Timeline) -> List<Minutes> {
   visits
 }
 
-// A van may hold its plug for longer than it can be counted on to charge, if a time comes twice.
-fn longest_visit(line: Timeline, van: form.Van) -> Minutes {
-  claim not line.is_before(line.ending(van.leaves), result.end) or result.end == line.readings.size
+// A van holds its plug, and a charger is out of service, through both showings of a time that comes
+// twice.
+fn longest_between(line: Timeline, from: ClockTime, to: ClockTime) -> Minutes {
+  claim not line.is_before(line.ending(to), result.end) or result.end == line.readings.size
 
-  Minutes {
-    start: line.earliest(line.beginning(van.returns)),
-    end: line.latest(line.ending(van.leaves)),
-  }
+  Minutes { start: line.earliest(line.beginning(from)), end: line.latest(line.ending(to)) }
 }
 
 fn quarters_to_cover(visits: [Minutes]) -> Int {
@@ -172,9 +170,31 @@ fn read_van(given: Form, line: Timeline, position: Int, visit: Minutes) -> Van {
     },
     route_wh: (van.route_km.units * model.wh_per_km).ceil_div(1_000),
     reserve_wh: (capacity_wh * given.reserve_percent.units).ceil_div(10_000),
-    parked: longest_visit(line, van).touched_quarters(),
+    parked: longest_between(line, van.returns, van.leaves).touched_quarters(),
     chargeable: visit.whole_quarters(),
   }
+}
+
+fn read_chargers(given: Form, line: Timeline) -> List<Charger> {
+  claim if succeeds { are_given_chargers(given, line, result) }
+
+  var chargers = List<Charger>()
+  for position, charger in given.chargers {
+    check_periods("chargers[{position}].out_of_service", line, charger.out_of_service)
+    chargers.push(Charger {
+      name: charger.name,
+      max_watts: charger.max_watts,
+      outages: charger.out_of_service.map(period => read_outage(line, period)),
+    })
+  }
+
+  chargers
+}
+
+fn read_outage(line: Timeline, period: Period) -> Span {
+  claim is_given_outage(line, period, result)
+
+  longest_between(line, period.from, period.to).touched_quarters()
 }
 
 // Each entry of a list lasts until the next. Two overlap if their boundary comes twice on the
@@ -264,19 +284,20 @@ fn is_attended(given: Form, line: Timeline, shifts: [Minutes], quarter: Size) ->
 fn read_shifts(given: Form, line: Timeline) -> List<Minutes> {
   claim if succeeds { are_given_shifts(given, line, result) }
 
-  var shifts = List<Minutes>()
-  for position, shift in given.attendant.hours {
-    from = line.beginning(shift.from)
-    to = line.ending(shift.to)
-    if to <= from {
-      fail refusal(
-        "attendant.hours[{position}]",
-        "must begin and then end within 24 hours after the start",
-      )
+  check_periods("attendant.hours", line, given.attendant.hours)
+  given.attendant.hours.map(shift => shortest_between(line, shift.from, shift.to))
+}
+
+fn shortest_between(line: Timeline, from: ClockTime, to: ClockTime) -> Minutes {
+  claim result.is_surely_between(line, from, to)
+
+  Minutes { start: line.latest(line.beginning(from)), end: line.earliest(line.ending(to)) }
+}
+
+fn check_periods(field: Str, line: Timeline, periods: [Period]) {
+  for position, period in periods {
+    if line.ending(period.to) <= line.beginning(period.from) {
+      fail refusal("{field}[{position}]", "must begin and then end within 24 hours after the start")
     }
-
-    shifts.push(Minutes { start: line.latest(from), end: line.earliest(to) })
   }
-
-  shifts
 }

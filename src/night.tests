@@ -72,6 +72,25 @@ test "a mistake is refused, with its place" {
     == `"building[0].watts": is above the site's limit, with no van charging`
 }
 
+fn outages(date: Str, periods: Str) -> List<Span> {
+  text = small_night.replace("01-08", date).replace("01:40", "04:00").replace("01:30", "04:00")
+  Night.read(text.replace("8000", `8000, "out_of_service": ` + periods)).depot.chargers[0].outages
+}
+
+test "a charger is out of service in each quarter that a period touches, and periods may overlap" {
+  expect outages("01-08", `[{"from": "23:59", "to": "00:16"}, {"from": "23:30", "to": "00:15"}]`)
+    == [Span { start: 1, end: 4 }, Span { start: 0, end: 3 }]
+  expect outages("01-08", `[{"from": "23:30", "to": "23:30"}]`) == [Span { start: 0, end: 96 }]
+  expect complaint("8000", `8000, "out_of_service": [{"from": "01:00", "to": "01:00"}]`)
+    == `"chargers[0].out_of_service[0]": must begin and then end within 24 hours after the start`
+}
+
+test "a period out of service is the longer one if it comes twice, and nothing if it's skipped" {
+  period = `[{"from": "01:20", "to": "01:40"}]`
+  expect outages("10-30", period) == [Span { start: 7, end: 13 }]
+  expect outages("03-27", period) == [Span { start: 6, end: 6 }]
+}
+
 test "a field that's misspelled or out of range is refused, with its line" {
   expect complaint("00:30", "00:31") == `line 4: "prices[1].from": must be on a quarter hour`
   expect complaint(": 20,", ": 101,") == `line 11: "vans[1].battery_percent": must be 0 to 100`

@@ -34,8 +34,10 @@ fn finish(depot: Depot, booking: Booking) -> Int {
   van = depot.vans[booking.van]
   var drawn = 0
   for quarter in max(booking.quarter, van.chargeable.start)..van.chargeable.end {
-    supply =
-      min(depot.chargers[booking.charger].max_watts, depot.headroom(quarter) / depot.chargers.size)
+    supply = min(
+      depot.chargers[booking.charger].rating(quarter),
+      depot.headroom(quarter) / depot.chargers.size,
+    )
     drawn += min(supply, van.battery.curve().intake(drawn))
     if drawn >= van.route_draw() { return quarter + 1 }
   }

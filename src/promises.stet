@@ -113,6 +113,27 @@ pub proof fn van_can_take_it(
   battery.intake_is_safe(depot.vans[van].battery, planned.steps[quarter].drawn[van], watts)
 }
 
+// While the clock is within one of a charger's periods out of service, the van on it draws nothing.
+// That goes for both showings of a time that comes twice.
+pub proof fn no_power_while_out_of_service(
+  given: Form,
+  night: Night,
+  planned: Schedule,
+  minute: Size,
+  charger: Size,
+  period: Size,
+  van: Size,
+) {
+  require night.is_true_to(given), is_sound(night.depot, planned)
+  require minute / 15 < planned.steps.size, charger < given.chargers.size
+  require period < given.chargers[charger].out_of_service.size
+  require night.timeline.beginning(given.chargers[charger].out_of_service[period].from)
+    <= night.timeline.readings[minute]
+    < night.timeline.ending(given.chargers[charger].out_of_service[period].to)
+  require planned.plugs.holder(minute / 15, charger) == van
+  claim planned.steps[minute / 15].watts[van] == 0
+}
+
 // While a van that leaves short and not full is plugged in, only the site's limit, its charger or
 // its battery holds it back. No price does.
 pub proof fn short_van_is_not_held_back(
@@ -130,7 +151,7 @@ pub proof fn short_van_is_not_held_back(
 
   spec step = planned.steps[quarter]
   claim depot.quarters[quarter].building_watts + step.watts.sum() == depot.limit_watts
-    or step.watts[van] == depot.chargers[charger].max_watts
+    or step.watts[van] == depot.chargers[charger].rating(quarter)
     or depot.vans[van].battery.takes_no_more(step.drawn[van], step.watts[van])
 
   battery.intake_is_the_most(

@@ -117,7 +117,7 @@ pub fn Rota.ratings(self, depot: Depot) -> List<List<Watts>> {
   var ratings = List.filled(depot.vans.size, List.filled(depot.quarters.size, Watts(0)))
   @each_held_quarter((booking, quarter) => {
     if depot.vans[booking.van].chargeable.has(quarter) {
-      ratings[booking.van][quarter] = depot.chargers[booking.charger].max_watts
+      ratings[booking.van][quarter] = depot.chargers[booking.charger].rating(quarter)
     }
   })
 

@@ -5,6 +5,7 @@ part of night
 pub spec fn Night.is_true_to(self, given: Form) -> Bool {
   @has_given_limits(given)
     and @has_given_quarters(given)
+    and are_given_chargers(given, @timeline, @depot.chargers)
     and are_given_vans(given, @timeline, @depot.vans)
     and are_given_visits(given, @timeline, @visits)
     and every visit in @visits { visit.end <= first_minute(@depot.quarters.size) }
@@ -16,11 +17,30 @@ spec fn Night.has_given_limits(self, given: Form) -> Bool {
     and @depot.attendant.max_changes == agreed.max_changes
     and @depot.attendant.max_changes_per_quarter
       == (agreed.max_changes_per_quarter else agreed.max_changes)
-    and @depot.chargers.size == given.chargers.size
-    and every position, charger in given.chargers {
-      @depot.chargers[position].name == charger.name
-        and @depot.chargers[position].max_watts == charger.max_watts
+}
+
+spec fn are_given_chargers(given: Form, line: Timeline, chargers: [Charger]) -> Bool {
+  chargers.size == given.chargers.size and every position, charger in chargers {
+    is_given_charger(line, given.chargers[position], charger)
+  }
+}
+
+spec fn is_given_charger(line: Timeline, written: form.Charger, charger: Charger) -> Bool {
+  charger.name == written.name
+    and charger.max_watts == written.max_watts
+    and charger.outages.size == written.out_of_service.size
+    and every position, outage in charger.outages {
+      is_given_outage(line, written.out_of_service[position], outage)
     }
+}
+
+// An outage has just the quarters that the period may take up any of.
+spec fn is_given_outage(line: Timeline, period: Period, outage: Span) -> Bool {
+  every quarter in 0..max_quarters {
+    (outage.start <= quarter < outage.end)
+      == (not line.is_before(line.beginning(period.from), last_minute(quarter))
+        and not line.has_reached(line.ending(period.to), first_minute(quarter)))
+  }
 }
 
 spec fn Night.has_given_quarters(self, given: Form) -> Bool {

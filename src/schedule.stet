@@ -17,8 +17,10 @@ fn van_limit(depot: Depot, plugs: Plugs, quarter: Int, van: Size, drawn: Int) ->
     any charger, holder in plugs.vans[quarter] {
       holder == van
         and charger < depot.chargers.size
-        and result
-          == min(depot.chargers[charger].max_watts, depot.vans[van].battery.curve().intake(drawn))
+        and result == min(
+          depot.chargers[charger].rating(quarter),
+          depot.vans[van].battery.curve().intake(drawn),
+        )
     }
   } else {
     result == 0
@@ -26,7 +28,7 @@ fn van_limit(depot: Depot, plugs: Plugs, quarter: Int, van: Size, drawn: Int) ->
 
   if not depot.vans[van].chargeable.has(quarter) { return 0 }
   charger = plugs.vans[quarter].find(van) else return 0
-  min(depot.chargers[charger].max_watts, depot.vans[van].battery.curve().intake(drawn))
+  min(depot.chargers[charger].rating(quarter), depot.vans[van].battery.curve().intake(drawn))
 }
 
 // Gives each van what was proposed for it, and then gives the urgent ones all that's left.

@@ -28,3 +28,10 @@ test "a van draws nothing while unplugged, or in a quarter that it's partly away
   schedule = settle(plain_depot("..a", [van]), drawn_plugs("00."), [[4_000], [4_000], [4_000]])
   expect settings(schedule) == [[0], [4_000], [0]]
 }
+
+test "a charger that's out of service gives nothing, even to a van that will be short" {
+  var depot = plain_depot("...", [plain_van(0, 3, 9)])
+  depot.chargers[0].outages = [Span { start: 1, end: 2 }]
+  schedule = settle(depot, drawn_plugs("000"), [[4_000], [4_000], [4_000]])
+  expect settings(schedule) == [[4_000], [0], [4_000]]
+}
