@@ -15,6 +15,12 @@ pub data Van {
   reserve_wh: Int = 0,  // wanted on top of the route, but never at the cost of any van's route
   parked: Span,  // the quarters that it may spend any part of at the depot, and can hold a plug in
   chargeable: Span,  // the quarters that it surely spends all of there
+  is_already_back: Bool = false,  // it returned before a replan's start, and its driver has gone
+}
+
+// Its driver is there to plug it in.
+pub fn Van.returns_in(self, quarter: Int) -> Bool {
+  @parked.start == quarter and not @is_already_back
 }
 
 // The van may or may not be back as this quarter starts, because its time of return comes twice.
@@ -41,6 +47,7 @@ pub data Charger {
   name: Text,
   max_watts: Watts,
   outages: List<Span> = [],  // the quarters that it may be out of service for any part of
+  first_van: Size? = none,   // the van that a replan finds on it
 }
 
 // The most that the charger can give in this quarter.

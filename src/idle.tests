@@ -74,7 +74,8 @@ test "an offer gives its van more, takes from no other, and adds at most its own
     quarter: rng.below(8),
   })
 
-  before = settled(depot, (Rota.from_bookings(depot, bookings) else Rota.empty(depot)).plugs(depot))
+  before =
+    settled(depot, (Rota.from_bookings(depot, bookings) else Rota.untouched(depot)).plugs(depot))
   offer = find_offer(depot, before) else return
   after = settle(depot, offer.plugs(depot, before), offer.settings(depot, before))
   expect after.plugs.are_workable(depot)

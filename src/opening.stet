@@ -5,7 +5,7 @@ import ./rota { Booking, Rota, on_return }
 
 // Takes the vans in order of return, and books each on the charger that could start on it soonest.
 pub fn first_come_first_served(depot: Depot) -> Rota {
-  var booked = Rota.empty(depot), free_from = List.filled(depot.chargers.size, 0)
+  var booked = Rota.untouched(depot), free_from = List.filled(depot.chargers.size, 0)
   vans = List.filled_by(depot.vans.size, van => van).sorted_by(van => depot.vans[van].parked.start)
   for position in vans {
     van = depot.vans[position]

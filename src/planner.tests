@@ -185,7 +185,7 @@ test "a search that charges nobody is put right, and the cheaper plan loses none
   var rng = random.new(each(0..30))
   var depot = ordinary_depot(edit rng)
   depot.attendant.max_changes = rng.below(3)
-  draft = Draft { rota: Rota.empty(depot), allocation: Allocation.new(depot) }
+  draft = Draft { rota: Rota.untouched(depot), allocation: Allocation.new(depot) }
   baseline = carry_out(depot, draft)
 
   // Drivers take the three chargers, and the fourth van needs the attendant.

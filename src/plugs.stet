@@ -4,8 +4,8 @@ import ./depot { Depot }
 // `vans[quarter][charger]` is the van that holds that charger's plug.
 pub data Plugs { vans: List<List<Size?>> }
 
-fn Plugs.van_before(self, quarter: Int, charger: Int) -> Size? {
-  if quarter == 0 { none } else { @vans[quarter - 1][charger] }
+fn Plugs.van_before(self, depot: Depot, quarter: Int, charger: Int) -> Size? {
+  if quarter == 0 { depot.chargers[charger].first_van } else { @vans[quarter - 1][charger] }
 }
 
 // One job for the attendant: to take a charger's plug out of a van, put it into one, or both.
@@ -18,10 +18,10 @@ fn Plugs.change(self, depot: Depot, quarter: Int, charger: Int) -> Change? {
     change.charger == charger and @is_needed(depot, quarter, change)
   }
 
-  var unplug = @van_before(quarter, charger), plug_in = @vans[quarter][charger]
+  var unplug = @van_before(depot, quarter, charger), plug_in = @vans[quarter][charger]
   if unplug == plug_in { return none }
   if unplug is some(van) and depot.vans[van].parked.end == quarter { unplug = none }
-  if plug_in is some(van) and depot.vans[van].parked.start == quarter { plug_in = none }
+  if plug_in is some(van) and depot.vans[van].returns_in(quarter) { plug_in = none }
   if unplug is none and plug_in is none { return none }
   Change { charger, unplug, plug_in }
 }
@@ -29,11 +29,22 @@ fn Plugs.change(self, depot: Depot, quarter: Int, charger: Int) -> Change? {
 // The plug stays put, or else any van that loses it has just left, and any that gets it is just
 // back.
 pub spec fn Plugs.needs_only_drivers(self, depot: Depot, quarter: Int, charger: Int) -> Bool {
-  earlier = @holder(quarter - 1, charger)
+  earlier = @holder_before(depot, quarter, charger)
   later = @holder(quarter, charger)
   has_left = if earlier is some(van) { depot.vans.get(van)?.parked.end == quarter } else { true }
-  is_back = if later is some(van) { depot.vans.get(van)?.parked.start == quarter } else { true }
+  is_back = if later is some(van) { is_just_back(depot, van, quarter) } else { true }
   earlier == later or (has_left and is_back)
+}
+
+spec fn is_just_back(depot: Depot, van: Size, quarter: Int) -> Bool {
+  depot.vans.get(van) is some(own) and own.parked.start == quarter and not own.is_already_back
+}
+
+// Who has the plug as a quarter starts, before any change. At first, that's as the manager gave it.
+pub spec fn Plugs.holder_before(self, depot: Depot, quarter: Int, charger: Int) -> Size? {
+  if quarter != 0 { return @holder(quarter - 1, charger) }
+  own = depot.chargers.get(charger) else return none
+  own.first_van
 }
 
 pub spec fn Plugs.holder(self, quarter: Int, charger: Int) -> Size? {
@@ -44,10 +55,10 @@ pub spec fn Plugs.holder(self, quarter: Int, charger: Int) -> Size? {
 // The change takes out the van that had the plug unless it has just left, and puts in the van that
 // has it next unless that's just back.
 spec fn Plugs.is_needed(self, depot: Depot, quarter: Int, change: Change) -> Bool {
-  earlier = @holder(quarter - 1, change.charger)
+  earlier = @holder_before(depot, quarter, change.charger)
   later = @holder(quarter, change.charger)
   has_left = earlier is some(van) and depot.vans.get(van)?.parked.end == quarter
-  is_back = later is some(van) and depot.vans.get(van)?.parked.start == quarter
+  is_back = later is some(van) and is_just_back(depot, van, quarter)
   not @needs_only_drivers(depot, quarter, change.charger)
     and (if has_left { change.unplug is none } else { change.unplug == earlier })
     and (if is_back { change.plug_in is none } else { change.plug_in == later })
@@ -155,7 +166,8 @@ pub spec fn Plugs.wait_for_returns(self, depot: Depot) -> Bool {
   every position, van in depot.vans {
     every quarter in van.parked.start + 1..van.chargeable.start {
       every charger in 0..depot.chargers.size {
-        (@holder(quarter - 1, charger) == position) == (@holder(quarter, charger) == position)
+        (@holder_before(depot, quarter, charger) == position)
+          == (@holder(quarter, charger) == position)
       }
     }
   }
@@ -167,7 +179,7 @@ fn Plugs.move_no_awaited_van(self, depot: Depot) -> Bool {
   for position, van in depot.vans {
     for quarter in van.parked.start + 1..van.chargeable.start {
       for charger in 0..depot.chargers.size {
-        had_it = @van_before(quarter, charger) == position
+        had_it = @van_before(depot, quarter, charger) == position
         if had_it != (@vans[quarter][charger] == position) { return false }
       }
     }

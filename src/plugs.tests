@@ -1,4 +1,4 @@
-import ./samples { drawn_plugs, plain_depot, plain_van }
+import ./samples { drawn_plugs, find_back, plain_depot, plain_van }
 
 test "drivers plug in when they return, and unplug when they leave" {
   depot = plain_depot("....", [plain_van(0, 2, 1), plain_van(2, 4, 1)])
@@ -50,4 +50,25 @@ test "the swap list has both ends of a move to another charger" {
     Swap { quarter: 1, change: Change { charger: 1, unplug: none, plug_in: 0 } },
     Swap { quarter: 2, change: Change { charger: 0, unplug: none, plug_in: 1 } },
   ]
+}
+
+test "a van that's already back stays as it was found, until the attendant moves it" {
+  var depot = plain_depot("..a.", List.filled(2, plain_van(0, 4, 1)), chargers: 2)
+  find_back(edit depot, van: 0, charger: 0)
+  find_back(edit depot, van: 1, charger: none)
+  expect drawn_plugs("0000 ....").swaps(depot).is_empty()
+  expect drawn_plugs(each("0000 ....", "0011 ....", "0000 ..11")).are_workable(depot)
+  wrong = each(".... ....", ".... 0000", "1111 ....", "0000 1111")
+  expect not drawn_plugs(wrong).are_workable(depot)
+}
+
+test "a change as a replan starts is listed and counted" {
+  var depot = plain_depot("a.", List.filled(2, plain_van(0, 2, 1)), max_changes: 1)
+  find_back(edit depot, van: 0, charger: 0)
+  find_back(edit depot, van: 1, charger: none)
+  expect drawn_plugs("11").changes(depot, 0) == [Change { charger: 0, unplug: 0, plug_in: 1 }]
+  expect drawn_plugs("11").are_workable(depot)
+
+  depot.attendant.max_changes = 0
+  expect not drawn_plugs("11").are_workable(depot)
 }

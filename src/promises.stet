@@ -58,7 +58,7 @@ pub proof fn van_is_back(
 ) {
   require night.is_true_to(given), is_sound(night.depot, planned)
   require quarter < planned.steps.size, charger < given.chargers.size, van < given.vans.size
-  require (planned.plugs.holder(quarter - 1, charger) == van)
+  require (planned.plugs.holder_before(night.depot, quarter, charger) == van)
     != (planned.plugs.holder(quarter, charger) == van)
   require quarter > night.depot.vans[van].parked.start
   claim night.timeline.has_reached(night.timeline.beginning(given.vans[van].returns), 15 * quarter)

@@ -10,7 +10,14 @@ pub data Booking { van: Size, charger: Size, quarter: Int }
 
 pub const on_return = 0
 
+// The start of a stay that a replan finds under way. It can be cut short, but not dropped.
+const before_the_plan = -1
+
 pub fn Booking.start(self, depot: Depot) -> Int { max(@quarter, depot.vans[@van].parked.start) }
+
+fn Booking.is_under_way(self, depot: Depot) -> Bool {
+  depot.chargers[@charger].first_van == @van and @start(depot) == 0
+}
 
 pub type Rota {
   pub readonly bookings: List<Booking> = [],  // those that were kept, in order of time
@@ -18,19 +25,33 @@ pub type Rota {
   changed_chargers: List<List<Int>>,  // for each quarter, the plugs that the attendant changes
 }
 
-pub fn Rota.empty(depot: Depot) -> Rota {
+fn Rota.empty(depot: Depot) -> Rota {
   Rota { changed_chargers: List.filled(depot.quarters.size, List<Int>()) }
+}
+
+// Nobody touches a plug, so the only vans on chargers are those that a replan finds there.
+pub fn Rota.untouched(depot: Depot) -> Rota {
+  var rota = Rota.empty(depot)
+  for position, charger in depot.chargers {
+    van = charger.first_van else continue
+    rota.bookings.push(Booking { van, charger: position, quarter: on_return })
+    rota.spans.push(Span { start: before_the_plan, end: depot.vans[van].parked.end })
+  }
+
+  rota
 }
 
 // Drops the bookings that nobody is there to carry out. Of two that clash, the later one is kept.
 // Returns none if the rest are too much for the attendant.
 pub fn Rota.from_bookings(depot: Depot, take bookings: List<Booking>) -> Rota? {
+  bookings.retain(booking => not booking.is_under_way(depot))
   bookings.sort_by(booking => booking.start(depot))
-  var rota = Rota.empty(depot)
-  while bookings.get(rota.bookings.size) is some(booking) {
+  var rota = Rota.untouched(depot)
+  under_way = rota.bookings.size
+  while bookings.get(rota.bookings.size - under_way) is some(booking) {
     dropped = rota.add(depot, booking) else continue
-    _ = bookings.remove(dropped)
-    rota = Rota.empty(depot)
+    _ = bookings.remove(dropped - under_way)
+    rota = Rota.untouched(depot)
   }
 
   is_rushed =
@@ -61,7 +82,7 @@ fn Rota.add(edit self, depot: Depot, booking: Booking) -> Int? {
   parked = depot.vans[booking.van].parked
   start = booking.start(depot)
   if start >= parked.end or depot.vans[booking.van].is_awaited(start) { return @bookings.size }
-  is_by_driver = start == parked.start
+  is_by_driver = depot.vans[booking.van].returns_in(start)
   if not (is_by_driver or depot.quarters[start].is_attended) { return @bookings.size }
 
   if @still_plugged(start, other => other.van == booking.van) is some(earlier) {
@@ -71,8 +92,10 @@ fn Rota.add(edit self, depot: Depot, booking: Booking) -> Int? {
   }
 
   if @still_plugged(start, other => other.charger == booking.charger) is some(earlier) {
+    loser = if @spans[earlier].start == before_the_plan { @bookings.size } else { earlier }
+
     // To free a charger for a returning driver, the attendant may have to act well before.
-    end = if is_by_driver { @last_free_quarter(depot, start) else return earlier } else { start }
+    end = if is_by_driver { @last_free_quarter(depot, start) else return loser } else { start }
     if end <= @spans[earlier].start or depot.vans[@bookings[earlier].van].is_awaited(end) {
       return earlier
     }
@@ -133,6 +156,6 @@ pub fn Rota.plugs(self, depot: Depot) -> Plugs {
 
 fn Rota.each_held_quarter(self, visit: fn(Booking, Int)) {
   for position, span in @spans {
-    for quarter in span.start..span.end { visit(@bookings[position], quarter) }
+    for quarter in max(span.start, 0)..span.end { visit(@bookings[position], quarter) }
   }
 }

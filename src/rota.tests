@@ -1,5 +1,7 @@
 import random
-import ./samples { blur_return, drawn_plugs, plain_depot, plain_van, random_depot }
+import ./samples {
+  blur_return, drawn_plugs, find_back, plain_depot, plain_van, random_depot, random_replan,
+}
 
 // Each booking is a van, a charger and a quarter.
 fn plugs_for(depot: Depot, wishes: [(Int, Int, Int)]) -> Plugs? {
@@ -25,10 +27,26 @@ test "the attendant frees chargers, one at a time, for vans that return after th
   expect plugs_for(depot, wishes) is none
 }
 
+test "a returning driver gets a charger that a replan finds taken only if the attendant frees it" {
+  (shifts, expected) = each(("a...", "..11"), (".a..", "0.11"), ("...a", "0000"))
+  var depot = plain_depot(shifts, [plain_van(0, 4, 1), plain_van(2, 4, 1)])
+  find_back(edit depot, van: 0, charger: 0)
+  expect plugs_for(depot, [(1, 0, on_return)]) == drawn_plugs(expected)
+}
+
 test "any rota is workable, and counts the attendant's changes rightly" (seed: u32) {
   var rng = random.new(seed)
   var depot = random_depot(edit rng, vans: 4, chargers: 2, quarters: 8)
   blur_return(edit depot.vans[0], rng.below(3))
+  check_random_rota(depot, edit rng)
+}
+
+test "so is any rota for a replan" {
+  var rng = random.new(each(0..3_000))
+  check_random_rota(random_replan(edit rng, vans: 4, chargers: 2, quarters: 8), edit rng)
+}
+
+fn check_random_rota(depot: Depot, edit rng: random.Rng) {
   bookings = List.filled_by(rng.below(9), _ => Booking {
     van: rng.below(4),
     charger: rng.below(2),

@@ -96,6 +96,33 @@ pub fn random_depot(edit rng: random.Rng, vans: Size, chargers: Size, quarters: 
   }
 }
 
+// Makes the night a replan's, which finds this van back, and on a charger or unplugged.
+pub fn find_back(edit depot: Depot, van: Size, charger: Size?) {
+  depot.vans[van].is_already_back = true
+  depot.vans[van].parked.start = 0
+  depot.vans[van].chargeable.start = 0
+  if charger is some(position) { depot.chargers[position].first_van = van }
+}
+
+// Most vans are back, some of them on chargers, and half of the chargers are out for a time.
+pub fn random_replan(edit rng: random.Rng, vans: Size, chargers: Size, quarters: Size) -> Depot {
+  var depot = random_depot(edit rng, vans, chargers, quarters)
+  for van in 0..vans {
+    if rng.chance(0.3) { continue }
+    charger = rng.below(chargers)
+    is_plugged = depot.chargers[charger].first_van is none and rng.chance(0.7)
+    find_back(edit depot, van, if is_plugged { charger } else { none })
+  }
+
+  for edit charger in depot.chargers {
+    if rng.chance(0.5) { continue }
+    start = rng.below(quarters / 2)
+    charger.outages.push(Span { start, end: rng.between(start + 1, quarters) })
+  }
+
+  depot
+}
+
 // An ordinary night in miniature, of 12 quarters. Each van has to charge into the slow part of its
 // curve, and the site can't run its three chargers at once.
 pub fn ordinary_depot(edit rng: random.Rng) -> Depot {
