@@ -47,15 +47,20 @@ spec fn is_longest_loan(
 }
 
 // No other van is on the charger from this one's return until `end`, when the attendant could free
-// it.
+// it. A van that's already back can only keep the charger that it was found on.
 spec fn is_loan(depot: Depot, planned: Schedule, van: Size, charger: Size, end: Size) -> Bool {
   parked = depot.vans[van].parked
   parked.start < end < parked.end
+    and (not depot.vans[van].is_already_back or was_found_on(depot, van, charger))
     and not depot.vans[van].is_awaited(end)
     and planned.plugs.leave_time_at(depot, end)
     and every quarter in parked.start..end {
       (planned.plugs.holder(quarter, charger) else van) == van
     }
+}
+
+spec fn was_found_on(depot: Depot, van: Size, charger: Size) -> Bool {
+  depot.chargers.get(charger) is some(own) and own.first_van == van
 }
 
 spec fn is_first_chance(
@@ -72,12 +77,32 @@ spec fn is_first_chance(
 // The driver or the attendant could give the van this charger from `start` until it leaves.
 spec fn is_chance(depot: Depot, planned: Schedule, van: Size, charger: Size, start: Size) -> Bool {
   parked = depot.vans[van].parked
-  is_for_driver = start == parked.start and stands_idle(depot, planned, van, charger)
+  is_for_whole_stay = start == parked.start
+    and can_begin_on(depot, planned, van, charger)
+    and stands_idle(depot, planned, van, charger)
   is_for_attendant = parked.start <= start < parked.end
     and not depot.vans[van].is_awaited(start)
     and planned.plugs.leave_time_at(depot, start)
+    and (was_found_on(depot, van, charger) or can_be_moved(depot, planned, van, start))
     and has_finished(depot, planned, van, charger, start)
-  is_for_driver or is_for_attendant
+  is_for_whole_stay or is_for_attendant
+}
+
+// The van was found on this charger, or else its driver could plug in, once the attendant has taken
+// off any van that was.
+spec fn can_begin_on(depot: Depot, planned: Schedule, van: Size, charger: Size) -> Bool {
+  if depot.vans[van].is_already_back { return was_found_on(depot, van, charger) }
+  start = depot.vans[van].parked.start
+  not planned.plugs.keep_first_van(depot, charger, start)
+    or any quarter in 0..=start { planned.plugs.leave_time_at(depot, quarter) }
+}
+
+// If the van is still on the charger that it was found on, the attendant could take it off too.
+spec fn can_be_moved(depot: Depot, planned: Schedule, van: Size, quarter: Size) -> Bool {
+  planned.plugs.leave_time_to_move_at(depot, quarter) or every charger in 0..depot.chargers.size {
+    not (was_found_on(depot, van, charger)
+      and planned.plugs.keep_first_van(depot, charger, quarter))
+  }
 }
 
 // Any other van that's on the charger from `start` until this one leaves has all its charge by
@@ -141,10 +166,12 @@ pub fn find_offer(depot: Depot, planned: Schedule) -> Offer? {
   claim if result is none { wastes_no_charger(depot, planned) }
 
   has_time = planned.plugs.spare_times(depot)
+  has_time_to_move = planned.plugs.times_to_move(depot)
   vans = List.filled_by(depot.vans.size, van => van)
   for van in vans.sorted_by(van => depot.vans[van].route_draw() - planned.drawn[van]) {
     if not depot.vans[van].needs_more(planned.drawn[van]) { continue }
-    if offer_for(depot, planned, has_time, van) is some(offer) { return offer }
+    is_movable = movable_times(depot, planned, has_time_to_move, van)
+    if offer_for(depot, planned, has_time, is_movable, van) is some(offer) { return offer }
   }
 
   none
@@ -155,9 +182,46 @@ spec fn are_spare_times(depot: Depot, planned: Schedule, has_time: [Bool]) -> Bo
     and every quarter, each in has_time { each == planned.plugs.leave_time_at(depot, quarter) }
 }
 
-fn offer_for(depot: Depot, planned: Schedule, has_time: [Bool], van: Size) -> Offer? {
+spec fn are_movable_times(depot: Depot, planned: Schedule, van: Size, is_movable: [Bool]) -> Bool {
+  is_movable.size == depot.quarters.size
+    and every quarter, each in is_movable { each == can_be_moved(depot, planned, van, quarter) }
+}
+
+fn movable_times(
+  depot: Depot,
+  planned: Schedule,
+  has_time_to_move: [Bool],
+  van: Size,
+) -> List<Bool> {
+  proved require has_time_to_move.size == depot.quarters.size
+  proved require every quarter, each in has_time_to_move {
+    each == planned.plugs.leave_time_to_move_at(depot, quarter)
+  }
+
+  claim are_movable_times(depot, planned, van, result)
+
+  var unplugged_from = 0
+  for position, charger in depot.chargers {
+    if charger.first_van != van { continue }
+    unplugged_from = max(unplugged_from, planned.plugs.first_stay_end(depot, position))
+  }
+
+  List.filled_by(
+    depot.quarters.size,
+    quarter => has_time_to_move[quarter] or quarter >= unplugged_from,
+  )
+}
+
+fn offer_for(
+  depot: Depot,
+  planned: Schedule,
+  has_time: [Bool],
+  is_movable: [Bool],
+  van: Size,
+) -> Offer? {
   proved require planned.is_safe(depot) and planned.adds_up(depot) and van < depot.vans.size
   proved require are_spare_times(depot, planned, has_time)
+  proved require are_movable_times(depot, planned, van, is_movable)
   claim (result is none) == misses_no_charger(depot, planned, van)
 
   spare = List.filled_by(
@@ -165,7 +229,7 @@ fn offer_for(depot: Depot, planned: Schedule, has_time: [Bool], van: Size) -> Of
     quarter => depot.headroom(quarter) - planned.steps[quarter].watts.sum(),
   )
   for charger in 0..depot.chargers.size {
-    if first_chance(depot, planned, has_time, van, charger) is some(start) {
+    if first_chance(depot, planned, has_time, is_movable, van, charger) is some(start) {
       span = Span { start, end: depot.quarters.size }
       watts = watts_alone(depot, planned, spare, van, charger, span)
       if watts.sum() > planned.drawn[van] { return Offer { van, charger, span, watts } }
@@ -194,6 +258,7 @@ fn longest_loan(
     (result == end) == is_longest_loan(depot, planned, van, charger, end)
   }
 
+  if depot.vans[van].is_already_back and depot.chargers[charger].first_van != van { return none }
   parked = depot.vans[van].parked
   var latest = parked.start
   while latest + 1 < parked.end and (planned.plugs.vans[latest][charger] else van) == van {
@@ -211,11 +276,13 @@ fn first_chance(
   depot: Depot,
   planned: Schedule,
   has_time: [Bool],
+  is_movable: [Bool],
   van: Size,
   charger: Size,
 ) -> Size? {
   proved require planned.is_safe(depot) and van < depot.vans.size
   proved require are_spare_times(depot, planned, has_time)
+  proved require are_movable_times(depot, planned, van, is_movable)
   claim if result is some(start) { start < depot.quarters.size }
   claim every start in 0..depot.quarters.size {
     (result == start) == is_first_chance(depot, planned, van, charger, start)
@@ -223,12 +290,25 @@ fn first_chance(
 
   parked = depot.vans[van].parked
   for start in 0..depot.quarters.size {
-    if start == parked.start and is_idle(depot, planned, van, charger) { return start }
+    is_whole_stay = start == parked.start and can_begin(depot, planned, has_time, van, charger)
+    if is_whole_stay and is_idle(depot, planned, van, charger) { return start }
     if not parked.has(start) or depot.vans[van].is_awaited(start) { continue }
+    if not is_movable[start] and depot.chargers[charger].first_van != van { continue }
     if has_time[start] and is_done(depot, planned, van, charger, start) { return start }
   }
 
   none
+}
+
+fn can_begin(depot: Depot, planned: Schedule, has_time: [Bool], van: Size, charger: Size) -> Bool {
+  proved require van < depot.vans.size and are_spare_times(depot, planned, has_time)
+  proved require 0 <= depot.vans[van].parked.start < depot.quarters.size
+  claim result == can_begin_on(depot, planned, van, charger)
+
+  if depot.vans[van].is_already_back { return depot.chargers[charger].first_van == van }
+  start = depot.vans[van].parked.start
+  planned.plugs.first_stay_end(depot, charger) <= start
+    or (has_time.find(true) is some(quarter) and quarter <= start)
 }
 
 fn is_done(depot: Depot, planned: Schedule, van: Size, charger: Size, start: Size) -> Bool {
@@ -293,15 +373,18 @@ fn watts_alone(
 }
 
 // The van leaves any other charger. Those that it displaces are never plugged in if they draw
-// nothing, and otherwise lose just this charger. So the attendant has at most one more change.
+// nothing, and otherwise lose just this charger. So the attendant has at most one more change, and
+// another if the van has to come off the charger that it was found on.
 pub fn Offer.plugs(self, depot: Depot, planned: Schedule) -> Plugs {
   start = max(@span.start, depot.vans[@van].parked.start)
   end = min(@span.end, depot.vans[@van].parked.end)
   displaced = Set.of(planned.plugs.vans[start..end].filter_map(row => row[@charger]))
+  first_stay_ends = @first_stay_ends(depot, planned)
   var plugs = planned.plugs
   for quarter, edit holders in plugs.vans {
     for charger, edit holder in holders {
       van = holder else continue
+      if quarter < first_stay_ends[charger] { continue }
       is_unused = planned.drawn[van] == 0 or (charger == @charger and quarter >= start)
       if van == @van or (is_unused and displaced.has(van)) { holder = none }
     }
@@ -312,12 +395,46 @@ pub fn Offer.plugs(self, depot: Depot, planned: Schedule) -> Plugs {
   plugs
 }
 
+// For each charger, when the van that was found on it comes off. Such a stay can't be undone, so if
+// it's in the offer's way, the attendant ends it at the last chance.
+fn Offer.first_stay_ends(self, depot: Depot, planned: Schedule) -> List<Int> {
+  start = max(@span.start, depot.vans[@van].parked.start)
+  has_time = planned.plugs.spare_times(depot)
+  can_do_both =
+    planned.plugs.changes(depot, start).size + 2 <= depot.attendant.max_changes_per_quarter
+  List.filled_by(depot.chargers.size, charger => {
+    end = planned.plugs.first_stay_end(depot, charger)
+    if end <= start { return end }
+    latest = match (depot.chargers[charger].first_van == @van, charger == @charger) {
+      (false, false) => return end
+      (true, true) => return start
+      (false, true) => start
+      (true, false) => if can_do_both { start } else { start - 1 }
+    }
+
+    has_time[..latest + 1].find_last_where(each => each)
+      else panic("an offer leaves time to unplug")
+  })
+}
+
 // The watts for each quarter and van. This van takes what its route needs, and no other changes.
 pub fn Offer.settings(self, depot: Depot, planned: Schedule) -> List<List<Watts>> {
-  var settings = planned.steps.map(step => step.watts), needed = depot.vans[@van].route_draw()
-  for quarter, most in @watts {
-    settings[quarter][@van] = min(most, needed)
-    needed -= settings[quarter][@van]
+  van = depot.vans[@van]
+  found_on = depot.chargers.find_where(charger => charger.first_van == @van)
+  first_stay_end = if found_on is some(charger) {
+    @first_stay_ends(depot, planned)[charger]
+  } else {
+    0
+  }
+
+  var settings = planned.steps.map(step => step.watts), drawn = 0
+  for quarter, offered in @watts {
+    edit watts = settings[quarter][@van]
+    if quarter >= first_stay_end {
+      watts = min(min(offered, van.battery.curve().intake(drawn)), van.route_draw() - drawn)
+    }
+
+    drawn += watts
   }
 
   settings
@@ -336,7 +453,7 @@ pub proof fn somebody_is_charged(
   require van < depot.vans.size, charger < depot.chargers.size, quarter < depot.quarters.size
   require depot.vans[van].needs_more(0), depot.vans[van].battery.curve().intake(0) > 0
   require depot.vans[van].chargeable.has(quarter), depot.chargers[charger].rating(quarter) > 0
-  require 0 <= depot.vans[van].parked.start <= quarter
+  require 0 <= depot.vans[van].parked.start <= quarter, can_begin_on(depot, planned, van, charger)
   require depot.quarters[quarter].building_watts < depot.limit_watts
   claim any drawn in planned.drawn { drawn > 0 }
 

@@ -1,7 +1,9 @@
 import random
 import ./depot { Van }
 import ./rota { Booking, Rota }
-import ./samples { blur_return, drawn_plugs, plain_depot, plain_van, random_depot }
+import ./samples {
+  blur_return, drawn_plugs, find_back, plain_depot, plain_van, random_depot, random_replan,
+}
 import ./schedule { settle }
 
 // Each van that's plugged in and short draws all that it can.
@@ -64,23 +66,66 @@ test "a short van is offered the charger that comes back into service, and waits
   expect offered_plugs(depot, "000 ...") == drawn_plugs("... 000")
 }
 
-test "an offer gives its van more, takes from no other, and adds at most its own change" {
-  var rng = random.new(each(0..1_000))
-  var depot = random_depot(edit rng, vans: 4, chargers: 3, quarters: 8)
-  blur_return(edit depot.vans[0], rng.below(3))
+test "a van that's already back is offered a charger only by the attendant" {
+  (shifts, expected) = each(("...", "..."), ("a..", "000"), (".a.", ".00"))
+  var depot = plain_depot(shifts, [plain_van(0, 3, 1)])
+  find_back(edit depot, van: 0, charger: none)
+  expect (offered_plugs(depot, "...") else drawn_plugs("...")) == drawn_plugs(expected)
+}
+
+test "it takes two changes to move a van that's found on a failed charger" {
+  (shifts, max_changes, per_quarter, expected) = each(
+    (".a.", 2, 2, "0.. .00"),
+    ("a.a", 2, 1, "... ..0"),
+    (".a.", 2, 1, "000 ..."),
+    ("aaa", 1, 2, "000 ..."),
+  )
+
+  var depot = plain_depot(shifts, [plain_van(0, 3, 1)], chargers: 2, max_changes: max_changes)
+  depot.attendant.max_changes_per_quarter = per_quarter
+  depot.chargers[0].outages = [Span { start: 0, end: 3 }]
+  find_back(edit depot, van: 0, charger: 0)
+  expect (offered_plugs(depot, "000 ...") else drawn_plugs("000 ...")) == drawn_plugs(expected)
+}
+
+test "a van that's found on a charger and needs nothing makes way only if the attendant unplugs it" {
+  (shifts, expected) = each(("....", "0000"), ("aa..", "0.11"), ("...a", "0001"))
+  var depot = plain_depot(shifts, [plain_van(0, 4, 0), plain_van(2, 4, 1)])
+  find_back(edit depot, van: 0, charger: 0)
+  expect (offered_plugs(depot, "0000") else drawn_plugs("0000")) == drawn_plugs(expected)
+}
+
+fn random_schedule(depot: Depot, edit rng: random.Rng) -> Schedule {
   bookings = List.filled_by(rng.below(7), _ => Booking {
     van: rng.below(4),
     charger: rng.below(3),
     quarter: rng.below(8),
   })
 
-  before =
-    settled(depot, (Rota.from_bookings(depot, bookings) else Rota.untouched(depot)).plugs(depot))
+  settled(depot, (Rota.from_bookings(depot, bookings) else Rota.untouched(depot)).plugs(depot))
+}
+
+test "an offer gives its van more, takes from no other, and adds at most its own change" {
+  var rng = random.new(each(0..1_000))
+  var depot = random_depot(edit rng, vans: 4, chargers: 3, quarters: 8)
+  blur_return(edit depot.vans[0], rng.below(3))
+  before = random_schedule(depot, edit rng)
   offer = find_offer(depot, before) else return
   after = settle(depot, offer.plugs(depot, before), offer.settings(depot, before))
   expect after.plugs.are_workable(depot)
   added = after.plugs.swaps(depot).size - before.plugs.swaps(depot).size
   expect added <= if is_idle(depot, before, offer.van, offer.charger) { 0 } else { 1 }
   expect after.drawn[offer.van] > before.drawn[offer.van]
+  for van, drawn in before.drawn { expect after.drawn[van] >= drawn }
+}
+
+test "in a replan too, an offer is workable, gives its van more and takes from no other" {
+  var rng = random.new(each(0..5_000))
+  depot = random_replan(edit rng, vans: 4, chargers: 3, quarters: 8)
+  before = random_schedule(depot, edit rng)
+  offer = find_offer(depot, before) else return
+  after = settle(depot, offer.plugs(depot, before), offer.settings(depot, before))
+  expect after.plugs.are_workable(depot)
+  expect before.drawn[offer.van] < after.drawn[offer.van] <= depot.vans[offer.van].route_draw()
   for van, drawn in before.drawn { expect after.drawn[van] >= drawn }
 }

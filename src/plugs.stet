@@ -81,6 +81,32 @@ pub spec fn Plugs.leave_time_at(self, depot: Depot, quarter: Int) -> Bool {
     and @workload_before(depot, depot.quarters.size) < depot.attendant.max_changes
 }
 
+// To move a van between chargers takes two changes. The attendant could make one as this quarter
+// starts, and the other then or earlier.
+pub spec fn Plugs.leave_time_to_move_at(self, depot: Depot, quarter: Int) -> Bool {
+  can_start_earlier = any earlier in 0..quarter { @leave_time_at(depot, earlier) }
+  can_do_both = @workload(depot, quarter) + 2 <= depot.attendant.max_changes_per_quarter
+  @leave_time_at(depot, quarter)
+    and (can_do_both or can_start_earlier)
+    and @workload_before(depot, depot.quarters.size) + 2 <= depot.attendant.max_changes
+}
+
+// The van that a replan found on this charger hasn't come off it by this quarter.
+pub spec fn Plugs.keep_first_van(self, depot: Depot, charger: Int, quarter: Int) -> Bool {
+  first = @holder_before(depot, 0, charger)
+  first is not none and every earlier in 0..=quarter { @holder(earlier, charger) == first }
+}
+
+// When the van that a replan found on this charger comes off it, or 0 if there was none.
+pub fn Plugs.first_stay_end(self, depot: Depot, charger: Size) -> Size {
+  claim every quarter: Size {
+    (quarter < result) == @keep_first_van(depot, charger, quarter)
+  }
+
+  van = depot.chargers[charger].first_van else return 0
+  @vans.find_where(holders => holders[charger] != van) else @vans.size
+}
+
 pub fn Plugs.changes(self, depot: Depot, quarter: Int) -> List<Change> {
   claim result.size == @workload(depot, quarter)
   claim every change in result { @is_needed(depot, quarter, change) }
@@ -129,6 +155,20 @@ pub fn Plugs.spare_times(self, depot: Depot) -> List<Bool> {
     has_change_left
       and depot.quarters[quarter].is_attended
       and @changes(depot, quarter).size < depot.attendant.max_changes_per_quarter
+  })
+}
+
+// For each quarter, whether the attendant could finish moving a van between chargers as it starts.
+pub fn Plugs.times_to_move(self, depot: Depot) -> List<Bool> {
+  claim result.size == depot.quarters.size
+  claim every quarter, can_move in result { can_move == @leave_time_to_move_at(depot, quarter) }
+
+  has_time = @spare_times(depot)
+  has_two_left = @swaps(depot).size + 2 <= depot.attendant.max_changes
+  first_spare = has_time.find(true) else has_time.size
+  List.filled_by(depot.quarters.size, quarter => {
+    can_do_both = @changes(depot, quarter).size + 2 <= depot.attendant.max_changes_per_quarter
+    has_two_left and has_time[quarter] and (can_do_both or first_spare < quarter)
   })
 }
 
