@@ -15,29 +15,60 @@ pub fn is_on_quarter(clock: time.TimeOfDay) -> Bool {
   clock.ms_since_midnight() % (minutes_per_quarter * 60_000) == 0
 }
 
-// How many minutes the clock has advanced since the start.
+// How many minutes the clock has advanced since the night's start.
 pub type Reading = distinct Int
 
 pub type Timeline {
   local_zone: Zone,
   start: Moment,
   start_clock: ClockTime,
+  first_minute: Moment,  // real minutes count from here, which for a replan is after the start
+  pub readonly last_past: Reading,  // for the minute before that
   pub readonly readings: List<Reading>,  // for each real minute
 }
-  claim @readings.size == max_quarters * minutes_per_quarter and Int(@readings[0]) == 0
+  claim @readings.size == max_quarters * minutes_per_quarter and Int(@readings[0]) >= 0
 
 pub fn Timeline.new(take local_zone: Zone, local_start: LocalTime) -> Timeline? {
+  claim if result is some(line) { Int(line.readings[0]) == 0 and Int(line.last_past) < 0 }
+
   start = match local_zone.to_moment(local_start) {
     :unique(moment) | :ambiguous(moment, _) => moment
     :skipped(_, _) => return none
   }
 
-  readings = List.filled_by(max_quarters * minutes_per_quarter, minute => {
-    gained = local_zone.offset_at(start + 1m * minute).seconds - local_zone.offset_at(start).seconds
-    Reading(minute + gained / 60)
-  })
+  readings = readings_from(local_zone, start, Reading(0))
+  Timeline {
+    local_zone,
+    start,
+    start_clock: local_start.time,
+    first_minute: start,
+    last_past: Reading(-1),
+    readings,
+  }
+}
 
-  Timeline { local_zone, start, start_clock: local_start.time, readings }
+fn readings_from(local_zone: Zone, from: Moment, first: Reading) -> List<Reading> {
+  List.filled_by(max_quarters * minutes_per_quarter, minute => {
+    gained = local_zone.offset_at(from + 1m * minute).seconds - local_zone.offset_at(from).seconds
+    Reading(Int(first) + minute + gained / 60)
+  })
+}
+
+// The rest of the night, on which any earlier time falls at minute 0. Returns none if the clocks
+// skip this time or show it twice.
+pub fn Timeline.rest_from(self, clock: ClockTime) -> Timeline? {
+  claim if result is some(rest) { rest.readings[0] == rest.beginning(clock) }
+
+  reading = @beginning(clock)
+  minute = @earliest(reading)
+  if @readings[minute] != reading or @latest(reading) != minute { return none }
+  first_minute = @first_minute + 1m * minute
+  Timeline {
+    ..self,
+    first_minute,
+    last_past: if minute == 0 { @last_past } else { @readings[minute - 1] },
+    readings: readings_from(@local_zone, first_minute, reading),
+  }
 }
 
 spec fn Timeline.is_reading_of(self, clock: ClockTime, reading: Reading) -> Bool {
@@ -94,7 +125,7 @@ pub fn Timeline.latest(self, reading: Reading) -> Int {
 // The time on the clock after this many real minutes. One that comes twice also names its zone.
 pub fn Timeline.label(self, minute: Int) -> Text {
   is_repeated = @earliest(@readings[minute]) != @latest(@readings[minute])
-  @local_zone.format(if is_repeated { "%H:%M %Z" } else { "%H:%M" }, @start + 1m * minute)
+  @local_zone.format(if is_repeated { "%H:%M %Z" } else { "%H:%M" }, @first_minute + 1m * minute)
 }
 
 pub fn Timeline.quarter_label(self, quarter: Int) -> Text { @label(quarter * minutes_per_quarter) }

@@ -42,6 +42,21 @@ test "a start that comes twice is the first of the two" {
   expect night.bounds("01:15") == (1_485, 1_485)
 }
 
+test "the rest of a night counts its own minutes, but keeps the night's times and date" {
+  rest = in_london("2027-10-30T18:00")?.rest_from(clock("00:30")) else panic("it exists")
+  expect rest.bounds(each("18:00", "23:59", "00:30")) == (0, 0)
+  expect rest.bounds("01:30") == (60, 120)
+  expect [0, 60, 120].map(minute => rest.label(minute)) == ["00:30", "01:30 BST", "01:30 GMT"]
+  expect rest.date_label() == "Sat 30 Oct 2027"
+}
+
+test "a night has no rest from a time that's skipped or comes twice" {
+  night = in_london(each("2027-03-27T18:00", "2027-10-30T18:00")) else panic("it exists")
+  expect night.rest_from(clock(each("01:00", "01:45"))) is none
+  unique = each("18:00", "00:45", "02:00", "17:45")
+  expect night.rest_from(clock(unique))?.label(0) == unique
+}
+
 // The proofs take these readings as given.
 test "each minute's reading is the time that's printed for it, wherever the clocks change" {
   (name, date) = each(
