@@ -7,7 +7,7 @@ import ./timeline { ClockTime, is_on_quarter }
 pub type Price = Decimal(6) where -1_000_000 <= it <= 1_000_000
 
 type Name = Text where not it.is_blank(), "can't be blank"
-type Percent = Decimal(2) where 0 <= it <= 100
+pub type Percent = Decimal(2) where 0 <= it <= 100
 type BatteryKwh = Decimal(3) where 0.001 <= it <= 10_000
 type Kilometers = Decimal(3) where 0 <= it <= 1_000_000
 type WhPerKm = Int where 1 <= it <= 1_000_000
@@ -25,6 +25,7 @@ pub data Form {
   chargers: List<Charger>,
   models: List<Model>,
   vans: List<Van>,
+  now: Now? = none,
 }
 
 pub Form is Json
@@ -52,4 +53,12 @@ pub data Van {
   battery_percent: Percent,
   leaves: ClockTime,
   route_km: Kilometers,
+}
+
+// How things stand, for a replan.
+pub data Now { time: QuarterTime, changes_made: Size = 0, vans: List<ParkedVan> = [] }
+pub data ParkedVan { name: Name, battery_percent: Percent, charger: Name? = none }
+
+pub fn Form.parked_vans(self) -> [ParkedVan] {
+  if @now is some(now) { now.vans } else { [] }
 }

@@ -182,3 +182,143 @@ test "a van is plugged in to wait, and stays on a charger that goes out of servi
     """
   expect_plan(fields, 1, expected)
 }
+
+test "a replan starts from how things stand, without the vans that have left" with scenarios {
+  fields = `
+    "site_limit_watts": 20000,
+    "attendant": {"hours": [{"from": "21:00", "to": "03:00"}], "max_changes": 3},
+    "chargers": [{"name": "A", "max_watts": 10000}],
+    "vans": [
+      {"name": "Oak", "model": "Van", "returns": "18:00", "battery_percent": 80,
+        "leaves": "00:30", "route_km": 100},
+      {"name": "Elm", "model": "Van", "returns": "18:30", "battery_percent": 10,
+        "leaves": "04:00", "route_km": 200},
+      {"name": "Birch", "model": "Van", "returns": "19:00", "battery_percent": 22,
+        "leaves": "04:00", "route_km": 150}
+    ],
+    "now": {"time": "01:00", "changes_made": 2, "vans": [
+      {"name": "Elm", "battery_percent": 60, "charger": "A"},
+      {"name": "Birch", "battery_percent": 20}
+    ]}
+    `
+  expected = """
+    CHARGING PLAN FOR FRI 8 JAN 2027, FROM 01:00
+    Vans ready     2 of 2
+    Energy bought  30.00 kWh
+    Cost           4.00
+    Peak draw      14000 W of 20000 W, counting the building
+
+    CHARGER SETTINGS
+    Charger  From   To     Watts  Van
+    A        01:00  02:00  10000  Elm
+    A        02:00  04:00  10000  Birch
+
+    DRIVERS ON RETURN
+    None
+
+    ATTENDANT'S SWAP LIST
+    Time   Charger  Unplug  Plug in
+    02:00  A        Elm     Birch
+
+    CHARGE AT DEPARTURE
+    Van    Leaves  Battery     Charge      Route  Status
+    Elm    04:00       80%  40.00 kWh  40.00 kWh  ready
+    Birch  04:00       60%  30.00 kWh  30.00 kWh  ready
+
+    """
+  expect_plan(fields, 0, expected)
+}
+
+test "with no changes left, only a returning driver plugs in" with scenarios {
+  fields = `
+    "site_limit_watts": 20000,
+    "attendant": {"hours": [{"from": "21:00", "to": "03:00"}], "max_changes": 3},
+    "chargers": [{"name": "A", "max_watts": 10000}, {"name": "B", "max_watts": 10000}],
+    "vans": [
+      {"name": "Elm", "model": "Van", "returns": "18:30", "battery_percent": 10,
+        "leaves": "04:00", "route_km": 200},
+      {"name": "Birch", "model": "Van", "returns": "19:00", "battery_percent": 20,
+        "leaves": "04:00", "route_km": 150},
+      {"name": "Maple", "model": "Van", "returns": "01:20", "battery_percent": 10,
+        "leaves": "04:00", "route_km": 150}
+    ],
+    "now": {"time": "01:00", "changes_made": 4, "vans": [
+      {"name": "Elm", "battery_percent": 80, "charger": "A"},
+      {"name": "Birch", "battery_percent": 20}
+    ]}
+    `
+  expected = """
+    CHARGING PLAN FOR FRI 8 JAN 2027, FROM 01:00
+    Vans ready     2 of 3, with 1 SHORT
+    Energy bought  25.00 kWh
+    Cost           3.50
+    Peak draw      14000 W of 20000 W, counting the building
+
+    CHARGER SETTINGS
+    Charger  From   To     Watts  Van
+    A        01:00  04:00      0  Elm
+    B        01:00  01:15      0  -
+    B        01:15  01:30      0  Maple
+    B        01:30  04:00  10000  Maple
+
+    DRIVERS ON RETURN
+    Van    Returns  Plug into
+    Maple  01:20    B
+
+    ATTENDANT'S SWAP LIST
+    None
+
+    CHARGE AT DEPARTURE
+    Van    Leaves  Battery     Charge      Route  Status
+    Elm    04:00       80%  40.00 kWh  40.00 kWh  ready
+    Birch  04:00       20%  10.00 kWh  30.00 kWh  SHORT by 20.00 kWh
+    Maple  04:00       60%  30.00 kWh  30.00 kWh  ready
+
+    """
+  expect_plan(fields, 1, expected)
+}
+
+test "a van is moved off a failed charger as the replan starts" with scenarios {
+  fields = `
+    "site_limit_watts": 20000,
+    "attendant": {"hours": [{"from": "21:00", "to": "03:00"}], "max_changes": 3},
+    "chargers": [
+      {"name": "A", "max_watts": 10000,
+        "out_of_service": [{"from": "00:40", "to": "06:00"}]},
+      {"name": "B", "max_watts": 10000}
+    ],
+    "vans": [
+      {"name": "Elm", "model": "Van", "returns": "18:30", "battery_percent": 10,
+        "leaves": "04:00", "route_km": 200}
+    ],
+    "now": {"time": "01:00", "changes_made": 1, "vans": [
+      {"name": "Elm", "battery_percent": 20, "charger": "A"}
+    ]}
+    `
+  expected = """
+    CHARGING PLAN FOR FRI 8 JAN 2027, FROM 01:00
+    Vans ready     1 of 1
+    Energy bought  30.00 kWh
+    Cost           4.00
+    Peak draw      14000 W of 20000 W, counting the building
+
+    CHARGER SETTINGS
+    Charger  From   To     Watts  Van
+    A        01:00  04:00      0  -
+    B        01:00  04:00  10000  Elm
+
+    DRIVERS ON RETURN
+    None
+
+    ATTENDANT'S SWAP LIST
+    Time   Charger  Unplug  Plug in
+    01:00  A        Elm     -
+    01:00  B        -       Elm
+
+    CHARGE AT DEPARTURE
+    Van  Leaves  Battery     Charge      Route  Status
+    Elm  04:00       80%  40.00 kWh  40.00 kWh  ready
+
+    """
+  expect_plan(fields, 0, expected)
+}

@@ -1,7 +1,7 @@
 // Reads the manager's file, and puts it into quarter hours. Wherever that takes rounding, it's
 // toward less time, less power and less charge, so the real night is never worse than the planned
 // one.
-part rounding
+part replan, rounding
 
 import json
 import scan
@@ -9,7 +9,7 @@ import tzdata
 import unicode
 import ./battery { Battery, Watts }
 import ./depot { Attendant, Charger, Depot, Quarter, Span, Van }
-import ./form { Form, Period, Price }
+import ./form { Form, ParkedVan, Percent, Period, Price }
 import ./timeline { ClockTime, Timeline, max_quarters, minutes_per_quarter }
 
 pub data Night {
@@ -17,6 +17,7 @@ pub data Night {
   timeline: Timeline,
   prices: List<Price>,    // for each quarter
   visits: List<Minutes>,  // for each van, when it's surely at the depot
+  is_replan: Bool,
 }
 
 pub data Refusal { message: Text }
@@ -58,24 +59,28 @@ pub fn Night.from_form(given: Form) -> Night {
 
   local_zone = tzdata.load(given.time_zone)
     else fail refusal("time_zone", "must name a time zone, such as Europe/London")
-  line = Timeline.new(local_zone, given.start)
+  whole_night = Timeline.new(local_zone, given.start)
     else fail refusal("start", "is skipped when the clocks change")
   check_names("chargers", given.chargers.map(charger => charger.name))
   check_names("models", given.models.map(model => model.name))
   check_names("vans", given.vans.map(van => van.name))
+  check_visits(given, whole_night)
 
-  visits = read_visits(given, line)
-  longest_visits = given.vans.map(van => longest_between(line, van.returns, van.leaves))
+  line = part_to_plan(given, whole_night)
+  vans = staying_vans(given, line)
+  visits = read_visits(line, vans)
+  longest_visits = vans.map(van => longest_between(line, van.returns, van.leaves))
   prove every position, visit in visits { visit.end <= longest_visits[position].end }
   quarter_count = quarters_to_cover(longest_visits)
+  check_parked_vans(given, line)
   Night {
     depot: Depot {
       limit_watts: given.site_limit_watts,
       quarters: read_quarters(given, line, quarter_count),
-      chargers: read_chargers(given, line),
-      vans: read_vans(given, line, visits),
+      chargers: read_chargers(given, line, vans),
+      vans: read_vans(given, line, vans),
       attendant: Attendant {
-        max_changes: given.attendant.max_changes,
+        max_changes: max(given.attendant.max_changes - (given.now?.changes_made else 0), 0),
         max_changes_per_quarter: given.attendant.max_changes_per_quarter
           else given.attendant.max_changes,
       },
@@ -83,6 +88,7 @@ pub fn Night.from_form(given: Form) -> Night {
     prices: read_prices(given, line, quarter_count),
     visits,
     timeline: line,
+    is_replan: given.now is not none,
   }
 }
 
@@ -99,21 +105,18 @@ fn check_names(field: Str, names: [Text]) {
   }
 }
 
-fn read_visits(given: Form, line: Timeline) -> List<Minutes> {
-  claim if succeeds { are_given_visits(given, line, result) }
-
-  var visits = List<Minutes>()
-  for position, van in given.vans {
-    start = line.latest(line.beginning(van.returns))
-    end = line.earliest(line.ending(van.leaves))
-    if end <= start {
+fn check_visits(given: Form, whole_night: Timeline) {
+  for position, visit in read_visits(whole_night, given.vans) {
+    if visit.end <= visit.start {
       fail refusal("vans[{position}]", "must return and then leave within 24 hours after the start")
     }
-
-    visits.push(Minutes { start, end })
   }
+}
 
-  visits
+fn read_visits(line: Timeline, vans: [form.Van]) -> List<Minutes> {
+  claim are_given_visits(line, vans, result)
+
+  vans.map(van => shortest_between(line, van.returns, van.leaves))
 }
 
 // A van holds its plug, and a charger is out of service, through both showings of a time that comes
@@ -131,30 +134,36 @@ fn quarters_to_cover(visits: [Minutes]) -> Int {
   visits.map(visit => visit.touched_quarters().end).max() else 0
 }
 
-fn read_vans(given: Form, line: Timeline, visits: [Minutes]) -> List<Van> {
-  proved require are_given_visits(given, line, visits)
-  claim if succeeds { are_given_vans(given, line, result) }
+fn read_vans(given: Form, line: Timeline, staying: [form.Van]) -> List<Van> {
+  claim if succeeds { are_given_vans(given, line, staying, result) }
 
-  var vans = List<Van>()
-  for position, visit in visits { vans.push(read_van(given, line, position, visit)) }
-  vans
-}
-
-fn read_van(given: Form, line: Timeline, position: Int, visit: Minutes) -> Van {
-  proved require 0 <= position < given.vans.size
-    and visit.is_surely_between(line, given.vans[position].returns, given.vans[position].leaves)
-  claim if succeeds {
-    every quarter in 0..max_quarters {
-      has_given_times(line, given.vans[position], result, quarter)
+  for position, van in given.vans {
+    if not given.models.any(model => is_same_name(model.name, van.model)) {
+      fail refusal("vans[{position}].model", "isn't one of the models")
     }
   }
 
-  claim if succeeds { result.name == given.vans[position].name }
-  claim if succeeds { has_given_energy(given, given.vans[position], result) }
+  var vans = List<Van>()
+  for van in staying { vans.push(read_van(given, line, van)) }
+  vans
+}
 
-  van = given.vans[position]
+fn read_van(given: Form, line: Timeline, van: form.Van) -> Van {
+  claim if succeeds {
+    every quarter in 0..max_quarters { has_given_times(line, van, result, quarter) }
+  }
+
+  claim if succeeds {
+    result.name == van.name and result.is_already_back == has_returned(line, van)
+  }
+
+  claim if succeeds {
+    has_given_energy(given, van, result) and has_given_charge(given, van, result)
+  }
+
   model = given.models.first_where(each => is_same_name(each.name, van.model))
-    else fail refusal("vans[{position}].model", "isn't one of the models")
+    else panic("each van's model has been checked")
+  percent = if has_returned(line, van) { percent_now(given, van) } else { van.battery_percent }
 
   // The decimals' units are watt-hours, hundredths of a percent and meters.
   capacity_wh = model.battery_kwh.units
@@ -162,7 +171,7 @@ fn read_van(given: Form, line: Timeline, position: Int, visit: Minutes) -> Van {
     name: van.name,
     battery: Battery {
       capacity_wh,
-      start_wh: capacity_wh * van.battery_percent.units / 10_000,
+      start_wh: capacity_wh * percent.units / 10_000,
       slows_at_wh: capacity_wh * model.slows_at_percent.units / 10_000,
       max_watts: model.max_watts,
       watts_when_full: model.watts_when_full else model.max_watts.ceil_div(10),
@@ -171,13 +180,18 @@ fn read_van(given: Form, line: Timeline, position: Int, visit: Minutes) -> Van {
     route_wh: (van.route_km.units * model.wh_per_km).ceil_div(1_000),
     reserve_wh: (capacity_wh * given.reserve_percent.units).ceil_div(10_000),
     parked: longest_between(line, van.returns, van.leaves).touched_quarters(),
-    chargeable: visit.whole_quarters(),
+    chargeable: shortest_between(line, van.returns, van.leaves).whole_quarters(),
+    is_already_back: has_returned(line, van),
   }
 }
 
-fn read_chargers(given: Form, line: Timeline) -> List<Charger> {
+fn read_chargers(given: Form, line: Timeline, vans: [form.Van]) -> List<Charger> {
   claim if succeeds { are_given_chargers(given, line, result) }
+  claim if succeeds {
+    are_given_plugs(given, vans, result.map(charger => charger.first_van))
+  }
 
+  first_vans = read_plugs(given, vans)
   var chargers = List<Charger>()
   for position, charger in given.chargers {
     check_periods("chargers[{position}].out_of_service", line, charger.out_of_service)
@@ -185,6 +199,7 @@ fn read_chargers(given: Form, line: Timeline) -> List<Charger> {
       name: charger.name,
       max_watts: charger.max_watts,
       outages: charger.out_of_service.map(period => read_outage(line, period)),
+      first_van: first_vans[position],
     })
   }
 

@@ -106,3 +106,68 @@ test "a damaged file is read or refused, and never crashes" (position: u16, new_
   if new_byte is some(byte) { bytes[at] = byte } else { bytes.truncate(at) }
   _ = Night.read(bytes.utf8_lossy()) catch e { expect not e.message.is_empty() }
 }
+
+fn with_now(text: Str, now: Str) -> Text { text.replace(`"start"`, `"now": ` + now + `, "start"`) }
+
+const both_back = `
+  {"time": "00:15", "changes_made": 1, "vans": [
+    {"name": "elm", "battery_percent": 30, "charger": "a"}, {"name": "Ash", "battery_percent": 12.5}]}
+  `
+
+test "a replan has the given plugs and charges, and the quarters and changes that are left" {
+  night = Night.read(with_now(small_night.replace("5000", "99000"), both_back))
+  depot = night.depot
+  expect depot.chargers[0].first_van == 1
+  expect depot.vans.map(van => van.battery.start_wh) == [6_250, 15_000]
+  expect depot.vans.map(van => van.parked) == [Span { start: 0, end: 6 }, Span { start: 0, end: 5 }]
+  expect depot.quarters.all(quarter => quarter.building_watts == 1_000)
+  expect depot.quarters[..3].map(quarter => quarter.is_attended) == [true, true, false]
+  expect night.prices[..2] == [0.3, 0.1]
+  expect depot.attendant.max_changes == 1
+}
+
+// Each van that's left at `clock`, and whether its driver has gone. Only Ash is listed.
+fn vans_at(text: Str, clock: Str) -> List<(Text, Bool)> {
+  now = `{"time": "` + clock + `", "vans": [{"name": "Ash", "battery_percent": 10}]}`
+  Night.read(with_now(text, now)).depot.vans.map(van => (van.name, van.is_already_back))
+}
+
+test "a van that returns at a replan's time has its driver, and one that leaves then has left" {
+  expect vans_at(small_night, "00:00") == [("Ash", true), ("Elm", false)]
+  expect vans_at(small_night, "01:30") == [("Ash", true)]
+
+  // The clocks jump from 01:00 to 02:00, so 01:30 means 02:00.
+  spring = small_night.replace("01-08", "03-27").replace("01:40", "04:00")
+  expect vans_at(spring, "02:00") == [("Ash", true)]
+  expect vans_at(spring.replace("01:30", "04:00").replace("00:00", "01:30"), "02:00")
+    == [("Ash", true), ("Elm", false)]
+}
+
+test "a replan from the start is the whole night, and one after the last van leaves is empty" {
+  expect Night.read(with_now(small_night, `{"time": "23:30", "vans": []}`)).depot
+    == Night.read(small_night).depot
+  depot = Night.read(with_now(small_night, `{"time": "23:15", "vans": []}`)).depot
+  expect depot.vans.is_empty() and depot.quarters.is_empty()
+}
+
+fn replan_complaint(correct: Str, mistake: Str) -> Text {
+  complaint(small_night, with_now(small_night, both_back.replace(correct, mistake)))
+}
+
+test "a mistake in how things stand is refused, with its place" {
+  expect replan_complaint("00:15", "00:20").ends_with(`"now.time": must be on a quarter hour`)
+  expect replan_complaint(": 1,", ": -1,").contains(`"now.changes_made"`)
+  expect replan_complaint("Ash", "Oak") == `"now.vans[1].name": isn't one of the vans`
+  expect replan_complaint("Ash", "ELM") == `"now.vans[1].name": is used twice`
+  expect replan_complaint(`"a"`, `"B"`) == `"now.vans[0].charger": isn't one of the chargers`
+  expect replan_complaint("12.5", `12.5, "charger": "A"`)
+    == `"now.vans[1].charger": already has a van on it`
+  expect replan_complaint("00:15", each("23:45", "00:00", "01:30"))
+    == `"now.vans[0].name": Elm doesn't return before now.time and leave after it`
+  expect replan_complaint(`, {"name": "Ash", "battery_percent": 12.5}`, "")
+    == `"now.vans": must list Ash, which returns before now.time and leaves after it`
+
+  changing = small_night.replace("01-08", each("03-27", "10-30"))
+  expect complaint(small_night, with_now(changing, both_back.replace("00:15", "01:15")))
+    == `"now.time": is skipped or comes twice when the clocks change`
+}

@@ -3,7 +3,7 @@
 import ./battery { Watts }
 import ./depot { Depot }
 import ./form { Form }
-import ./night { Night, has_given_times }
+import ./night { Night, has_given_times, vans_to_plan }
 import ./planner { is_sound }
 import ./schedule { Schedule }
 
@@ -46,6 +46,34 @@ pub proof fn attendant_is_there(
   }
 }
 
+// The swap list and the changes already made stay within what was agreed, unless the list is empty.
+pub proof fn attendant_has_changes_left(given: Form, night: Night, planned: Schedule) {
+  require night.is_true_to(given), is_sound(night.depot, planned)
+  claim planned.plugs.swaps(night.depot).size == 0
+    or planned.plugs.swaps(night.depot).size + (given.now?.changes_made else 0)
+      <= given.attendant.max_changes
+}
+
+// Nothing is left to a driver who has gone home. Until such a van leaves, it only gets or loses a
+// plug by a line of the swap list, even as the replan starts.
+pub proof fn only_the_attendant_moves_a_parked_van(
+  depot: Depot,
+  planned: Schedule,
+  quarter: Size,
+  charger: Size,
+  van: Size,
+) {
+  require quarter < depot.quarters.size, charger < depot.chargers.size, van < depot.vans.size
+  require depot.vans[van].is_already_back, quarter < depot.vans[van].parked.end
+  require (planned.plugs.holder_before(depot, quarter, charger) == van)
+    != (planned.plugs.holder(quarter, charger) == van)
+  claim any line in planned.plugs.swaps(depot) {
+    line.quarter == quarter
+      and line.change.charger == charger
+      and (line.change.unplug == van or line.change.plug_in == van)
+  }
+}
+
 // A van that gets or loses a plug after its driver's turn is back by then, however its time was
 // meant.
 pub proof fn van_is_back(
@@ -57,41 +85,57 @@ pub proof fn van_is_back(
   van: Size,
 ) {
   require night.is_true_to(given), is_sound(night.depot, planned)
-  require quarter < planned.steps.size, charger < given.chargers.size, van < given.vans.size
+  require quarter < planned.steps.size, charger < given.chargers.size, van < night.depot.vans.size
   require (planned.plugs.holder_before(night.depot, quarter, charger) == van)
     != (planned.plugs.holder(quarter, charger) == van)
   require quarter > night.depot.vans[van].parked.start
-  claim night.timeline.has_reached(night.timeline.beginning(given.vans[van].returns), 15 * quarter)
+  claim night.timeline.has_reached(
+    night.timeline.beginning(vans_to_plan(given, night.timeline)[van].returns),
+    15 * quarter,
+  )
 }
 
 // At each minute that a van draws power, the clock is between its return and its departure.
 pub proof fn van_is_there(given: Form, night: Night, planned: Schedule, minute: Size, van: Size) {
   require night.is_true_to(given), is_sound(night.depot, planned)
-  require minute / 15 < planned.steps.size, van < given.vans.size
+  require minute / 15 < planned.steps.size, van < night.depot.vans.size
   require planned.steps[minute / 15].watts[van] > 0
-  claim night.timeline.beginning(given.vans[van].returns)
+  claim night.timeline.beginning(vans_to_plan(given, night.timeline)[van].returns)
     <= night.timeline.readings[minute]
-    < night.timeline.ending(given.vans[van].leaves)
+    < night.timeline.ending(vans_to_plan(given, night.timeline)[van].leaves)
 
   quarter = minute / 15
   line = night.timeline
   prove night.depot.vans[van].chargeable.has(quarter)
-  prove line.has_reached(line.beginning(given.vans[van].returns), 15 * quarter)
-  prove line.is_before(line.ending(given.vans[van].leaves), 15 * quarter + 14)
+  prove line.has_reached(
+    line.beginning(vans_to_plan(given, night.timeline)[van].returns),
+    15 * quarter,
+  )
+  prove line.is_before(
+    line.ending(vans_to_plan(given, night.timeline)[van].leaves),
+    15 * quarter + 14,
+  )
 }
 
 // While the clock is between a van's return and its departure, the plan never takes it to be away,
 // and its plug to be free. That goes for both showings of a time that comes twice.
 pub proof fn van_is_not_taken_for_away(given: Form, night: Night, minute: Size, van: Size) {
-  require night.is_true_to(given), minute < night.timeline.readings.size, van < given.vans.size
-  require night.timeline.beginning(given.vans[van].returns)
+  require night.is_true_to(given),
+    minute < night.timeline.readings.size,
+    van < night.depot.vans.size
+  require night.timeline.beginning(vans_to_plan(given, night.timeline)[van].returns)
     <= night.timeline.readings[minute]
-    < night.timeline.ending(given.vans[van].leaves)
+    < night.timeline.ending(vans_to_plan(given, night.timeline)[van].leaves)
   claim night.depot.vans[van].parked.start <= minute / 15 < night.depot.vans[van].parked.end
 
   quarter = minute / 15
   line = night.timeline
-  prove has_given_times(line, given.vans[van], night.depot.vans[van], quarter)
+  prove has_given_times(
+    line,
+    vans_to_plan(given, night.timeline)[van],
+    night.depot.vans[van],
+    quarter,
+  )
 }
 
 // A van that draws power is on a charger that can supply it, and its battery can take it.

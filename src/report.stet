@@ -61,7 +61,9 @@ fn summary(night: Night, planned: Schedule) -> Text {
     ["Cost", money(cost)],
     ["Peak draw", "{peak_watts} W of {depot.limit_watts} W, counting the building"],
   ]
-  "CHARGING PLAN FOR {night.timeline.date_label().upper_ascii()}\n{unicode.format_table(rows, [])}"
+  date = night.timeline.date_label().upper_ascii()
+  from = if night.is_replan { ", FROM {night.timeline.label(0)}" } else { "" }
+  "CHARGING PLAN FOR {date}{from}\n{unicode.format_table(rows, [])}"
 }
 
 // `cost` is in watt-quarters times millionths of the currency for each kWh.
@@ -158,6 +160,7 @@ fn charger_settings(night: Night, planned: Schedule) -> Text {
 fn driver_list(night: Night, planned: Schedule) -> Text {
   var rows: List<List<Text>> = [["Van", "Returns", "Plug into"]]
   for position, van in night.depot.vans {
+    if van.is_already_back { continue }
     charger = planned.plugs.vans[van.parked.start].find(position)
     rows.push([
       van.name,

@@ -3,18 +3,36 @@
 part of night
 
 pub spec fn Night.is_true_to(self, given: Form) -> Bool {
-  @has_given_limits(given)
+  vans = vans_to_plan(given, @timeline)
+  @has_given_start(given)
+    and @has_given_limits(given)
     and @has_given_quarters(given)
     and are_given_chargers(given, @timeline, @depot.chargers)
-    and are_given_vans(given, @timeline, @depot.vans)
-    and are_given_visits(given, @timeline, @visits)
+    and are_given_plugs(given, vans, @depot.chargers.map(charger => charger.first_van))
+    and are_given_vans(given, @timeline, vans, @depot.vans)
+    and are_given_visits(@timeline, vans, @visits)
     and every visit in @visits { visit.end <= first_minute(@depot.quarters.size) }
+}
+
+// The form's vans that haven't left as the plan starts. The depot has them in this order.
+pub spec fn vans_to_plan(given: Form, line: Timeline) -> [form.Van] {
+  given.vans.filter(van => line.readings[0] < line.ending(van.leaves))
+}
+
+spec fn Night.has_given_start(self, given: Form) -> Bool {
+  if given.now is some(now) {
+    @timeline.last_past < @timeline.readings[0]
+      and @timeline.readings[0] == @timeline.beginning(now.time)
+  } else {
+    Int(@timeline.last_past) < 0 and Int(@timeline.readings[0]) == 0
+  }
 }
 
 spec fn Night.has_given_limits(self, given: Form) -> Bool {
   agreed = given.attendant
   @depot.limit_watts == given.site_limit_watts
-    and @depot.attendant.max_changes == agreed.max_changes
+    and @depot.attendant.max_changes
+      == max(agreed.max_changes - (given.now?.changes_made else 0), 0)
     and @depot.attendant.max_changes_per_quarter
       == (agreed.max_changes_per_quarter else agreed.max_changes)
 }
@@ -52,12 +70,44 @@ spec fn Night.has_given_quarters(self, given: Form) -> Bool {
     }
 }
 
-spec fn are_given_vans(given: Form, line: Timeline, vans: [Van]) -> Bool {
-  vans.size == given.vans.size and every position, van in vans {
-    van.name == given.vans[position].name
-      and has_given_energy(given, given.vans[position], van)
+// Each van that's listed on a charger starts on it, and no other van starts on one.
+spec fn are_given_plugs(given: Form, vans: [form.Van], holders: [Size?]) -> Bool {
+  has_each = every entry in given.parked_vans() {
+    entry.charger is none
+      or any charger, holder in holders { is_plug_of(given, vans, entry, charger, holder) }
+  }
+
+  has_no_other = every charger, holder in holders {
+    holder is none
+      or any entry in given.parked_vans() { is_plug_of(given, vans, entry, charger, holder) }
+  }
+
+  holders.size == given.chargers.size and has_each and has_no_other
+}
+
+spec fn is_plug_of(
+  given: Form,
+  vans: [form.Van],
+  entry: ParkedVan,
+  charger: Int,
+  holder: Size?,
+) -> Bool {
+  name = entry.charger else return false
+  van = holder else return false
+  0 <= charger < given.chargers.size
+    and van < vans.size
+    and is_same_name(given.chargers[charger].name, name)
+    and is_same_name(vans[van].name, entry.name)
+}
+
+spec fn are_given_vans(given: Form, line: Timeline, written: [form.Van], vans: [Van]) -> Bool {
+  vans.size == written.size and every position, van in vans {
+    van.name == written[position].name
+      and van.is_already_back == (line.beginning(written[position].returns) <= line.last_past)
+      and has_given_energy(given, written[position], van)
+      and has_given_charge(given, written[position], van)
       and every quarter in 0..max_quarters {
-        has_given_times(line, given.vans[position], van, quarter)
+        has_given_times(line, written[position], van, quarter)
       }
   }
 }
@@ -79,8 +129,21 @@ pub spec fn has_given_times(line: Timeline, written: form.Van, van: Van, quarter
     and (van.chargeable.start <= quarter) == line.has_reached(arrival, first_minute(quarter))
 }
 
-// The battery is its model's. Its charge is rounded down to a watt-hour, and the route and reserve
-// are rounded up.
+// A van that's already back starts with the charge that's listed for it now, and any other with its
+// charge on return.
+spec fn has_given_charge(given: Form, written: form.Van, van: Van) -> Bool {
+  if not van.is_already_back { return starts_at(van.battery, written.battery_percent) }
+  any entry in given.parked_vans() {
+    is_same_name(written.name, entry.name) and starts_at(van.battery, entry.battery_percent)
+  }
+}
+
+// The charge is rounded down to a watt-hour.
+spec fn starts_at(own: Battery, percent: Percent) -> Bool {
+  0 <= own.capacity_wh * percent.units - own.start_wh * 10_000 < 10_000
+}
+
+// The battery is its model's. The route and reserve are rounded up to a watt-hour.
 spec fn has_given_energy(given: Form, written: form.Van, van: Van) -> Bool {
   any model in given.models {
     capacity_wh = model.battery_kwh.units
@@ -92,7 +155,6 @@ spec fn has_given_energy(given: Form, written: form.Van, van: Van) -> Bool {
       and 0
         <= capacity_wh * model.slows_at_percent.units - van.battery.slows_at_wh * 10_000
         < 10_000
-      and 0 <= capacity_wh * written.battery_percent.units - van.battery.start_wh * 10_000 < 10_000
       and 0 <= van.route_wh * 1_000 - written.route_km.units * model.wh_per_km < 1_000
       and 0 <= van.reserve_wh * 10_000 - capacity_wh * given.reserve_percent.units < 10_000
   }
@@ -154,8 +216,8 @@ spec fn are_given_shifts(given: Form, line: Timeline, shifts: [Minutes]) -> Bool
   }
 }
 
-spec fn are_given_visits(given: Form, line: Timeline, visits: [Minutes]) -> Bool {
-  visits.size == given.vans.size and every position, van in given.vans {
+spec fn are_given_visits(line: Timeline, vans: [form.Van], visits: [Minutes]) -> Bool {
+  visits.size == vans.size and every position, van in vans {
     visits[position].is_surely_between(line, van.returns, van.leaves)
   }
 }
