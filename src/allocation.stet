@@ -69,6 +69,44 @@ pub fn Allocation.charge(edit self, van: Int, target: Int, prices: [Int]) {
   }
 }
 
+// Brings a van to `target` at the cost of others, which keep their `floors`, and returns those that
+// gave way. If even that isn't enough, every van keeps what it has.
+pub fn Allocation.preempt(
+  edit self,
+  van: Int,
+  target: Int,
+  floors: [Int],
+  prices: [Int],
+) -> List<Int> {
+  var trial = copy self, donors = List<Int>()
+  while trial.loads[van].drawn < target {
+    // Taking from the largest first disturbs the fewest vans.
+    rivals = trial.rivals(van, prices).filter(rival => trial.loads[rival].drawn > floors[rival])
+    donor = rivals.max_by(rival => trial.loads[rival].drawn - floors[rival]) else {
+      @paths_sought = trial.paths_sought
+      return []
+    }
+
+    trial.change_load(donor, load => load.cut_back(floors[donor]))
+    trial.charge(van, target, prices)
+    donors.push(donor)
+  }
+
+  self = trial
+  donors
+}
+
+// The other vans that draw power in a quarter where this one could use it.
+fn Allocation.rivals(edit self, van: Int, prices: [Int]) -> List<Int> {
+  @paths_sought += 1
+  reaches = @explore(van, prices)
+  quarters =
+    List.filled_by(reaches.size, quarter => quarter).filter(quarter => reaches[quarter] is not none)
+  List.filled_by(@loads.size, other => other).filter(other => {
+    other != van and quarters.any(quarter => @loads[other].slots[quarter].watts > 0)
+  })
+}
+
 // Searches breadth first. Each van is on a path at most once, so its shifts can't interfere.
 fn Allocation.explore(self, van: Int, prices: [Int]) -> List<Reach?> {
   var reaches: List<Reach?> = List.filled(@spare.size, none)

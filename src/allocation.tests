@@ -89,3 +89,14 @@ test "charging one van costs the others nothing, even as their batteries slow" (
     expect allocation.loads[van].drawn <= target
   }
 }
+
+test "a van preempts the largest of those in its way, and none if that wouldn't be enough" {
+  depot = plain_depot("..", List.filled(4, plain_van(0, 2, 1)), spare_watts: 4_000)
+  ratings: List<List<Watts>> = [[4_000, 0], [4_000, 0], [0, 4_000], [4_000, 0]]
+  var allocation = charged(depot, ratings, [1_000, 3_000, 4_000, 0], [1, 1])
+  expect allocation.preempt(3, 2_000, [0, 2_001, 0, 0], [1, 1]).is_empty()
+  expect allocation.loads.map(load => load.drawn) == [1_000, 3_000, 4_000, 0]
+
+  expect allocation.preempt(3, 2_000, [0, 1_000, 0, 0], [1, 1]) == [1]
+  expect allocation.loads.map(load => load.drawn) == [1_000, 1_000, 4_000, 2_000]
+}

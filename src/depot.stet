@@ -13,6 +13,7 @@ pub data Van {
   battery: Battery,
   route_wh: Int,
   reserve_wh: Int = 0,  // wanted on top of the route, but never at the cost of any van's route
+  has_priority: Bool = false,  // for its route, but not its reserve
   parked: Span,  // the quarters that it may spend any part of at the depot, and can hold a plug in
   chargeable: Span,  // the quarters that it surely spends all of there
   is_already_back: Bool = false,  // it returned before a replan's start, and its driver has gone

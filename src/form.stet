@@ -53,6 +53,7 @@ pub data Van {
   battery_percent: Percent,
   leaves: ClockTime,
   route_km: Kilometers,
+  priority: Bool = false,
 }
 
 // How things stand, for a replan.

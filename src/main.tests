@@ -75,6 +75,9 @@ test "a short van is named, and the plan is still printed" with scenarios {
 
     too_far = run_command("-", input: small_night.replace(`"route_km": 68`, `"route_km": 201`))
     expect too_far.exit_code == 1 and too_far.stdout.contains("kWh (battery too small)\n")
+
+    urgent = run_command("-", input: small_night.replace(": 68", `: 201, "priority": true`))
+    expect urgent.stdout.contains("kWh (battery too small) (priority)\n")
   })
 }
 
@@ -321,4 +324,107 @@ test "a van is moved off a failed charger as the replan starts" with scenarios {
 
     """
   expect_plan(fields, 0, expected)
+}
+
+test "a priority van is made ready, though two others go short" with scenarios {
+  fields = `
+    "site_limit_watts": 14000,
+    "chargers": [
+      {"name": "A", "max_watts": 10000},
+      {"name": "B", "max_watts": 10000},
+      {"name": "C", "max_watts": 10000}
+    ],
+    "vans": [
+      {"name": "Oak", "model": "Van", "returns": "18:00", "battery_percent": 10,
+        "leaves": "04:00", "route_km": 100},
+      {"name": "Elm", "model": "Van", "returns": "18:30", "battery_percent": 10,
+        "leaves": "04:00", "route_km": 150, "priority": true},
+      {"name": "Birch", "model": "Van", "returns": "19:00", "battery_percent": 10,
+        "leaves": "04:00", "route_km": 100}
+    ],
+    "now": {"time": "02:00", "vans": [
+      {"name": "Oak", "battery_percent": 20, "charger": "A"},
+      {"name": "Elm", "battery_percent": 20, "charger": "B"},
+      {"name": "Birch", "battery_percent": 20, "charger": "C"}
+    ]}
+    `
+  expected = """
+    CHARGING PLAN FOR FRI 8 JAN 2027, FROM 02:00
+    Vans ready     1 of 3, with 2 SHORT
+    Energy bought  20.00 kWh
+    Cost           3.00
+    Peak draw      14000 W of 14000 W, counting the building
+
+    CHARGER SETTINGS
+    Charger  From   To     Watts  Van
+    A        02:00  04:00      0  Oak
+    B        02:00  04:00  10000  Elm
+    C        02:00  04:00      0  Birch
+
+    DRIVERS ON RETURN
+    None
+
+    ATTENDANT'S SWAP LIST
+    None
+
+    CHARGE AT DEPARTURE
+    Van    Leaves  Battery     Charge      Route  Status
+    Oak    04:00       20%  10.00 kWh  20.00 kWh  SHORT by 10.00 kWh
+    Elm    04:00       60%  30.00 kWh  30.00 kWh  ready
+    Birch  04:00       20%  10.00 kWh  20.00 kWh  SHORT by 10.00 kWh
+
+    """
+  expect_plan(fields, 1, expected)
+}
+
+test "priority gives nothing to a reserve, or to a van that can't be made ready" with scenarios {
+  fields = `
+    "site_limit_watts": 14000,
+    "reserve_percent": 10,
+    "chargers": [
+      {"name": "A", "max_watts": 10000},
+      {"name": "B", "max_watts": 10000},
+      {"name": "C", "max_watts": 10000}
+    ],
+    "vans": [
+      {"name": "Oak", "model": "Van", "returns": "18:00", "battery_percent": 10,
+        "leaves": "04:00", "route_km": 100, "priority": true},
+      {"name": "Elm", "model": "Van", "returns": "18:30", "battery_percent": 10,
+        "leaves": "04:00", "route_km": 200, "priority": true},
+      {"name": "Birch", "model": "Van", "returns": "19:00", "battery_percent": 10,
+        "leaves": "04:00", "route_km": 150}
+    ],
+    "now": {"time": "02:00", "vans": [
+      {"name": "Oak", "battery_percent": 40, "charger": "A"},
+      {"name": "Elm", "battery_percent": 20, "charger": "B"},
+      {"name": "Birch", "battery_percent": 20, "charger": "C"}
+    ]}
+    `
+  expected = """
+    CHARGING PLAN FOR FRI 8 JAN 2027, FROM 02:00
+    Vans ready     2 of 3, with 1 SHORT
+    Energy bought  20.00 kWh
+    Cost           3.00
+    Peak draw      14000 W of 14000 W, counting the building
+
+    CHARGER SETTINGS
+    Charger  From   To     Watts  Van
+    A        02:00  04:00      0  Oak
+    B        02:00  04:00      0  Elm
+    C        02:00  04:00  10000  Birch
+
+    DRIVERS ON RETURN
+    None
+
+    ATTENDANT'S SWAP LIST
+    None
+
+    CHARGE AT DEPARTURE
+    Van    Leaves  Battery     Charge      Route  Status
+    Oak    04:00       40%  20.00 kWh  20.00 kWh  ready (reserve not met)
+    Elm    04:00       20%  10.00 kWh  40.00 kWh  SHORT by 30.00 kWh (priority)
+    Birch  04:00       60%  30.00 kWh  30.00 kWh  ready (reserve not met)
+
+    """
+  expect_plan(fields, 1, expected)
 }

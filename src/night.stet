@@ -154,7 +154,9 @@ fn read_van(given: Form, line: Timeline, van: form.Van) -> Van {
   }
 
   claim if succeeds {
-    result.name == van.name and result.is_already_back == has_returned(line, van)
+    result.name == van.name
+      and result.has_priority == van.priority
+      and result.is_already_back == has_returned(line, van)
   }
 
   claim if succeeds {
@@ -179,6 +181,7 @@ fn read_van(given: Form, line: Timeline, van: form.Van) -> Van {
     },
     route_wh: (van.route_km.units * model.wh_per_km).ceil_div(1_000),
     reserve_wh: (capacity_wh * given.reserve_percent.units).ceil_div(10_000),
+    has_priority: van.priority,
     parked: longest_between(line, van.returns, van.leaves).touched_quarters(),
     chargeable: shortest_between(line, van.returns, van.leaves).whole_quarters(),
     is_already_back: has_returned(line, van),

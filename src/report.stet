@@ -213,6 +213,8 @@ fn status(van: Van, drawn: Int) -> Text {
     return if drawn < van.goal_draw() { "ready (reserve not met)" } else { "ready" }
   }
 
-  short = "SHORT by {kwh(van.route_wh - van.battery.charge_after(drawn), :ceiling)}"
-  if van.route_wh > van.battery.capacity_wh { "{short} (battery too small)" } else { short }
+  var short = "SHORT by {kwh(van.route_wh - van.battery.charge_after(drawn), :ceiling)}"
+  if van.route_wh > van.battery.capacity_wh { short.add(" (battery too small)") }
+  if van.has_priority { short.add(" (priority)") }
+  short
 }

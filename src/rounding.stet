@@ -103,6 +103,7 @@ spec fn is_plug_of(
 spec fn are_given_vans(given: Form, line: Timeline, written: [form.Van], vans: [Van]) -> Bool {
   vans.size == written.size and every position, van in vans {
     van.name == written[position].name
+      and van.has_priority == written[position].priority
       and van.is_already_back == (line.beginning(written[position].returns) <= line.last_past)
       and has_given_energy(given, written[position], van)
       and has_given_charge(given, written[position], van)

@@ -27,6 +27,7 @@ data Aim { floors: List<Int>, targets: List<Int>, prices: List<Int> }
 
 // Lower is better, and each field outranks all that follow it.
 data Score {
+  short_priority_vans: Int = 0,
   short_vans: Int = 0,
   missing_wh: Int = 0,
   below_target: Int = 0,
@@ -75,7 +76,7 @@ fn Draft.reserve_aim(self, depot: Depot, prices: [Int]) -> Aim {
 // Takes back every reserve, and gives the routes all that they can use of it on the same plugs.
 pub fn Draft.give_up_reserves(edit self, depot: Depot, prices: [Int]) {
   @allocation.drop_reserves(depot)
-  @top_up(depot, route_aim(depot, prices))
+  @top_up(depot, Aim { ..route_aim(depot, prices), floors: @totals() })
 }
 
 // Gives the reserves the power that's left, on the same plugs.
@@ -102,6 +103,7 @@ fn Draft.score(self, depot: Depot, aim: Aim) -> Score? {
     load = @allocation.loads[position]
     if load.drawn < aim.floors[position] { return none }
     if van.is_short(load.drawn) {
+      if van.has_priority { score.short_priority_vans += 1 }
       score.short_vans += 1
       score.missing_wh += van.route_wh - van.battery.charge_after(load.drawn)
     }
@@ -184,7 +186,38 @@ fn Draft.charge(edit self, depot: Depot, vans: [Int], aim: Aim) {
     @allocation.charge(van, depot.vans[van].route_draw(), aim.prices)
   }
 
+  for van in vans {
+    if @is_crowded_out(depot, van) { @make_way_for(depot, van, aim) }
+  }
+
   for van in vans { @allocation.charge(van, aim.targets[van], aim.prices) }
+}
+
+// It's a priority van that's short, but wouldn't be if no other van drew any power.
+fn Draft.is_crowded_out(self, depot: Depot, position: Int) -> Bool {
+  van = depot.vans[position]
+  load = @allocation.loads[position]
+  if not (van.has_priority and van.is_short(load.drawn)) { return false }
+  var drawn = 0
+  for quarter, rating in load.ratings {
+    drawn += min(min(rating, depot.headroom(quarter)), load.curve.intake(drawn))
+  }
+
+  not van.is_short(drawn)
+}
+
+// A priority van may need the power of many others at once, which no small move would give it.
+fn Draft.make_way_for(edit self, depot: Depot, van: Int, aim: Aim) {
+  floors = List.filled_by(depot.vans.size, position => {
+    other = depot.vans[position]
+    keeps_route = other.has_priority and not other.is_short(@allocation.loads[position].drawn)
+    if keeps_route { max(aim.floors[position], other.route_draw()) } else { aim.floors[position] }
+  })
+
+  donors = @allocation.preempt(van, depot.vans[van].route_draw(), floors, aim.prices)
+  for donor in donors.sorted_by(donor => depot.vans[donor].route_draw()) {
+    @allocation.charge(donor, depot.vans[donor].route_draw(), aim.prices)
+  }
 }
 
 // Gives out all the power that's still of use, first to the vans that lack the least. It repeats
