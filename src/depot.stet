@@ -68,6 +68,11 @@ pub data Depot {
   attendant: Attendant,
 } where quarters.all(quarter => quarter.building_watts <= limit_watts)
 
+// Whether a van is already back as the plan starts, or a charger is out of service.
+pub fn Depot.is_disrupted(self) -> Bool {
+  @vans.any(van => van.is_already_back) or @chargers.any(charger => not charger.outages.is_empty())
+}
+
 // The power that the building leaves for the chargers.
 pub fn Depot.headroom(self, quarter: Int) -> Watts {
   @limit_watts - @quarters[quarter].building_watts

@@ -88,7 +88,7 @@ fn Rota.add(edit self, depot: Depot, booking: Booking) -> Int? {
   if @still_plugged(start, other => other.van == booking.van) is some(earlier) {
     if @bookings[earlier].charger == booking.charger { return @bookings.size }
     if @spans[earlier].start == start { return earlier }
-    @unplug(earlier, start)
+    @unplug(earlier, @time_to_unplug(depot, earlier, booking))
   }
 
   if @still_plugged(start, other => other.charger == booking.charger) is some(earlier) {
@@ -112,6 +112,23 @@ fn Rota.add(edit self, depot: Depot, booking: Booking) -> Int? {
 fn Rota.still_plugged(self, quarter: Int, matches: fn(Booking) -> Bool) -> Int? {
   latest = try @bookings.find_last_where(matches)
   if @spans[latest].end > quarter { latest } else { none }
+}
+
+// When a van's `earlier` stay ends, for it to move to `next`. If the attendant can't change both
+// plugs in one quarter, a van would be stuck on a failed charger, so on such a night it comes off
+// sooner.
+fn Rota.time_to_unplug(self, depot: Depot, earlier: Int, next: Booking) -> Int {
+  start = next.start(depot)
+  changed = @changed_chargers[start]
+  added = [@bookings[earlier].charger, next.charger].count(charger => not changed.has(charger))
+  is_rushed = changed.size + added > depot.attendant.max_changes_per_quarter
+  if not (is_rushed and depot.is_disrupted()) { return start }
+  sooner = @last_free_quarter(depot, start - 1) else return start
+  if sooner <= @spans[earlier].start or depot.vans[next.van].is_awaited(sooner) {
+    start
+  } else {
+    sooner
+  }
 }
 
 fn Rota.unplug(edit self, position: Int, quarter: Int) {

@@ -34,6 +34,14 @@ test "a returning driver gets a charger that a replan finds taken only if the at
   expect plugs_for(depot, [(1, 0, on_return)]) == drawn_plugs(expected)
 }
 
+test "a van that's found on a charger is moved in two steps, if there's no time for both at once" {
+  var depot = plain_depot(".aa.", [plain_van(0, 4, 1)], chargers: 2)
+  depot.attendant.max_changes_per_quarter = 1
+  find_back(edit depot, van: 0, charger: 0)
+  expect plugs_for(depot, [(0, 1, 2)]) == drawn_plugs("0... ..00")
+  expect plugs_for(depot, [(0, 1, 1)]) is none
+}
+
 test "any rota is workable, and counts the attendant's changes rightly" (seed: u32) {
   var rng = random.new(seed)
   var depot = random_depot(edit rng, vans: 4, chargers: 2, quarters: 8)
