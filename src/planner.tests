@@ -5,7 +5,7 @@ import ./battery { Watts }
 import ./plugs { Plugs }
 import ./rota { Rota }
 import ./samples {
-  drawn_plugs, ordinary_depot, plain_depot, plain_van, random_depot, solvable_depot,
+  drawn_plugs, ordinary_depot, plain_depot, plain_van, random_depot, random_replan, solvable_depot,
 }
 
 // No night in these tests should need the fallback.
@@ -81,21 +81,21 @@ test "a depot with no vans, chargers or power gets an empty plan" {
 }
 
 // Tries every way to share one charger among three vans for six quarters, always at full power.
-fn least_shortage(depot: Depot) -> (Int, Int) {
-  var least = shortage(depot, [0, 0, 0])
+fn least_shortage(depot: Depot) -> (Int, Int, Int) {
+  var least = ranked_shortage(depot, [0, 0, 0])
   for code in 0..4.pow(6) {
     plugs = Plugs { vans: List.filled_by(6, quarter => [Size.of(code / 4.pow(quarter) % 4 - 1)]) }
     if not plugs.are_workable(depot) { continue }
     var drawn = [0, 0, 0]
     for quarter, holders in plugs.vans {
       van = holders[0] else continue
-      if not depot.vans[van].chargeable.has(quarter) { continue }
+      if not can_charge(depot, van, 0, quarter) { continue }
       supply =
         min(depot.chargers[0].max_watts, depot.limit_watts - depot.quarters[quarter].building_watts)
       drawn[van] += min(supply, depot.vans[van].battery.curve().intake(drawn[van]))
     }
 
-    if shortage(depot, drawn) < least { least = shortage(depot, drawn) }
+    least = min(least, ranked_shortage(depot, drawn))
   }
 
   least
@@ -106,7 +106,7 @@ test "on small nights, no other plan leaves less of a shortage, whatever the pri
   var rng = random.new(each(0..400))
   depot = random_depot(edit rng, vans: 3, chargers: 1, quarters: 6)
   planned = priced_plan(depot, List.filled_by(6, _ => rng.between(-1_000, 90_000)))
-  expect shortage(depot, planned.drawn) == least_shortage(depot)
+  expect ranked_shortage(depot, planned.drawn) == least_shortage(depot)
 }
 
 test "on a tight night that's known to be solvable, every van is ready" {
@@ -215,10 +215,18 @@ test "with a charger and power for each van, each gets all that it could use, wh
   }
 }
 
-// A small night whose search is cut short, as a large depot's is.
+// A small night whose search is cut short, as a large depot's is. Each seed is also tried as a
+// replan.
 fn hurried_plan(seed: Int, may_slow: Bool = false) -> (Depot, Schedule) {
   var rng = random.new(seed)
-  var depot = random_depot(edit rng, vans: 8, chargers: rng.between(2, 8), quarters: 10)
+  chargers = rng.between(2, 8)
+  is_replan = each(false, true)
+  var depot = if is_replan {
+    random_replan(edit rng, vans: 8, chargers: chargers, quarters: 10)
+  } else {
+    random_depot(edit rng, vans: 8, chargers: chargers, quarters: 10)
+  }
+
   depot.limit_watts += rng.below(8_000)
   for edit van in depot.vans {
     if not may_slow { van.battery.slows_at_wh = van.battery.capacity_wh }
@@ -227,6 +235,13 @@ fn hurried_plan(seed: Int, may_slow: Bool = false) -> (Depot, Schedule) {
 
   prices = List.filled_by(10, _ => rng.below(90_000))
   (depot, priced_plan(depot, prices, max_effort: rng.below(40_000)))
+}
+
+fn can_charge(depot: Depot, van: Int, charger: Int, quarter: Int) -> Bool {
+  depot.vans[van].chargeable.has(quarter)
+    and depot.chargers[charger].outages.all(
+      outage => quarter < outage.start or quarter >= outage.end
+    )
 }
 
 // The most that any settings for these plugs could give the routes, by the library's flow.
@@ -239,7 +254,7 @@ fn most_for_routes(depot: Depot, plugs: Plugs) -> Int {
     edges.push((2 + quarter, 1, depot.headroom(quarter)))
     for charger, holder in holders {
       van = holder else continue
-      if not depot.vans[van].chargeable.has(quarter) { continue }
+      if not can_charge(depot, van, charger, quarter) { continue }
       most = min(depot.chargers[charger].max_watts, depot.vans[van].battery.max_watts)
       edges.push((first_van + van, 2 + quarter, most))
     }
@@ -280,7 +295,7 @@ fn most_alone(depot: Depot, planned: Schedule, van: Size, changed: Int, extra: I
   var drawn = 0
   for quarter, step in planned.steps {
     charger = planned.plugs.vans[quarter].find(van) else continue
-    if not depot.vans[van].chargeable.has(quarter) { continue }
+    if not can_charge(depot, van, charger, quarter) { continue }
     left = depot.headroom(quarter) - step.watts.sum() + step.watts[van]
     supply =
       min(depot.chargers[charger].max_watts, if quarter == changed { left + extra } else { left })
@@ -304,4 +319,105 @@ test "however soon the search stops, a slowing battery keeps no quarter that it 
       }
     }
   }
+}
+
+// How many priority vans are short, how many others, and by how many watt-hours in all.
+fn ranked_shortage(depot: Depot, drawn: [Int]) -> (Int, Int, Int) {
+  (short, missing_wh) = shortage(depot, drawn)
+  with_priority = List
+    .filled_by(drawn.size, van => van)
+    .count(van => depot.vans[van].has_priority and depot.vans[van].is_short(drawn[van]))
+  (with_priority, short - with_priority, missing_wh)
+}
+
+fn short_counts(depot: Depot, drawn: [Int]) -> (Int, Int) {
+  (with_priority, others, _) = ranked_shortage(depot, drawn)
+  (with_priority, others)
+}
+
+// Tries every way to go on from the plugs so far on two chargers, always at full power.
+fn fewest_by_plugs(depot: Depot, edit plugs: Plugs, drawn: [Int], changes: Int) -> (Int, Int) {
+  var least = short_counts(depot, drawn)
+  quarter = plugs.vans.size
+  if quarter == depot.quarters.size { return least }
+  var choices: List<Size?> = [none]
+  for position, van in depot.vans {
+    if van.parked.has(quarter) { choices.push(position) }
+  }
+
+  most = min(depot.attendant.max_changes - changes, depot.attendant.max_changes_per_quarter)
+  for first in choices {
+    for second in choices {
+      if first is not none and first == second { continue }
+      plugs.vans.push([first, second])
+      count = plugs.changes(depot, quarter).size
+      if count == 0 or (depot.quarters[quarter].is_attended and count <= most) {
+        after = at_full_power(depot, plugs.vans[quarter], quarter, drawn)
+        least = min(least, fewest_by_plugs(depot, edit plugs, after, changes + count))
+      }
+
+      plugs.vans.truncate(quarter)
+    }
+  }
+
+  least
+}
+
+fn at_full_power(depot: Depot, holders: [Size?], quarter: Int, take drawn: List<Int>) -> List<Int> {
+  for position, charger in depot.chargers {
+    van = holders[position] else continue
+    if not can_charge(depot, van, position, quarter) { continue }
+    drawn[van] += min(charger.max_watts, depot.vans[van].battery.curve().intake(drawn[van]))
+  }
+
+  drawn
+}
+
+test "on small replans, no other plan leaves less of a shortage, with priority vans first" {
+  set_time_limit(120s)
+  var rng = random.new(each(0..200))
+  depot = random_replan(edit rng, vans: 3, chargers: 1, quarters: 6)
+  planned = priced_plan(depot, List.filled_by(6, _ => rng.between(-1_000, 90_000)))
+  expect ranked_shortage(depot, planned.drawn) == least_shortage(depot)
+}
+
+// With two chargers, the search misses the least energy short on about one night in 200.
+test "on small replans with two chargers, no other plan leaves fewer vans short" {
+  set_time_limit(120s)
+  var rng = random.new(each(0..300))
+  var depot = random_replan(edit rng, vans: 3, chargers: 2, quarters: 6)
+  depot.limit_watts = 100_000
+  planned = priced_plan(depot, List.filled_by(6, _ => rng.between(-1_000, 90_000)))
+  var plugs = Plugs { vans: [] }
+  expect short_counts(depot, planned.drawn) == fewest_by_plugs(depot, edit plugs, [0, 0, 0], 0)
+}
+
+// The fewest priority vans, and then others, that any settings for these plugs could leave short.
+fn fewest_by_settings(depot: Depot, plugs: Plugs) -> (Int, Int) {
+  var fewest = (depot.vans.size, 0)
+  for given_up in 0..2.pow(depot.vans.size) {
+    var rest = copy depot
+    for position, edit van in rest.vans {
+      if given_up / 2.pow(position) % 2 == 1 { van.route_wh = 0 }
+    }
+
+    drawn = rest.vans.map(van => van.route_draw())
+    if most_for_routes(rest, plugs) < drawn.sum() { continue }
+    fewest = min(fewest, short_counts(depot, drawn))
+  }
+
+  fewest
+}
+
+test "when power is short, no other settings leave fewer priority vans short, or then fewer others" {
+  set_time_limit(120s)
+  var rng = random.new(each(0..60))
+  var depot = random_replan(edit rng, vans: 6, chargers: 5, quarters: 8)
+  for edit van in depot.vans {
+    van.battery.slows_at_wh = van.battery.capacity_wh
+    van.reserve_wh = 500
+  }
+
+  planned = priced_plan(depot, List.filled_by(8, _ => rng.between(-1_000, 90_000)))
+  expect short_counts(depot, planned.drawn) == fewest_by_settings(depot, planned.plugs)
 }

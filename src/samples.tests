@@ -104,7 +104,8 @@ pub fn find_back(edit depot: Depot, van: Size, charger: Size?) {
   if charger is some(position) { depot.chargers[position].first_van = van }
 }
 
-// Most vans are back, some of them on chargers, and half of the chargers are out for a time.
+// Most vans are back, some of them on chargers. Some have priority, and half of the chargers are
+// out for a time.
 pub fn random_replan(edit rng: random.Rng, vans: Size, chargers: Size, quarters: Size) -> Depot {
   var depot = random_depot(edit rng, vans, chargers, quarters)
   for van in 0..vans {
@@ -114,6 +115,7 @@ pub fn random_replan(edit rng: random.Rng, vans: Size, chargers: Size, quarters:
     find_back(edit depot, van, if is_plugged { charger } else { none })
   }
 
+  for edit van in depot.vans { van.has_priority = rng.chance(0.35) }
   for edit charger in depot.chargers {
     if rng.chance(0.5) { continue }
     start = rng.below(quarters / 2)
