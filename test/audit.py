@@ -81,6 +81,10 @@ def in_force(entries, minute):
     return [entry for entry in entries if minute_of(entry["from"]) <= minute][-1]
 
 
+def is_within(periods, minute):
+    return any(minute_of(period["from"]) <= minute < minute_of(period["to"]) for period in periods)
+
+
 def cost_of(draws, prices):
     by_minute = (watts * in_force(prices, minute)["per_kwh"] for minute, watts in enumerate(draws))
     return sum(by_minute) / 60_000
@@ -110,25 +114,39 @@ def audit(night):
         [os.environ["PROGRAM"], "-"], input=json.dumps(night), capture_output=True, text=True
     )
     seconds = time.monotonic() - began
-    assert run.stdout, run.stderr
+    assert run.stdout and "warning" not in run.stderr, run.stderr
     summary, *tables = (
         [re.split(r"  +", line) for line in section.splitlines()[1:]]
         for section in run.stdout.split("\n\n")
     )
     settings, drivers, swaps, departures = (table[1:] for table in tables)
-    vans = {van["name"]: van for van in night["vans"]}
+    state = night.get("now", {"time": clock(0), "vans": []})
+    first_minute = minute_of(state["time"])
+    parked = {van["name"]: van for van in state["vans"]}
+    vans = {
+        van["name"]: {**van, **parked.get(van["name"], {})}
+        for van in night["vans"]
+        if minute_of(van["leaves"]) > first_minute
+    }
+    assert [row[0] for row in drivers] == [name for name in vans if name not in parked]
+    assert all(minute_of(row[1]) >= first_minute for row in settings)
+    assert all(minute_of(row[0]) >= first_minute for row in swaps)
     models = {model["name"]: with_defaults(model) for model in night["models"]}
     kwh = {
         name: Fraction(van["battery_percent"] * models[van["model"]]["battery_kwh"], 100)
         for name, van in vans.items()
     }
     ratings = {charger["name"]: charger["max_watts"] for charger in night["chargers"]}
+    outages = {charger["name"]: charger.get("out_of_service", []) for charger in night["chargers"]}
     plugged = {charger: "-" for charger in ratings}
+    plugged.update({van["charger"]: name for name, van in parked.items() if "charger" in van})
     attendant = night["attendant"]
-    assert len(swaps) <= attendant["max_changes"]
+    assert len(swaps) <= max(attendant["max_changes"] - state.get("changes_made", 0), 0)
 
+    # The plan, and so its peak, ends with the quarter hour in which the last van leaves.
+    last_departure = max((minute_of(van["leaves"]) for van in vans.values()), default=0)
     peak, draws = 0, [0] * 900
-    for minute in range(900):
+    for minute in range(first_minute, 900):
         now = clock(minute)
         for charger, van in plugged.items():
             if van != "-" and vans[van]["leaves"] == now:
@@ -137,10 +155,7 @@ def audit(night):
         due = [swap[1:] for swap in swaps if swap[0] == now]
         assert len(due) <= attendant["max_changes_per_quarter"]
         for charger, unplug, _ in due:
-            assert any(
-                minute_of(shift["from"]) <= minute < minute_of(shift["to"])
-                for shift in attendant["hours"]
-            )
+            assert is_within(attendant["hours"], minute)
             assert plugged[charger] == unplug
             plugged[charger] = "-"
 
@@ -156,6 +171,7 @@ def audit(night):
             watts = int(watts)
             if watts == 0 or not minute_of(start) <= minute < minute_of(end):
                 continue
+            assert not is_within(outages[charger], minute)
             model = models[vans[van]["model"]]
             kwh[van] += Fraction(watts * model["efficiency_percent"], 60 * 100 * 1_000)
             # The program works in whole watt-hours, so the curve is read one lower.
@@ -165,7 +181,8 @@ def audit(night):
             total += watts
             draws[minute] += watts
         assert total <= night["site_limit_watts"]
-        peak = max(peak, total)
+        if minute - minute % 15 < last_departure:
+            peak = max(peak, total)
 
     short = {
         name

@@ -1,7 +1,7 @@
 """Ordinary nights of any size, for the scripts here and in slow/."""
 import random
 
-from audit import clock
+from audit import clock, minute_of
 
 MODELS = [
     {"name": "Large", "battery_kwh": 89, "wh_per_km": 350, "max_watts": 11_000},
@@ -54,3 +54,26 @@ def ordinary_night(seed, van_count, charger_count, limit):
         "vans": [ordinary_van(rng, number) for number in range(van_count)],
         "chargers": make_chargers(rng, charger_count, [7_400, 11_000]),
     }
+
+
+def gone_wrong(rng, night, minute):
+    """The night as a replan from this minute, with priority vans and chargers that fail."""
+    for van in night["vans"]:
+        van["priority"] = rng.random() < 0.25
+    for charger in night["chargers"]:
+        starts = [rng.randrange(700) for _ in range(rng.choice([0, 0, 0, 1, 2]))]
+        charger["out_of_service"] = [
+            {"from": clock(start), "to": clock(rng.randint(start + 1, 900))} for start in starts
+        ]
+
+    parked = [
+        {"name": van["name"], "battery_percent": van["battery_percent"] + rng.randrange(15)}
+        for van in night["vans"]
+        if minute_of(van["returns"]) < minute < minute_of(van["leaves"])
+    ]
+    rng.shuffle(parked)
+    for van, charger in zip(parked, night["chargers"]):
+        if rng.random() < 0.8:
+            van["charger"] = charger["name"]
+    night["now"] = {"time": clock(minute), "changes_made": rng.randrange(3), "vans": parked}
+    return night

@@ -1,0 +1,11 @@
+#!/usr/bin/env python3
+"""Audits replans from any time of night, with priority vans and chargers out of service."""
+import random
+
+from audit import audit, make_night
+from nights import gone_wrong
+
+for seed, size in enumerate(4 * list(range(1, 11)) + [30]):
+    print(f"replan {seed}, with {size} vans", flush=True)
+    rng = random.Random(seed)
+    audit(gone_wrong(rng, make_night(rng, size), rng.randrange(0, 600, 15)))
