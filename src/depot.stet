@@ -51,9 +51,11 @@ pub data Charger {
   first_van: Size? = none,   // the van that a replan finds on it
 }
 
+pub fn Charger.is_out(self, quarter: Int) -> Bool { @outages.any(outage => outage.has(quarter)) }
+
 // The most that the charger can give in this quarter.
 pub fn Charger.rating(self, quarter: Int) -> Watts {
-  if @outages.any(outage => outage.has(quarter)) { 0 } else { @max_watts }
+  if @is_out(quarter) { 0 } else { @max_watts }
 }
 
 pub data Attendant { max_changes: Size, max_changes_per_quarter: Size }

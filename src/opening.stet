@@ -1,32 +1,60 @@
 // A first rota for the search to improve on. In a large depot, random moves alone would use up the
 // search's effort just finding each van a charger.
-import ./depot { Depot, Van }
+import ./depot { Charger, Depot, Van }
 import ./rota { Booking, Rota, on_return }
 
-// Takes the vans in order of return, and books each on the charger that could start on it soonest.
+// Takes the priority vans and then the rest, in order of return, and books each on the charger that
+// could start on it soonest. A van that's found on a working charger has its turn there.
 pub fn first_come_first_served(depot: Depot) -> Rota {
-  var booked = Rota.untouched(depot), free_from = List.filled(depot.chargers.size, 0)
-  vans = List.filled_by(depot.vans.size, van => van).sorted_by(van => depot.vans[van].parked.start)
-  for position in vans {
+  var booked = Rota.untouched(depot), is_waiting = depot.vans.map(van => van.is_short(0))
+  var free_from = depot.chargers.map(charger => in_service_from(charger, 0))
+  var is_taken = depot.chargers.map(charger => charger.first_van is not none)
+  for booking in booked.bookings {
+    if not is_waiting[booking.van] or free_from[booking.charger] > 0 { continue }
+    is_waiting[booking.van] = false
+    free_from[booking.charger] = free_after(depot, booking)
+  }
+
+  vans = List.filled_by(depot.vans.size, van => van).filter(van => is_waiting[van])
+  chargers = List.filled_by(depot.chargers.size, charger => charger)
+  for position in vans.sorted_by(
+    van => (not depot.vans[van].has_priority, depot.vans[van].parked.start)
+  ) {
     van = depot.vans[position]
-    if not van.is_short(0) { continue }
-    charger = free_from.find_min_by(quarter => quarter) else break
-    quarter = first_chance(depot, booked, van, free_from[charger]) else continue
+    charger = chargers.min_by(each => (free_from[each], is_taken[each])) else break
+    is_by_driver =
+      not (is_taken[charger] or van.is_already_back) and free_from[charger] < van.parked.end
+    quarter = if is_by_driver {
+      on_return
+    } else {
+      first_chance(depot, booked, van, free_from[charger]) else continue
+    }
+
     booking = Booking { van: position, charger, quarter }
     booked = Rota.from_bookings(depot, (copy booked.bookings) + [booking]) else continue
-    free_from[charger] = finish(depot, booking)
+    free_from[charger] = free_after(depot, booking)
+    is_taken[charger] = true
   }
 
   booked
 }
 
 fn first_chance(depot: Depot, booked: Rota, van: Van, free_from: Int) -> Int? {
-  if free_from == 0 { return on_return }
   for quarter in max(free_from, van.parked.start)..van.parked.end {
     if booked.has_time_at(depot, quarter) and not van.is_awaited(quarter) { return quarter }
   }
 
   none
+}
+
+fn free_after(depot: Depot, booking: Booking) -> Int {
+  in_service_from(depot.chargers[booking.charger], finish(depot, booking))
+}
+
+fn in_service_from(charger: Charger, earliest: Int) -> Int {
+  var quarter = earliest
+  while charger.is_out(quarter) { quarter += 1 }
+  quarter
 }
 
 // When the van would be done, if every charger had an equal share of the site's power.

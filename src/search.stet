@@ -160,13 +160,13 @@ fn improve(depot: Depot, aim: Aim, take start: Draft, max_effort: Int) -> Draft 
 fn Draft.neighbor(self, depot: Depot, aim: Aim, edit rng: Rng) -> Draft? {
   var bookings = copy @rota.bookings
   for _ in 0..rng.below(4) {
-    moves.make_move(depot, edit bookings, @needy_van(aim, edit rng), edit rng)
+    moves.make_move(depot, edit bookings, @needy_van(depot, aim, edit rng), edit rng)
   }
 
   var next = Draft { rota: try Rota.from_bookings(depot, bookings), allocation: @allocation }
 
   // These two join in so that power can change hands even between vans whose plugs stay put.
-  bystanders = [@needy_van(aim, edit rng), rng.below(depot.vans.size)]
+  bystanders = [@needy_van(depot, aim, edit rng), rng.below(depot.vans.size)]
   var vans = List<Int>()
   for van, ratings in next.rota.ratings(depot) {
     if ratings == @allocation.loads[van].ratings and not bystanders.has(van) { continue }
@@ -231,13 +231,20 @@ fn Draft.top_up(edit self, depot: Depot, aim: Aim) {
   }
 }
 
-// Picks a van at random, and half the time one that's below its target.
-fn Draft.needy_van(self, aim: Aim, edit rng: Rng) -> Size {
+// Picks a van at random, and half the time one that's below its target. Short priority vans get
+// half of those turns.
+fn Draft.needy_van(self, depot: Depot, aim: Aim, edit rng: Rng) -> Size {
   var needy = List<Size>()
   if rng.chance(0.5) {
     for van, load in @allocation.loads {
       if load.drawn < aim.targets[van] { needy.push(van) }
     }
+
+    urgent = needy.filter(
+      van => depot.vans[van].has_priority
+        and depot.vans[van].needs_more(@allocation.loads[van].drawn)
+    )
+    if not urgent.is_empty() and rng.chance(0.5) { needy = urgent }
   }
 
   rng.choice(needy) else rng.below(aim.targets.size)
