@@ -202,6 +202,12 @@ fn movable_times(
 
   var unplugged_from = 0
   for position, charger in depot.chargers {
+    invariant every quarter: Size {
+      (quarter < unplugged_from) == any done in 0..position {
+        was_found_on(depot, van, done) and planned.plugs.keep_first_van(depot, done, quarter)
+      }
+    }
+
     if charger.first_van != van { continue }
     unplugged_from = max(unplugged_from, planned.plugs.first_stay_end(depot, position))
   }

@@ -7,6 +7,14 @@ import ./night { Night, has_given_times, vans_to_plan }
 import ./planner { is_sound }
 import ./schedule { Schedule }
 
+// Only a replan leaves a van out, or starts with one that's back or on a charger.
+pub proof fn a_plan_starts_afresh(given: Form, night: Night) {
+  require night.is_true_to(given), given.now is none
+  claim vans_to_plan(given, night.timeline) == given.vans
+  claim every van in night.depot.vans { not van.is_already_back }
+  claim every charger in night.depot.chargers { charger.first_van is none }
+}
+
 // Whichever of the building's entries the clock is in, it and the chargers keep the site's limit.
 pub proof fn site_keeps_its_limit(
   given: Form,
@@ -67,10 +75,12 @@ pub proof fn only_the_attendant_moves_a_parked_van(
   require depot.vans[van].is_already_back, quarter < depot.vans[van].parked.end
   require (planned.plugs.holder_before(depot, quarter, charger) == van)
     != (planned.plugs.holder(quarter, charger) == van)
-  claim any line in planned.plugs.swaps(depot) {
-    line.quarter == quarter
-      and line.change.charger == charger
-      and (line.change.unplug == van or line.change.plug_in == van)
+  claim if planned.plugs.swaps(depot) returns lines {
+    any line in lines {
+      line.quarter == quarter
+        and line.change.charger == charger
+        and (line.change.unplug == van or line.change.plug_in == van)
+    }
   }
 }
 
@@ -106,6 +116,7 @@ pub proof fn van_is_there(given: Form, night: Night, planned: Schedule, minute: 
 
   quarter = minute / 15
   line = night.timeline
+  prove has_given_times(line, vans_to_plan(given, line)[van], night.depot.vans[van], quarter)
   prove night.depot.vans[van].chargeable.has(quarter)
   prove line.has_reached(
     line.beginning(vans_to_plan(given, night.timeline)[van].returns),
