@@ -160,15 +160,28 @@ spec fn power_left(depot: Depot, planned: Schedule, van: Size, quarter: Size) ->
 // each quarter.
 pub data Offer { van: Size, charger: Size, span: Span, watts: List<Watts> }
 
-// The vans that lack the least come first, since they're the likeliest to be made ready.
+// An offer that makes a priority van ready comes first. Then come the vans that lack the least,
+// since they're the likeliest to be made ready.
 pub fn find_offer(depot: Depot, planned: Schedule) -> Offer? {
   proved require planned.is_safe(depot) and planned.adds_up(depot)
   claim if result is none { wastes_no_charger(depot, planned) }
 
   has_time = planned.plugs.spare_times(depot)
   has_time_to_move = planned.plugs.times_to_move(depot)
-  vans = List.filled_by(depot.vans.size, van => van)
-  for van in vans.sorted_by(van => depot.vans[van].route_draw() - planned.drawn[van]) {
+  vans = List
+    .filled_by(depot.vans.size, van => van)
+    .sorted_by(van => depot.vans[van].route_draw() - planned.drawn[van])
+  for van in vans {
+    if not (depot.vans[van].has_priority and depot.vans[van].needs_more(planned.drawn[van])) {
+      continue
+    }
+
+    is_movable = movable_times(depot, planned, has_time_to_move, van)
+    offer = offer_for(depot, planned, has_time, is_movable, van) else continue
+    if not depot.vans[van].is_short(offer.watts.sum()) { return offer }
+  }
+
+  for van in vans {
     if not depot.vans[van].needs_more(planned.drawn[van]) { continue }
     is_movable = movable_times(depot, planned, has_time_to_move, van)
     if offer_for(depot, planned, has_time, is_movable, van) is some(offer) { return offer }

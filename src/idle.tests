@@ -95,6 +95,13 @@ test "a van that's found on a charger and needs nothing makes way only if the at
   expect (offered_plugs(depot, "0000") else drawn_plugs("0000")) == drawn_plugs(expected)
 }
 
+test "a priority van is offered a charger first, but only if that makes it ready" {
+  (route_kwh, expected) = each((2, "11"), (3, "00"))
+  var depot = plain_depot("..", [plain_van(0, 2, 1), plain_van(0, 2, route_kwh)])
+  depot.vans[1].has_priority = true
+  expect offered_plugs(depot, "..") == drawn_plugs(expected)
+}
+
 fn random_schedule(depot: Depot, edit rng: random.Rng) -> Schedule {
   bookings = List.filled_by(rng.below(7), _ => Booking {
     van: rng.below(4),
@@ -121,7 +128,8 @@ test "an offer gives its van more, takes from no other, and adds at most its own
 
 test "in a replan too, an offer is workable, gives its van more and takes from no other" {
   var rng = random.new(each(0..5_000))
-  depot = random_replan(edit rng, vans: 4, chargers: 3, quarters: 8)
+  var depot = random_replan(edit rng, vans: 4, chargers: 3, quarters: 8)
+  if not depot.vans[0].is_already_back { blur_return(edit depot.vans[0], rng.below(3)) }
   before = random_schedule(depot, edit rng)
   offer = find_offer(depot, before) else return
   after = settle(depot, offer.plugs(depot, before), offer.settings(depot, before))

@@ -51,7 +51,9 @@ test "any rota is workable, and counts the attendant's changes rightly" (seed: u
 
 test "so is any rota for a replan" {
   var rng = random.new(each(0..3_000))
-  check_random_rota(random_replan(edit rng, vans: 4, chargers: 2, quarters: 8), edit rng)
+  var depot = random_replan(edit rng, vans: 4, chargers: 2, quarters: 8)
+  if not depot.vans[0].is_already_back { blur_return(edit depot.vans[0], rng.below(3)) }
+  check_random_rota(depot, edit rng)
 }
 
 fn check_random_rota(depot: Depot, edit rng: random.Rng) {
