@@ -1,7 +1,7 @@
 # Notes
 
 ## Open questions
-None.
+- **May an ordinary night move a van between chargers in two steps?** If the attendant can't change both plugs in one quarter hour, a night with a van already back or a charger out of service unplugs the van sooner, so that it isn't stuck on a failed charger. Other nights don't look for that move, since they have to keep the plans that they had. Allowing it could ready more vans, and would change some of those plans.
 
 ## Rules that always hold
 These hold for a plan and for a replan, with or without priority.
@@ -31,7 +31,7 @@ These hold for a plan and for a replan, with or without priority.
 - A short van may be left unplugged beside a free charger, if there's no power to spare for it.
 - The attendant can make a change at any quarter hour that starts within a shift, so not at the shift's end.
 - When the clocks go back, a time that comes twice is read the safe way: a van charges as if it returned late and left early, but holds its plug as if it returned early and left late. A stay that's wholly within the repeated hour is refused. Shifts are short, periods out of service are long, and the building's higher use counts. A price or the plan's `start` begins at the first of the two. A time that's skipped means the moment of the jump, except that `start` is refused. A replan's `time` is refused if it's skipped or comes twice.
-- In a replan, a van that leaves at `time` has left, and one that returns at `time` still has its driver. The entries for vans that have left still have to be valid.
+- In a replan, a van that leaves at `time` has left, and one that returns at `time` still has its driver, as does one whose return is skipped by a jump to `time`. The entries for vans that have left still have to be valid.
 - Of quarter hours at the same price, earlier ones are preferred. A negative price doesn't buy more than is needed.
 - A van whose route is beyond its battery is charged toward full, and reported as short.
 - A van that covers its route but not its reserve is marked, and counts as ready.

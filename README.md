@@ -2,7 +2,7 @@
 
 `vancharge` plans a night's charging for a depot that has more vans than chargers, and one power limit. It prints each charger's settings by the quarter hour, where returning drivers plug in, the attendant's swap list and each van's expected charge at departure.
 
-It first gets as many vans ready for their routes as it can. Then it adds any reserve, then cuts the cost, and then saves the attendant work. It buys only what the routes and reserves need.
+It first gets as many vans ready for their routes as it can, starting with those that have priority. Then it adds any reserve, then cuts the cost, and then saves the attendant work. It buys only what the routes and reserves need.
 
 ## Running it
 
@@ -39,6 +39,8 @@ Use `-` to read standard input. The plan for that example includes:
 
 The exit code is 0 if every van is ready, 1 if the plan leaves a van short, 2 if the input is refused, and 3 if the plan couldn't be written. A closed pipe gives 141.
 
+If a fault ever made the cheaper plan take charge from a van, you'd get the plan made without prices, and a warning on standard error.
+
 Planning takes far longer when the site's limit binds, so allow minutes for a large depot. slow/timings.py measured these nights, which have three models, routes of 40% to 88% of a battery and a 10% reserve. They're examples, and not limits, and they've taken nearly twice as long on another run.
 
 | Vans | Chargers | With power to spare | Under a limit that binds |
@@ -48,54 +50,113 @@ Planning takes far longer when the site's limit binds, so allow minutes for a la
 | 50 | 33 | 10 s | 87 s at 81 kW |
 | 1,000 | 660 | 19 s | 143 s at 1,620 kW |
 
+A replan of the largest from midnight, with failed chargers and priority vans, took 66 s and 199 s.
+
 ## The input
 
 Copy [examples/depot.json](examples/depot.json) and change it. Power is in whole watts. A time such as `"06:30"` is on the depot's clock, in the 24 hours after `start`.
 
 | Field | What it holds |
 |-|-|
-| `start` | When the plan begins, on a quarter hour, as in `"2027-01-08T17:00"`. For a van that's already back or a shift that has begun, give this time of day. |
+| `start` | When the plan begins, on a quarter hour, as in `"2027-01-08T17:00"`. For a shift or an outage that has begun, or a van that's back and still has its driver, give this time of day. |
 | `time_zone` | A name such as `"Europe/London"`, so that the plan is right when the clocks change. |
 | `site_limit_watts` | The most that the building and the chargers may draw together. |
 | `reserve_percent` | Optional. How much of its battery each van should have left after its route. It's 0 if left out. |
 | `building` | The building's own use, as `from` and `watts`. The first entry is from the start, and each lasts until the next. |
 | `prices` | The same, with `from` on a quarter hour and `per_kwh`, which may be negative. |
 | `attendant` | Optional. `hours` lists shifts as `from` and `to`. `max_changes` limits the night's plug changes, and the optional `max_changes_per_quarter` those in a quarter hour. |
-| `chargers` | Each has a `name` and `max_watts`. |
+| `chargers` | Each has a `name` and `max_watts`. The optional `out_of_service` lists periods as `from` and `to`, which may overlap. The charger is set to 0 W in each quarter hour that one touches, though a van may wait on it. |
 | `models` | Each kind of van has a `name`, `battery_kwh`, `wh_per_km` and `max_watts`. |
-| `vans` | Each has a `name`, a `model`, when it `returns`, its `battery_percent` then, when it `leaves`, and its `route_km`. |
+| `vans` | Each has a `name`, a `model`, when it `returns`, its `battery_percent` then, when it `leaves`, and its `route_km`. With `"priority": true`, it's made ready if it can be, however many vans without priority go short for it. If it's still short, its status ends in `(priority)`. Its reserve has no priority. |
+| `now` | Optional. How things stand, for a replan. See below. |
 
 A battery takes `max_watts` up to `slows_at_percent` (80), and then less and less, down to `watts_when_full` (a tenth of `max_watts`). It stores `efficiency_percent` (90) of what it draws. A model can set those three.
 
 A plug change is one line of the swap list: one charger's plug comes out of a van, goes into a van, or both. Drivers plug in on return where the plan says so, and unplug when they leave, and that isn't counted.
 
+## Replanning in the night
+
+Keep the evening's file, with its `start`, and add `now`. Change a late van's `returns`, and give a failed charger its `out_of_service`.
+
+| Field of `now` | What it holds |
+|-|-|
+| `time` | When the replan begins, on a quarter hour. It can't be a time that the clocks skip or show twice. |
+| `changes_made` | Optional. The plug changes made so far, which come off `max_changes`. It's 0 if left out. |
+| `vans` | Just the vans that returned before `time` and leave after it. Each has its `name`, its `battery_percent` at `time`, and its `charger` if it's on one. |
+
+Their drivers have gone, so those vans stay as listed until the attendant moves them or they leave. To move one between chargers takes a change at each. The settings and totals run from `time`, and vans that have left aren't shown.
+
+[examples/replan.json](examples/replan.json) is the night above at 01:00. Charger B is out from 00:40 to 02:30, Maple won't be back until 01:20, and Birch has priority. Its `now` begins:
+
+    "now": {
+      "time": "01:00",
+      "changes_made": 1,
+      "vans": [
+        {"name": "Alder", "battery_percent": 66, "charger": "B"},
+
+`tmp/vancharge examples/replan.json` prints:
+
+    CHARGING PLAN FOR FRI 8 JAN 2027, FROM 01:00
+    Vans ready     7 of 7
+    Energy bought  122.35 kWh
+    Cost           14.49
+    Peak draw      28000 W of 28000 W, counting the building
+
+    CHARGER SETTINGS
+    Charger  From   To     Watts  Van
+    A        01:00  02:30  11000  Birch
+    ...
+    B        01:00  01:15      0  Alder
+    B        01:15  02:30      0  Maple
+    B        02:30  05:00  11000  Maple
+    ...
+
+    DRIVERS ON RETURN
+    Van    Returns  Plug into
+    Maple  01:20    B
+
+    ATTENDANT'S SWAP LIST
+    Time   Charger  Unplug  Plug in
+    01:15  B        Alder   -
+    01:30  C        Cedar   Alder
+    02:15  C        Alder   Hazel
+
+    CHARGE AT DEPARTURE
+    Van    Leaves  Battery     Charge      Route  Status
+    Alder  06:00       73%  49.87 kWh  43.40 kWh  ready (reserve not met)
+    Birch  07:00       91%  62.25 kWh  58.90 kWh  ready (reserve not met)
+    ...
+
 ## How sure you can be
 
-**Proved,** of any plan that's printed. The proofs run from the fields of the input to the numbers that go into the plan's tables. src/promises.stet states the main ones.
+**Proved,** of any plan or replan that's printed. The proofs run from the fields of the input to the numbers that go into the plan's tables. src/promises.stet states the main ones.
 - At every minute of the plan, the building and the chargers together keep the site's limit. Each quarter hour carries the building's highest use in it.
 - A van draws power only while it's plugged in, in quarter hours that it's at the depot for the whole of.
 - A van is never taken to be away, and its plug to be free, while the clock is within its stay. That goes for both showings of a time that comes twice.
 - A van draws no more than its charger's rating, or than its battery takes by the end of the quarter hour, on the curve described above. Charges are in whole watt-hours, and the curve is read to within two.
+- A van draws nothing at any minute that its charger is out of service, in either showing of a time that comes twice.
+- A replan starts at its `time`, with each van that's already back at its listed charge, on its listed charger or on none. Until such a van leaves, it gets or loses a plug only by a line of the swap list. The changes already made come off the attendant's limit.
 - The attendant counts as there for just the quarter hours that start within a shift.
 - The swap list has every plug change that the settings need and the drivers don't make, with the right vans, in order of time, and no other.
 - Each van's charge is what its settings add up to, less its losses. A van is marked and counted as `SHORT` just when that's below its route.
 - A van that leaves short, and not full, passed up no power while it was plugged in: in each whole quarter hour, it drew all that its charger and battery allow, or the site was at its limit.
-- Nor would it have got more, with the power that the other vans leave, by trading its plugs for any one of these. So somebody is charged, if any van that needs it can be.
+- Nor would it have got more, with the power that the other vans leave, by trading its plugs for any one of these. So somebody is charged, if any van that needs it could have a charger for its whole stay.
   - A charger for its whole stay, if no other van that charges that night is on it then.
   - A charger until it leaves, from the attendant's first chance after that charger's vans have finished.
   - A charger that's empty when it returns, until the attendant's last chance to free it.
 
-That last rule doesn't cover a gap between two other vans, or a second turn on top of the one that the van has.
+That last rule doesn't cover a gap between two other vans, or a second turn on top of the one that the van has. In a replan, a trade counts only if the attendant also has time, and a change left, to undo any listed plug that's in its way. For a van that's already back, the first and third cover only the charger that it's listed on.
 
-**Checked on every run,** before anything is printed. Each check is proved to accept just the plans that keep its rules. If one failed, the program would stop with no plan. That they don't fail is only tested.
+**Checked on every run,** before anything is printed. Each check is proved to accept just the plans that keep its rules. If the first failed, the program would stop with no plan. If the second did, it would print the plan made without prices. That they don't fail is only tested.
 - Plugs change only when the driver or the attendant is there, both of the attendant's limits are kept, the attendant handles no van before it's surely back, and a van on a charger is within its stay and on no other.
 - Prices take nothing from any route: each van gets at least as much for it as in the program's own plan made without prices. A reserve gets less only if a short van gets more. That plan keeps all the rules above, but beyond them, how good it is is only tested.
 
 **Only tested:**
-- Parsing the JSON, accepting a valid night, matching names, and what the clock shows at each minute in a time zone.
-- Laying out the printed tables, the drivers' list, the totals for energy, cost and peak draw, and the exit code. test/audit.py acts out printed plans minute by minute, on nights when the clocks don't change.
+- Parsing the JSON, accepting a valid night, refusing a wrong list in `now`, matching names, and what the clock shows at each minute in a time zone, which decides who's back before a replan.
+- Laying out the printed tables, the drivers' list, the totals for energy, cost and peak draw, the warning and the exit code. test/audit.py acts out printed plans and replans minute by minute, on nights when the clocks don't change.
 - That planning ends, and doesn't crash.
 - That each quarter hour has the right price, and that prices save money.
 - That reserves are charged, that no van gets more than its route and reserve, and that no reserve keeps a short van off a charger.
 - That no van is short of power that went to another's reserve, or to a van that could have charged at a dearer time. With batteries that don't slow down, the routes get all that a maximum flow could give them on the plan's plugs. With those that do, the test only tries moving one other van. These tests also cut the search short, as a large depot does.
+- That priority vans come first, and how good a replan is. Small replans match trying every plan: with one charger, in the vans and the energy that are short, and with two, in the vans. On small replans that are short of power, no other settings for the plan's plugs leave fewer priority vans short, or then fewer others.
 - How good the plan is. It comes from a search, which matches trying every plan on small one-charger nights, does all that can be done on small nights with a charger and power for each van, and solves tight nights that are known to be solvable. It can miss the best plan, so `SHORT` means that it found no way, and not that there is none. It can miss by a lot with hundreds of vans, a limit that binds and chargers of very different speeds.

@@ -18,7 +18,8 @@ expect_text() {
   grep -qF -- "$2" "$1" || { echo "expected '$2' in $1, but got: $(cat "$1")"; exit 1; }
 }
 
-example=$(dirname "$0")/../examples/depot.json
+project=$(dirname "$0")/..
+example=$project/examples/depot.json
 expect_exit 0 "$PROGRAM" "$example"
 expect_text out '7 of 7'
 
@@ -26,6 +27,12 @@ expect_text out '7 of 7'
 mv out first
 expect_exit 0 "$PROGRAM" - < "$example"
 diff first out
+
+# The replan prints each line that README.md shows of it.
+expect_exit 0 "$PROGRAM" "$project/examples/replan.json"
+sed -n '/^    CHARGING PLAN.*FROM/,/^## /s/^    \([^.]\)/\1/p' "$project/README.md" > shown
+expect_text shown 'CHARGE AT DEPARTURE'
+while IFS= read -r line; do expect_text out "$line"; done < shown
 
 expect_exit 2 "$PROGRAM" missing
 expect_text err 'no such file or folder'
