@@ -117,15 +117,6 @@ pub proof fn van_is_there(given: Form, night: Night, planned: Schedule, minute: 
   quarter = minute / 15
   line = night.timeline
   prove has_given_times(line, vans_to_plan(given, line)[van], night.depot.vans[van], quarter)
-  prove night.depot.vans[van].chargeable.has(quarter)
-  prove line.has_reached(
-    line.beginning(vans_to_plan(given, night.timeline)[van].returns),
-    15 * quarter,
-  )
-  prove line.is_before(
-    line.ending(vans_to_plan(given, night.timeline)[van].leaves),
-    15 * quarter + 14,
-  )
 }
 
 // While the clock is between a van's return and its departure, the plan never takes it to be away,
