@@ -67,7 +67,7 @@ Copy [examples/depot.json](examples/depot.json) and change it. Power is in whole
 | `attendant` | Optional. `hours` lists shifts as `from` and `to`. `max_changes` limits the night's plug changes, and the optional `max_changes_per_quarter` those in a quarter hour. |
 | `chargers` | Each has a `name` and `max_watts`. The optional `out_of_service` lists periods as `from` and `to`, which may overlap. The charger is set to 0 W in each quarter hour that one touches, though a van may wait on it. |
 | `models` | Each kind of van has a `name`, `battery_kwh`, `wh_per_km` and `max_watts`. |
-| `vans` | Each has a `name`, a `model`, when it `returns`, its `battery_percent` then, when it `leaves`, and its `route_km`. With `"priority": true`, it's made ready if it can be, however many vans without priority go short for it. If it's still short, its status ends in `(priority)`. Its reserve has no priority. |
+| `vans` | Each has a `name`, a `model`, when it `returns`, its `battery_percent` then, when it `leaves`, and its `route_km`. With `"priority": true`, making it ready comes before any number of vans without priority. If it's still short, its status ends in `(priority)`. Its reserve has no priority. |
 | `now` | Optional. How things stand, for a replan. See below. |
 
 A battery takes `max_watts` up to `slows_at_percent` (80), and then less and less, down to `watts_when_full` (a tenth of `max_watts`). It stores `efficiency_percent` (90) of what it draws. A model can set those three.
@@ -158,5 +158,5 @@ That last rule doesn't cover a gap between two other vans, or a second turn on t
 - That each quarter hour has the right price, and that prices save money.
 - That reserves are charged, that no van gets more than its route and reserve, and that no reserve keeps a short van off a charger.
 - That no van is short of power that went to another's reserve, or to a van that could have charged at a dearer time. With batteries that don't slow down, the routes get all that a maximum flow could give them on the plan's plugs. With those that do, the test only tries moving one other van. These tests also cut the search short, as a large depot does.
-- That priority vans come first, and how good a replan is. Small replans match trying every plan: with one charger, in the vans and the energy that are short, and with two, in the vans. On small replans that are short of power, no other settings for the plan's plugs leave fewer priority vans short, or then fewer others.
+- That priority vans come first, and how good a replan is. Small replans match trying every plan: with one charger, in the vans and the energy that are short, and with two and power to spare, in the vans. On small replans that are short of power, with batteries that don't slow down, no other settings for the plan's plugs leave fewer priority vans short, or then fewer others.
 - How good the plan is. It comes from a search, which matches trying every plan on small one-charger nights, does all that can be done on small nights with a charger and power for each van, and solves tight nights that are known to be solvable. It can miss the best plan, so `SHORT` means that it found no way, and not that there is none. It can miss by a lot with hundreds of vans, a limit that binds and chargers of very different speeds.

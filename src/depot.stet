@@ -55,6 +55,12 @@ pub fn Charger.is_out(self, quarter: Int) -> Bool { @outages.any(outage => outag
 
 // The most that the charger can give in this quarter.
 pub fn Charger.rating(self, quarter: Int) -> Watts {
+  claim if any outage in @outages { outage.start <= quarter < outage.end } {
+    result == 0
+  } else {
+    result == @max_watts
+  }
+
   if @is_out(quarter) { 0 } else { @max_watts }
 }
 
