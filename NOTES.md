@@ -1,7 +1,7 @@
 # Notes
 
 ## Open questions
-- **May an ordinary night move a van between chargers in two steps?** If the attendant can't change both plugs in one quarter hour, a night with a van already back or a charger out of service unplugs the van sooner, so that it isn't stuck on a failed charger. Other nights don't look for that move, since they have to keep the plans that they had. Allowing it could ready more vans, and would change some of those plans.
+- **May a charger be set to `min_watts` for a battery that takes less?** A nearly full battery takes less than `min_watts`, or has no room for a quarter hour of it. Giving it `min_watts` anyway would break rules 4 and 5, and print charge that never arrives. So earlier quarter hours are turned down if that lets it take one more, and otherwise the charger stays at 0 W and the van is shown as short, or without its reserve. With the default curve, an 11,000 W van on a 4,100 W minimum stops at about 94%. If real chargers let a van taper below their minimum, those vans could be filled.
 
 ## Rules that always hold
 These hold for a plan and for a replan, with or without priority.
@@ -15,13 +15,17 @@ These hold for a plan and for a replan, with or without priority.
 7. No reserve is charged at the cost of a route.
 8. A replan starts from the plugs and charges that the manager gave.
 9. A charger gives no power in any minute that it's out of service.
+10. No charger is ever set above 0 W and below its `min_watts`.
 
 ## Other rules
 - A driver may plug into a free charger on returning, and unplugs on leaving. Every other change takes the attendant, including any for a van that was back before a replan's `time`.
 - When not every van can be ready, as few priority vans as possible go short, then as few others, and then by as little energy as possible. So one van may be far short, where all could have been a little short. A priority van that can't be made ready has no more right to power than any other.
 - If the building alone is over the limit during the plan, the night is refused. A replan doesn't look at its use before `time`.
 - A plug change is taken to be done as its quarter hour starts.
-- A charger can be set to any whole number of watts up to its rating, and is set to 0 W in each quarter hour that it's out of service for any of.
+- If the attendant can't change both plugs in one quarter hour, a night with a van already back or a charger out of service moves a van between chargers in two steps. An ordinary night doesn't look for that move.
+- A charger can be set to 0 W, or to any whole number of watts from its `min_watts` up to its rating. It's set to 0 W in each quarter hour that it's out of service for any of.
+- A van that needs less than `min_watts` to finish its route or reserve gets `min_watts`, if the site and its battery allow that. Its other quarter hours are turned down to make up for it: the dearest first, and of those at one price, the latest. It ends up beyond its route and reserve by less than one quarter hour at `min_watts`.
+- What a minimum forces a van to buy counts toward the cost. So a plan may buy a little too much in cheap quarter hours, where the exact amount would cost more.
 - A driver may not take a charger that was freed earlier in the same quarter hour. If one van leaves at 22:05, another that's back at 22:10 needs the attendant.
 - The search stops after a fixed effort, so a large depot's plan may be far from the best. A few minutes' planning will do when the limit binds.
 - No tariff does worse than the plan without prices, but one may leave a van short that another doesn't.
