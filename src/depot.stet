@@ -47,6 +47,7 @@ pub fn Van.goal_draw(self) -> Int {
 pub data Charger {
   name: Text,
   max_watts: Watts,
+  min_watts: Watts = 0,      // it stops if it's set to less
   outages: List<Span> = [],  // the quarters that it may be out of service for any part of
   first_van: Size? = none,   // the van that a replan finds on it
 }

@@ -34,7 +34,13 @@ pub data BuildingUse { from: ClockTime, watts: Watts }
 pub data Rate { from: QuarterTime, per_kwh: Price }
 pub data Period { from: ClockTime, to: ClockTime }
 pub data Attendant { hours: List<Period>, max_changes: Size, max_changes_per_quarter: Size? = none }
-pub data Charger { name: Name, max_watts: Watts, out_of_service: List<Period> = [] }
+
+pub data Charger {
+  name: Name,
+  max_watts: Watts,
+  min_watts: Watts = 0,
+  out_of_service: List<Period> = [],
+} where min_watts <= max_watts, "has a min_watts that's above its max_watts"
 
 pub data Model {
   name: Name,

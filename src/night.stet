@@ -201,6 +201,7 @@ fn read_chargers(given: Form, line: Timeline, vans: [form.Van]) -> List<Charger>
     chargers.push(Charger {
       name: charger.name,
       max_watts: charger.max_watts,
+      min_watts: charger.min_watts,
       outages: charger.out_of_service.map(period => read_outage(line, period)),
       first_van: first_vans[position],
     })

@@ -91,6 +91,16 @@ test "a period out of service is the longer one if it comes twice, and nothing i
   expect outages("03-27", period) == [Span { start: 6, end: 6 }]
 }
 
+test "a charger's minimum is 0 if left out, and may be anything up to its rating" {
+  expect Night.read(small_night).depot.chargers[0].min_watts == 0
+  on_or_off = small_night.replace("8000", `8000, "min_watts": 8000`)
+  expect Night.read(on_or_off).depot.chargers[0].min_watts == 8_000
+  expect complaint("8000", `8000, "min_watts": 8001`)
+    == `line 6: "chargers[0]": has a min_watts that's above its max_watts`
+  expect complaint("8000", `8000, "min_watts": ` + each("-1", "1400.5"))
+    .starts_with(`line 6: "chargers[0].min_watts": `)
+}
+
 test "a field that's misspelled or out of range is refused, with its line" {
   expect complaint("00:30", "00:31") == `line 4: "prices[1].from": must be on a quarter hour`
   expect complaint(": 20,", ": 101,") == `line 11: "vans[1].battery_percent": must be 0 to 100`

@@ -46,6 +46,7 @@ spec fn are_given_chargers(given: Form, line: Timeline, chargers: [Charger]) -> 
 spec fn is_given_charger(line: Timeline, written: form.Charger, charger: Charger) -> Bool {
   charger.name == written.name
     and charger.max_watts == written.max_watts
+    and charger.min_watts == written.min_watts
     and charger.outages.size == written.out_of_service.size
     and every position, outage in charger.outages {
       is_given_outage(line, written.out_of_service[position], outage)
