@@ -65,6 +65,11 @@ pub fn Charger.rating(self, quarter: Int) -> Watts {
   if @is_out(quarter) { 0 } else { @max_watts }
 }
 
+// The highest setting, up to `watts`, for a charger that stops below `min_watts`.
+pub fn runnable(watts: Watts, min_watts: Watts) -> Watts {
+  if watts < min_watts { 0 } else { watts }
+}
+
 pub data Attendant { max_changes: Size, max_changes_per_quarter: Size }
 
 pub data Quarter { building_watts: Watts, is_attended: Bool }

@@ -1,7 +1,7 @@
 // Finds chargers that stand idle while a van goes short. The search can miss them in a large depot,
 // where its effort runs out before it has tried each van.
 import ./battery { Watts, max_draw }
-import ./depot { Depot, Span }
+import ./depot { Depot, Span, runnable }
 import ./plugs { Plugs }
 import ./schedule { Schedule }
 
@@ -130,7 +130,8 @@ spec fn stands_idle(depot: Depot, planned: Schedule, van: Size, charger: Size) -
   }
 }
 
-// What the van would draw before the quarter `end`, if it had this charger from `start`.
+// What the van would draw before the quarter `end`, if it had this charger from `start` and took
+// all that it could in each quarter.
 spec fn draw_alone(
   depot: Depot,
   planned: Schedule,
@@ -146,8 +147,9 @@ spec fn draw_alone(
   own = depot.vans.get(van) else return before
   if end <= start or not own.chargeable.has(end - 1) { return before }
   rating = depot.chargers.get(charger)?.rating(end - 1) else 0
-  before
-    + min(min(rating, power_left(depot, planned, van, end - 1)), own.battery.curve().intake(before))
+  most =
+    min(min(rating, power_left(depot, planned, van, end - 1)), own.battery.curve().intake(before))
+  if most < (depot.chargers.get(charger)?.min_watts else 0) { before } else { before + most }
 }
 
 spec fn power_left(depot: Depot, planned: Schedule, van: Size, quarter: Size) -> Int {
@@ -379,7 +381,7 @@ fn watts_alone(
 
     supply = min(depot.chargers[charger].rating(quarter), spare[quarter] + step.watts[van])
     given = if span.has(quarter) and depot.vans[van].chargeable.has(quarter) {
-      min(supply, curve.intake(drawn))
+      runnable(min(supply, curve.intake(drawn)), depot.chargers[charger].min_watts)
     } else {
       0
     }
@@ -438,7 +440,6 @@ fn Offer.first_stay_ends(self, depot: Depot, planned: Schedule) -> List<Int> {
 
 // The watts for each quarter and van. This van takes what its route needs, and no other changes.
 pub fn Offer.settings(self, depot: Depot, planned: Schedule) -> List<List<Watts>> {
-  van = depot.vans[@van]
   found_on = depot.chargers.find_where(charger => charger.first_van == @van)
   first_stay_end = if found_on is some(charger) {
     @first_stay_ends(depot, planned)[charger]
@@ -446,17 +447,31 @@ pub fn Offer.settings(self, depot: Depot, planned: Schedule) -> List<List<Watts>
     0
   }
 
-  var settings = planned.steps.map(step => step.watts), drawn = 0
-  for quarter, offered in @watts {
-    edit watts = settings[quarter][@van]
-    if quarter >= first_stay_end {
-      watts = min(min(offered, van.battery.curve().intake(drawn)), van.route_draw() - drawn)
-    }
+  // What the van draws before it's moved may leave it too full for this charger's minimum.
+  var own = @settings_after(depot, planned.steps[..first_stay_end].map(step => step.watts[@van]))
+  if own.sum() < min(@watts.sum(), depot.vans[@van].route_draw()) {
+    own = @settings_after(depot, [])
+  }
 
+  var settings = planned.steps.map(step => step.watts)
+  for quarter, watts in own { settings[quarter][@van] = watts }
+  settings
+}
+
+// The van's watts for each quarter, if it keeps these for the first few.
+fn Offer.settings_after(self, depot: Depot, take own: List<Watts>) -> List<Watts> {
+  van = depot.vans[@van]
+  min_watts = depot.chargers[@charger].min_watts
+  var drawn = own.sum()
+  for offered in @watts[own.size..] {
+    most = runnable(min(offered, van.battery.curve().intake(drawn)), min_watts)
+    lacking = van.route_draw() - drawn
+    watts = if lacking > 0 { min(most, max(lacking, min_watts)) } else { 0 }
+    own.push(watts)
     drawn += watts
   }
 
-  settings
+  own
 }
 
 // A plan that charges nobody breaks the rule, unless no van that needs power could have had any.
@@ -474,6 +489,13 @@ pub proof fn somebody_is_charged(
   require depot.vans[van].chargeable.has(quarter), depot.chargers[charger].rating(quarter) > 0
   require 0 <= depot.vans[van].parked.start <= quarter, can_begin_on(depot, planned, van, charger)
   require depot.quarters[quarter].building_watts < depot.limit_watts
+
+  spec min_watts = depot.chargers[charger].min_watts
+
+  require min_watts <= depot.chargers[charger].max_watts
+  require min_watts <= depot.vans[van].battery.curve().intake(0)
+  require depot.quarters[quarter].building_watts + min_watts <= depot.limit_watts
+
   claim any drawn in planned.drawn { drawn > 0 }
 
   if any drawn in planned.drawn { drawn > 0 } { return }

@@ -2,7 +2,8 @@ import random
 import ./depot { Van }
 import ./rota { Booking, Rota }
 import ./samples {
-  blur_return, drawn_plugs, find_back, plain_depot, plain_van, random_depot, random_replan,
+  add_minimums, blur_return, drawn_plugs, find_back, plain_depot, plain_van, random_depot,
+  random_replan,
 }
 import ./schedule { settle }
 
@@ -102,6 +103,26 @@ test "a priority van is offered a charger first, but only if that makes it ready
   expect offered_plugs(depot, "..") == drawn_plugs(expected)
 }
 
+test "an offer rounds its last quarter up to the minimum, and isn't made if that's out of reach" {
+  var depot = plain_depot("....", [plain_van(1, 4, 2)], spare_watts: 3_000)
+  depot.chargers[0].min_watts = 2_500
+  planned = settled(depot, drawn_plugs("...."))
+  expect find_offer(depot, planned)?.settings(depot, planned) == [[0], [3_000], [3_000], [2_500]]
+
+  depot.chargers[0].min_watts = 3_001
+  expect offered_plugs(depot, "....") is none
+}
+
+test "a van gives up its first charger's power, if that would leave it too full for the offer" {
+  var depot = plain_depot(".a", [plain_van(0, 2, 50)], chargers: 2)
+  depot.vans[0].battery.start_wh = 49_000
+  depot.chargers[0].max_watts = 1_000
+  depot.chargers[1].min_watts = 4_000
+  find_back(edit depot, van: 0, charger: 0)
+  planned = settled(depot, drawn_plugs("00 .."))
+  expect find_offer(depot, planned)?.settings(depot, planned) == [[0], [4_000]]
+}
+
 fn random_schedule(depot: Depot, edit rng: random.Rng) -> Schedule {
   bookings = List.filled_by(rng.below(7), _ => Booking {
     van: rng.below(4),
@@ -135,5 +156,17 @@ test "in a replan too, an offer is workable, gives its van more and takes from n
   after = settle(depot, offer.plugs(depot, before), offer.settings(depot, before))
   expect after.plugs.are_workable(depot)
   expect before.drawn[offer.van] < after.drawn[offer.van] <= depot.vans[offer.van].route_draw()
+  for van, drawn in before.drawn { expect after.drawn[van] >= drawn }
+}
+
+test "with minimums too, an offer gives its van more and takes from no other" {
+  var rng = random.new(each(0..5_000))
+  var depot = random_replan(edit rng, vans: 4, chargers: 3, quarters: 8)
+  add_minimums(edit rng, edit depot)
+  before = random_schedule(depot, edit rng)
+  offer = find_offer(depot, before) else return
+  after = settle(depot, offer.plugs(depot, before), offer.settings(depot, before))
+  expect after.plugs.are_workable(depot)
+  expect after.drawn[offer.van] > before.drawn[offer.van]
   for van, drawn in before.drawn { expect after.drawn[van] >= drawn }
 }

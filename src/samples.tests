@@ -125,6 +125,11 @@ pub fn random_replan(edit rng: random.Rng, vans: Size, chargers: Size, quarters:
   depot
 }
 
+// Most chargers get a minimum, and some are just on or off.
+pub fn add_minimums(edit rng: random.Rng, edit depot: Depot) {
+  for edit charger in depot.chargers { charger.min_watts = charger.max_watts * rng.below(5) / 4 }
+}
+
 // An ordinary night in miniature, of 12 quarters. Each van has to charge into the slow part of its
 // curve, and the site can't run its three chargers at once.
 pub fn ordinary_depot(edit rng: random.Rng) -> Depot {

@@ -2,7 +2,7 @@
 // Whatever is proposed, the schedule keeps to the limits of the site, the chargers and the
 // batteries.
 import ./battery { Watts }
-import ./depot { Depot }
+import ./depot { Depot, runnable }
 import ./plugs { Plugs }
 
 // One quarter hour, with an item in each list for each van. `drawn` is as the quarter starts.
@@ -31,20 +31,35 @@ fn van_limit(depot: Depot, plugs: Plugs, quarter: Int, van: Size, drawn: Int) ->
   min(depot.chargers[charger].rating(quarter), depot.vans[van].battery.curve().intake(drawn))
 }
 
+// The least that a van's charger can run at, or 0 if it isn't on one.
+fn van_minimum(depot: Depot, plugs: Plugs, quarter: Int, van: Size) -> Watts {
+  charger = plugs.vans[quarter].find(van) else return 0
+  depot.chargers[charger].min_watts
+}
+
 // Gives each van what was proposed for it, and then gives the urgent ones all that's left.
-fn share(headroom: Watts, limits: [Watts], proposed: [Watts], is_urgent: [Bool]) -> List<Watts> {
-  require proposed.size == limits.size, is_urgent.size == limits.size
+fn share(
+  headroom: Watts,
+  minimums: [Watts],
+  limits: [Watts],
+  proposed: [Watts],
+  is_urgent: [Bool],
+) -> List<Watts> {
+  require minimums.size == limits.size, proposed.size == limits.size, is_urgent.size == limits.size
   claim result.size == limits.size and result.sum() <= headroom
   claim every van in 0..limits.size { result[van] <= limits[van] }
+  claim every van in 0..limits.size { result[van] == 0 or result[van] >= minimums[van] }
   claim every van in 0..limits.size {
-    if is_urgent[van] { result[van] == limits[van] or result.sum() == headroom }
+    if is_urgent[van] {
+      cannot_rise(result[van], minimums[van], limits[van], headroom - result.sum())
+    }
   }
 
   var watts = List<Watts>(), spare = headroom
   for van, limit in limits {
     invariant watts.sum() + spare == headroom
 
-    given = min(min(proposed[van], limit), spare)
+    given = runnable(min(min(proposed[van], limit), spare), minimums[van])
     watts.push(given)
     spare -= given
   }
@@ -53,18 +68,26 @@ fn share(headroom: Watts, limits: [Watts], proposed: [Watts], is_urgent: [Bool])
     // Every watt of the headroom is either given out or still spare.
     invariant watts.sum() + spare == headroom
 
-    // An urgent van stops below its own limit only when the power runs out.
+    // The spare power only falls, so an urgent van that had no use for it never will.
     invariant every done in 0..van {
-      if is_urgent[done] { watts[done] == limits[done] or spare == 0 }
+      if is_urgent[done] {
+        cannot_rise(watts[done], minimums[done], limits[done], spare)
+      }
     }
 
     if not is_urgent[van] { continue }
-    extra = min(limit - watts[van], spare)
+    extra = runnable(min(limit, watts[van] + spare), minimums[van]) - watts[van]
     watts[van] += extra
     spare -= extra
   }
 
   watts
+}
+
+// A van is at its limit, the site has nothing to spare, or they leave too little to start the
+// charger.
+spec fn cannot_rise(watts: Int, minimum: Int, limit: Int, spare: Int) -> Bool {
+  watts == limit or spare == 0 or (watts == 0 and min(limit, spare) < minimum)
 }
 
 pub spec fn Step.site_watts(self, depot: Depot, quarter: Int) -> Int {
@@ -77,25 +100,45 @@ spec fn Step.is_safe(self, depot: Depot, plugs: Plugs, quarter: Int) -> Bool {
     and @site_watts(depot, quarter) <= depot.limit_watts
     and every van in 0..depot.vans.size {
       @watts[van] <= van_limit(depot, plugs, quarter, van, @drawn[van])
+        and (@watts[van] == 0 or @watts[van] >= van_minimum(depot, plugs, quarter, van))
     }
 }
 
 spec fn Step.is_flat_out(self, depot: Depot, plugs: Plugs, quarter: Int, van: Size) -> Bool {
-  @watts[van] == van_limit(depot, plugs, quarter, van, @drawn[van])
-    or @site_watts(depot, quarter) == depot.limit_watts
+  cannot_rise(
+    @watts[van],
+    van_minimum(depot, plugs, quarter, van),
+    van_limit(depot, plugs, quarter, van, @drawn[van]),
+    depot.limit_watts - @site_watts(depot, quarter),
+  )
 }
 
-// The site is never over its limit, and nor is any charger or battery.
+// The site is never over its limit, and nor is any charger or battery. No charger runs below its
+// minimum.
 pub spec fn Schedule.is_safe(self, depot: Depot) -> Bool {
   @steps.size == depot.quarters.size
     and every quarter, step in @steps { step.is_safe(depot, @plugs, quarter) }
 }
 
-// A van that ends up short, and not full, passes up no power in any quarter, whatever that costs.
+// A van that ends up short, and not too full, passes up no power in any quarter, whatever that
+// costs.
 pub spec fn Schedule.holds_nothing_back(self, depot: Depot) -> Bool {
   every van in 0..depot.vans.size {
-    if depot.vans[van].needs_more(@drawn[van]) { @is_flat_out(depot, van) }
+    if depot.vans[van].needs_more(@drawn[van]) and not @is_too_full(depot, van) {
+      @is_flat_out(depot, van)
+    }
   }
+}
+
+// The van's battery ends up taking less than the minimum of a charger that it drew from. More power
+// early on could then cost it a whole quarter hour later.
+fn Schedule.is_too_full(self, depot: Depot, van: Size) -> Bool {
+  intake = depot.vans[van].battery.curve().intake(@drawn[van])
+  for quarter, step in @steps {
+    if step.watts[van] > 0 and intake < van_minimum(depot, @plugs, quarter, van) { return true }
+  }
+
+  false
 }
 
 spec fn Schedule.is_flat_out(self, depot: Depot, van: Size) -> Bool {
@@ -129,8 +172,9 @@ fn play_quarter(
     if is_urgent[van] { result.is_flat_out(depot, plugs, quarter, van) }
   }
 
+  minimums = List.filled_by(depot.vans.size, van => van_minimum(depot, plugs, quarter, van))
   limits = List.filled_by(depot.vans.size, van => van_limit(depot, plugs, quarter, van, drawn[van]))
-  Step { drawn, watts: share(depot.headroom(quarter), limits, proposed, is_urgent) }
+  Step { drawn, watts: share(depot.headroom(quarter), minimums, limits, proposed, is_urgent) }
 }
 
 fn play(depot: Depot, plugs: Plugs, proposed: [List<Watts>], is_urgent: [Bool]) -> Schedule {
@@ -170,13 +214,14 @@ pub fn settle(depot: Depot, plugs: Plugs, proposed: [List<Watts>]) -> Schedule {
 fn Schedule.overlooked(self, depot: Depot, is_urgent: [Bool]) -> List<Int> {
   claim if result.is_empty() {
     every van in 0..depot.vans.size {
-      if depot.vans[van].needs_more(@drawn[van]) { is_urgent[van] }
+      if depot.vans[van].needs_more(@drawn[van]) { is_urgent[van] or @is_too_full(depot, van) }
     }
   }
 
   var vans = List<Int>()
   for van in 0..depot.vans.size {
-    if depot.vans[van].needs_more(@drawn[van]) and not is_urgent[van] { vans.push(van) }
+    if is_urgent[van] or not depot.vans[van].needs_more(@drawn[van]) { continue }
+    if not @is_too_full(depot, van) { vans.push(van) }
   }
 
   vans

@@ -35,3 +35,26 @@ test "a charger that's out of service gives nothing, even to a van that will be 
   schedule = settle(depot, drawn_plugs("000"), [[4_000], [4_000], [4_000]])
   expect settings(schedule) == [[4_000], [0], [4_000]]
 }
+
+test "a charger gives nothing if the proposal or the site leaves it less than its minimum" {
+  var depot = plain_depot("..", List.filled(2, plain_van(0, 2, 0)), chargers: 2, spare_watts: 5_000)
+  for edit charger in depot.chargers { charger.min_watts = 2_000 }
+  expect settings(settle(depot, drawn_plugs("00 11"), [[1_999, 2_000], [3_001, 2_000]]))
+    == [[0, 2_000], [3_001, 0]]
+}
+
+test "a van that would be short gets no spare power that's below its charger's minimum" {
+  vans: List<Van> = [plain_van(0, 2, 9), plain_van(0, 2, 1)]
+  var depot = plain_depot("..", vans, chargers: 2, spare_watts: 4_000)
+  depot.chargers[0].min_watts = 2_000
+  expect settings(settle(depot, drawn_plugs("00 11"), [[0, 2_001], [0, 2_000]]))
+    == [[0, 2_001], [2_000, 2_000]]
+}
+
+test "a short van isn't given spare power that would leave it too full for a later quarter" {
+  var depot = plain_depot("..", [plain_van(0, 2, 50)])
+  depot.vans[0].battery.start_wh = 48_500
+  depot.chargers[0].min_watts = 2_900
+  expect settings(settle(depot, drawn_plugs("00"), [[2_900], [2_900]])) == [[2_900], [2_900]]
+  expect settings(settle(depot, drawn_plugs("00"), [[4_000], [2_900]])) == [[4_000], [0]]
+}
