@@ -4,9 +4,10 @@
 // it can reach, either directly or by moving other vans out of a full quarter, which costs them no
 // charge. The library's flows don't fit, since a battery's limit in one quarter depends on what it
 // drew before. The result is the best there is unless a battery slows down, and close to it then.
+// Chargers' minimums make it a packing problem, where a path can miss what the search later finds.
 import ./battery { Watts }
-import ./depot { Depot }
-import ./load { Load, Margin }
+import ./depot { Depot, Rating }
+import ./load { Leeway, Load, Margin }
 
 pub type Allocation {
   pub readonly loads: List<Load>,      // for each van
@@ -18,14 +19,14 @@ pub type Allocation {
 pub fn Allocation.new(depot: Depot) -> Allocation {
   Allocation {
     loads: depot.vans.map(
-      van => Load.new(van.battery.curve(), List.filled(depot.quarters.size, 0))
+      van => Load.new(van.battery.curve(), List.filled(depot.quarters.size, Rating {}))
     ),
     spare: List.filled_by(depot.quarters.size, quarter => depot.headroom(quarter)),
   }
 }
 
 // Takes back all of a van's power, and says which charger ratings it has from now on.
-pub fn Allocation.replug(edit self, van: Int, ratings: [Watts]) {
+pub fn Allocation.replug(edit self, van: Int, ratings: [Rating]) {
   @change_load(van, load => load = Load.new(load.curve, ratings))
 }
 
@@ -56,16 +57,18 @@ pub fn Allocation.settings(self) -> List<List<Watts>> {
 }
 
 // How a path reaches a quarter: the van being charged draws there, or `shift` moves another van in.
-data Reach { watts: Int, margin: Margin, shift: Shift? }
+data Reach { leeway: Leeway, margin: Margin, shift: Shift? }
 data Shift { van: Int, from: Int }
+data Move { shift: Shift, to: Int, watts: Int }
 
 // Brings a van as near as it can to `target` watt-quarters. No other van's total changes.
+// It only goes beyond `target` where a minimum forces that.
 pub fn Allocation.charge(edit self, van: Int, target: Int, prices: [Int]) {
   while @loads[van].drawn < target {
     @paths_sought += 1
     reaches = @explore(van, prices)
     end = @cheapest_end(reaches, prices) else return
-    @augment(van, target, reaches, end)
+    @augment(van, target, prices, reaches, end)
   }
 }
 
@@ -80,8 +83,10 @@ pub fn Allocation.preempt(
 ) -> List<Int> {
   var trial = copy self, donors = List<Int>()
   while trial.loads[van].drawn < target {
-    // Taking from the largest first disturbs the fewest vans.
-    rivals = trial.rivals(van, prices).filter(rival => trial.loads[rival].drawn > floors[rival])
+    // Taking from the largest first disturbs the fewest vans. A minimum can keep one that has given
+    // way above its floor.
+    rivals = trial.rivals(van, prices)
+      .filter(rival => trial.loads[rival].drawn > floors[rival] and not donors.has(rival))
     donor = rivals.max_by(rival => trial.loads[rival].drawn - floors[rival]) else {
       @paths_sought = trial.paths_sought
       return []
@@ -112,25 +117,21 @@ fn Allocation.explore(self, van: Int, prices: [Int]) -> List<Reach?> {
   var reaches: List<Reach?> = List.filled(@spare.size, none)
   var waiting = Deque<Int>(), is_used = List.filled(@loads.size, false)
   is_used[van] = true
-  @loads[van].each_opening(prices, (quarter, margin) => {
-    reaches[quarter] = Reach { watts: @loads[van].slots[quarter].room, margin, shift: none }
+  @loads[van].each_opening(prices, (quarter, leeway, margin) => {
+    reaches[quarter] = Reach { leeway, margin, shift: none }
     waiting.push_back(quarter)
   })
 
   while waiting.pop_front() is some(from) {
-    if @spare[from] > 0 { continue }
     reach = reaches[from] else panic("a waiting quarter has been reached")
+    lacking = reach.leeway.least - @spare[from]
+    if lacking <= 0 { continue }
     for other, load in @loads {
       if is_used[other] or load.slots[from].watts == 0 { continue }
       is_used[other] = true
-      load.each_shift(from, (to, watts) => {
+      load.each_shift(from, lacking, (to, leeway) => {
         if reaches[to] is not none { return }
-        reaches[to] = Reach {
-          ..reach,
-          watts: min(reach.watts, watts),
-          shift: Shift { van: other, from },
-        }
-
+        reaches[to] = Reach { ..reach, leeway, shift: Shift { van: other, from } }
         waiting.push_back(to)
       })
     }
@@ -145,7 +146,7 @@ fn Allocation.cheapest_end(self, reaches: [Reach?], prices: [Int]) -> Int? {
   var best_price = F64.infinity()
   for quarter, found in reaches {
     reach = found else continue
-    if @spare[quarter] == 0 { continue }
+    if @spare[quarter] < reach.leeway.least { continue }
     price = reach.margin.net_price(prices[quarter])
     if best is none or price < best_price {
       best = quarter
@@ -156,18 +157,36 @@ fn Allocation.cheapest_end(self, reaches: [Reach?], prices: [Int]) -> Int? {
   best
 }
 
-fn Allocation.augment(edit self, van: Int, target: Int, reaches: [Reach?], end: Int) {
-  var shifts = List<(Shift, Int)>(), start = end
-  while reaches[start]?.shift is some(shift) {
-    shifts.push((shift, start))
+fn Allocation.augment(
+  edit self,
+  van: Int,
+  target: Int,
+  prices: [Int],
+  reaches: [Reach?],
+  end: Int,
+) {
+  var moves = List<Move>(), start = end, most: Int = @spare[end]
+  var reach = reaches[end] else panic("a path's end has been reached")
+  while reach.shift is some(shift) {
+    moves.push(Move { shift, to: start, watts: reach.leeway.least })
+    most = min(most, reach.leeway.most) + @spare[shift.from]
     start = shift.from
+    reach = reaches[start] else panic("each step of a path has been reached")
   }
 
-  reach = reaches[end] else panic("a path's end has been reached")
-  watts = @loads[van].watts_to_reach(target, start, min(reach.watts, @spare[end]))
-  for (shift, to) in shifts {
-    @change_load(shift.van, load => load.shift(shift.from, to, watts))
+  wanted = @loads[van].watts_to_reach(target, start, min(most, reach.leeway.most))
+  watts = max(wanted, reach.leeway.least)
+
+  // Each move frees what the step before it lacks, or more if a minimum forces that.
+  var arriving = watts
+  for edit move in reverse moves {
+    move.watts = max(move.watts, arriving - @spare[move.shift.from])
+    arriving = move.watts
   }
 
-  @change_load(van, load => load.add(start, watts))
+  for move in moves {
+    @change_load(move.shift.van, load => load.shift(move.shift.from, move.to, move.watts))
+  }
+
+  @change_load(van, load => load.raise(start, watts, target, prices))
 }

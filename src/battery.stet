@@ -112,6 +112,12 @@ pub fn Curve.last_draw_taking(self, watts: Int) -> Int {
   @room - watts - ((watts - @watts_when_full) * @slow_span).ceil_div(fall)
 }
 
+// The most that the battery can have drawn by the end of a quarter hour at `watts` or more.
+pub fn Curve.ceiling(self, watts: Watts) -> Int {
+  if watts == 0 { return @room }
+  if watts > @max_watts { 0 } else { @last_draw_taking(watts) + watts }
+}
+
 // On the slow part, the watts of intake that are lost for each watt-quarter drawn earlier.
 pub fn Curve.slope(self) -> F64 {
   fall = @max_watts - @watts_when_full

@@ -37,3 +37,14 @@ test "last_draw_taking is the inverse of intake" (battery: Battery, at: u32) {
   drawn = curve.last_draw_taking(watts)
   expect curve.intake(drawn + 1) < watts <= curve.intake(drawn)
 }
+
+test "no quarter hour at a setting or above it ends beyond that setting's ceiling" (
+  battery: Battery,
+  at: u32,
+  pick: u32,
+) {
+  curve = battery.curve()
+  drawn = Int(at) % (curve.room + 1)
+  intake = curve.intake(drawn)
+  expect drawn + intake <= curve.ceiling(Int(pick) % (intake + 1))
+}

@@ -65,6 +65,9 @@ pub fn Charger.rating(self, quarter: Int) -> Watts {
   if @is_out(quarter) { 0 } else { @max_watts }
 }
 
+// A charger can be set to 0 W, or to anything from `min_watts` to `max_watts`.
+pub data Rating { min_watts: Watts = 0, max_watts: Watts = 0 }
+
 // The highest setting, up to `watts`, for a charger that stops below `min_watts`.
 pub fn runnable(watts: Watts, min_watts: Watts) -> Watts {
   if watts < min_watts { 0 } else { watts }
@@ -85,6 +88,14 @@ pub data Depot {
 // Whether a van is already back as the plan starts, or a charger is out of service.
 pub fn Depot.is_disrupted(self) -> Bool {
   @vans.any(van => van.is_already_back) or @chargers.any(charger => not charger.outages.is_empty())
+}
+
+pub fn Depot.has_minimums(self) -> Bool { @chargers.any(charger => charger.min_watts > 0) }
+
+// How much of what a van has drawn another plan has to match. A minimum can force it beyond its
+// route and reserve, and that part needn't be kept.
+pub fn Depot.worth_keeping(self, van: Int, drawn: Int) -> Int {
+  if @has_minimums() { min(drawn, @vans[van].goal_draw()) } else { drawn }
 }
 
 // The power that the building leaves for the chargers.

@@ -1,12 +1,14 @@
 // One van's draw through the night while it's being planned, and how far that could be changed.
 import ./battery { Curve, Watts }
+import ./depot { Rating }
 
-// Each list has an item for each quarter.
+// Each list has an item for each quarter. No slot is above 0 W and below its charger's minimum.
 pub type Load {
   pub readonly curve: Curve,
-  pub readonly ratings: List<Watts>,  // its charger's rating, or 0 where it can't charge
+  pub readonly ratings: List<Rating>,  // its charger's rating, or 0 where it can't charge
   pub readonly slots: List<Slot>,
   pub readonly drawn: Int = 0,
+  has_minimum: Bool,
 }
 
 pub data Slot {
@@ -16,8 +18,9 @@ pub data Slot {
   slack: Int = 0,  // how much more it could draw earlier, before the battery would refuse `watts`
 }
 
-pub fn Load.new(curve: Curve, take ratings: List<Watts>) -> Load {
-  var load = Load { curve, slots: List.filled(ratings.size, Slot {}), ratings }
+pub fn Load.new(curve: Curve, take ratings: List<Rating>) -> Load {
+  has_minimum = ratings.any(rating => rating.min_watts > 0)
+  var load = Load { curve, slots: List.filled(ratings.size, Slot {}), ratings, has_minimum }
   load.refresh()
   load
 }
@@ -33,24 +36,61 @@ pub fn Load.shift(edit self, from: Int, to: Int, watts: Int) {
   @add(to, watts)
 }
 
-// Stops drawing once it has `total`.
-pub fn Load.cut_back(edit self, total: Int) {
-  var left = total
-  for edit slot in @slots {
-    slot.watts = min(slot.watts, left)
-    left -= slot.watts
+// Draws more in one of its openings. A minimum can take the van past `target`, or leave its battery
+// too full for a quarter that it draws in, and then other quarters are turned down to make up.
+pub fn Load.raise(edit self, quarter: Int, watts: Int, target: Int, prices: [Int]) {
+  if not @has_minimum { return @add(quarter, watts) }
+  @slots[quarter].watts += watts
+  var drawn = 0
+  for at in 0..@slots.size {
+    if @slots[at].watts == 0 { continue }
+    min_watts = @ratings[at].min_watts
+    @slots[at].watts = max(min(@slots[at].watts, @curve.intake(drawn)), min_watts)
+    drawn += @slots[at].watts
+    drawn -= @turn_down(at + 1, drawn - @curve.ceiling(min_watts), prices)
   }
 
+  _ = @turn_down(@slots.size, drawn - target, prices)
   @refresh()
+}
+
+// Stops drawing once it has `total`, or as little more as the minimums allow.
+pub fn Load.cut_back(edit self, total: Int) { @trim(total, List.filled(@slots.size, 0)) }
+
+// The same, but it gives up its dearest quarters, and not its last.
+pub fn Load.trim(edit self, total: Int, prices: [Int]) {
+  _ = @turn_down(@slots.size, @drawn - total, prices)
+  @refresh()
+}
+
+// Takes up to `excess` off the quarters before `end`, and returns how much. The dearest go first,
+// and of those at one price, the latest.
+fn Load.turn_down(edit self, end: Int, excess: Int, prices: [Int]) -> Int {
+  if excess <= 0 { return 0 }
+  var left = excess
+  quarters = List.filled_by(end, quarter => quarter).filter(quarter => @slots[quarter].watts > 0)
+  for quarter in quarters.sorted_by(quarter => (-prices[quarter], -quarter)) {
+    edit slot = @slots[quarter]
+    cut = if slot.watts <= left {
+      slot.watts
+    } else {
+      min(left, slot.watts - @ratings[quarter].min_watts)
+    }
+
+    slot.watts -= cut
+    left -= cut
+  }
+
+  excess - left
 }
 
 fn Load.refresh(edit self) {
   var drawn = 0
   for quarter, rating in @ratings {
-    intake = if rating == 0 { 0 } else { @curve.intake(drawn) }
+    intake = if rating.max_watts == 0 { 0 } else { @curve.intake(drawn) }
     edit slot = @slots[quarter]
     slot.watts = min(slot.watts, intake)
-    slot.room = min(rating, intake) - slot.watts
+    slot.room = min(rating.max_watts, intake) - slot.watts
     slot.slack = if slot.watts == 0 {
       Int.max_value()
     } else if slot.watts == intake and intake < @curve.max_watts {
@@ -60,12 +100,21 @@ fn Load.refresh(edit self) {
     }
 
     drawn += slot.watts
-    if rating > 0 {
-      slot.room_to_delay = min(rating, @curve.intake_ending_at(drawn)) - slot.watts
+    if rating.max_watts > 0 {
+      slot.room_to_delay = min(rating.max_watts, @curve.intake_ending_at(drawn)) - slot.watts
     }
   }
 
   @drawn = drawn
+}
+
+// The lowest price that the van pays on a charger that has a minimum.
+pub fn Load.lowest_forced_price(self, prices: [Int]) -> Int? {
+  List
+    .filled_by(@slots.size, quarter => quarter)
+    .filter(quarter => @slots[quarter].watts > 0 and @ratings[quarter].min_watts > 0)
+    .map(quarter => prices[quarter])
+    .min()
 }
 
 // The fewest extra watts in `quarter` that bring the van to `target`, or `most` if that's too few.
@@ -99,12 +148,25 @@ pub fn Margin.net_price(self, price: Int) -> F64 {
   if @kept > 0.0 { ((F64(price) - @refund) / @kept).round() } else { F64.max_value() }
 }
 
+// A change to a setting of at least `least` watts, and at most `most`.
+pub data Leeway { least: Int, most: Int }
+
+// A charger that's off has to start at its minimum.
+fn Load.least_rise(self, quarter: Int) -> Int {
+  if @slots[quarter].watts == 0 { max(@ratings[quarter].min_watts, 1) } else { 1 }
+}
+
 // Visits each quarter in which the van could draw more, from the last to the first.
-pub fn Load.each_opening(self, prices: [Int], visit: fn(Int, Margin)) {
+pub fn Load.each_opening(self, prices: [Int], visit: fn(Int, Leeway, Margin)) {
   slope = @curve.slope()
+  is_open = @openings()
   var margin = Margin {}
   for quarter, slot in reverse @slots {
-    if slot.room > 0 { visit(quarter, margin) }
+    least = @least_rise(quarter)
+    if is_open[quarter] {
+      visit(quarter, Leeway { least, most: max(least, slot.room) }, margin)
+    }
+
     if slot.slack == 0 {
       margin.kept *= 1.0 - slope
       margin.refund = slope * F64(prices[quarter]) + (1.0 - slope) * margin.refund
@@ -112,16 +174,62 @@ pub fn Load.each_opening(self, prices: [Int], visit: fn(Int, Margin)) {
   }
 }
 
-// Visits each quarter that the van could move power to with no loss of charge, and says how much.
-pub fn Load.each_shift(self, from: Int, visit: fn(Int, Int)) {
+// For each quarter, whether `raise` could give the van more there. That quarter, and each later one
+// that it draws in, has to end below the ceiling that its minimum puts on the battery.
+fn Load.openings(self) -> List<Bool> {
+  var is_open = @slots.map(slot => slot.room > 0)
+  if not @has_minimum { return is_open }
+
+  // `lowest` is what the van would have drawn with each of its quarters turned down to the minimum.
+  // The gaps are how far it and `drawn` are from the nearest ceiling.
+  var drawn = @drawn, lowest = 0, later_gap = Int.max_value(), later_lowest_gap = Int.max_value()
+  for quarter, slot in @slots {
+    if slot.watts > 0 { lowest += @ratings[quarter].min_watts }
+  }
+
+  for quarter, slot in reverse @slots {
+    min_watts = @ratings[quarter].min_watts
+    ceiling = @curve.ceiling(min_watts)
+    gap = min(later_gap, ceiling - drawn)
+    lowest_gap = min(later_lowest_gap, ceiling - lowest)
+    if slot.watts == 0 and min_watts > 0 { is_open[quarter] = lowest_gap >= min_watts }
+    if gap <= 0 { is_open[quarter] = false }
+    if slot.watts == 0 { continue }
+    later_gap = gap
+    later_lowest_gap = lowest_gap
+    drawn -= slot.watts
+    lowest -= min_watts
+  }
+
+  is_open
+}
+
+// Visits each quarter that the van could move `lacking` watts or more to, with no loss of charge,
+// and says how much.
+pub fn Load.each_shift(self, from: Int, lacking: Int, visit: fn(Int, Leeway)) {
   var most: Int = @slots[from].watts
   for to in from + 1..@slots.size {
-    if @slots[to].room_to_delay > 0 { visit(to, min(most, @slots[to].room_to_delay)) }
+    if @shift_leeway(from, to, lacking, @slots[to].room_to_delay) is some(leeway) {
+      visit(to, leeway)
+    }
   }
 
   for to in reverse 0..from {
-    if @slots[to].room > 0 { visit(to, min(most, @slots[to].room)) }
+    if @shift_leeway(from, to, lacking, min(most, @slots[to].room)) is some(leeway) {
+      visit(to, leeway)
+    }
+
     most = min(most, @slots[to].slack)
     if most == 0 { return }
   }
+}
+
+// The quarter that the power comes from keeps its minimum, or else gives up all that it has.
+fn Load.shift_leeway(self, from: Int, to: Int, lacking: Int, room: Int) -> Leeway? {
+  if room < lacking { return none }
+  watts = @slots[from].watts
+  least = max(lacking, @least_rise(to))
+  most = min(room, watts - @ratings[from].min_watts)
+  if least <= most { return Leeway { least, most } }
+  if least <= watts <= room { Leeway { least: watts, most: watts } } else { none }
 }

@@ -428,3 +428,225 @@ test "priority gives nothing to a reserve, or to a van that can't be made ready"
     """
   expect_plan(fields, 1, expected)
 }
+
+// One van on a charger of 10,000 W, with a cheap hour from 01:00. Its route takes 40%.
+fn one_van_night(min_watts: Int, battery_percent: Int) -> Text {
+  night = `
+    {"start": "2027-01-08T18:00", "time_zone": "Europe/London", "site_limit_watts": 40000,
+    "building": [{"from": "18:00", "watts": 4000}],
+    "prices": [{"from": "18:00", "per_kwh": 0.3}, {"from": "01:00", "per_kwh": 0.1},
+      {"from": "02:00", "per_kwh": 0.2}],
+    "chargers": [{"name": "A", "max_watts": 10000, "min_watts": LEAST}],
+    "models": [{"name": "Van", "battery_kwh": 50, "wh_per_km": 200, "max_watts": 10000,
+      "slows_at_percent": 100, "efficiency_percent": 100}],
+    "vans": [{"name": "Elm", "model": "Van", "returns": "18:00", "battery_percent": PERCENT,
+      "leaves": "04:00", "route_km": 100}]}
+    `
+  night.replace("LEAST", "{min_watts}").replace("PERCENT", "{battery_percent}")
+}
+
+fn expect_ready(night: Str, expected: Str) {
+  with_tool(() => {
+    expect run_command("-", input: night) == CommandResult { stdout: expected }
+  })
+}
+
+test "a van that needs less than its charger's minimum gets the minimum" with scenarios {
+  expected = """
+    CHARGING PLAN FOR FRI 8 JAN 2027
+    Vans ready     1 of 1
+    Energy bought  1.00 kWh
+    Cost           0.10
+    Peak draw      8000 W of 40000 W, counting the building
+
+    CHARGER SETTINGS
+    Charger  From   To     Watts  Van
+    A        18:00  01:00      0  Elm
+    A        01:00  01:15   4000  Elm
+    A        01:15  04:00      0  Elm
+
+    DRIVERS ON RETURN
+    Van  Returns  Plug into
+    Elm  18:00    A
+
+    ATTENDANT'S SWAP LIST
+    None
+
+    CHARGE AT DEPARTURE
+    Van  Leaves  Battery     Charge      Route  Status
+    Elm  04:00       41%  20.50 kWh  20.00 kWh  ready
+
+    """
+  expect_ready(one_van_night(4_000, 39), expected)
+}
+
+test "a charger whose minimum is its rating is on or off" with scenarios {
+  expected = """
+    CHARGING PLAN FOR FRI 8 JAN 2027
+    Vans ready     1 of 1
+    Energy bought  12.50 kWh
+    Cost           1.50
+    Peak draw      14000 W of 40000 W, counting the building
+
+    CHARGER SETTINGS
+    Charger  From   To     Watts  Van
+    A        18:00  01:00      0  Elm
+    A        01:00  02:15  10000  Elm
+    A        02:15  04:00      0  Elm
+
+    DRIVERS ON RETURN
+    Van  Returns  Plug into
+    Elm  18:00    A
+
+    ATTENDANT'S SWAP LIST
+    None
+
+    CHARGE AT DEPARTURE
+    Van  Leaves  Battery     Charge      Route  Status
+    Elm  04:00       43%  21.50 kWh  20.00 kWh  ready
+
+    """
+  expect_ready(one_van_night(10_000, 18), expected)
+}
+
+test "a reserve is finished at the minimum too, once the other quarters are down to it"
+    with scenarios {
+  expected = """
+    CHARGING PLAN FOR FRI 8 JAN 2027
+    Vans ready     1 of 1
+    Energy bought  4.00 kWh
+    Cost           0.40
+    Peak draw      12000 W of 40000 W, counting the building
+
+    CHARGER SETTINGS
+    Charger  From   To     Watts  Van
+    A        18:00  01:00      0  Elm
+    A        01:00  01:30   8000  Elm
+    A        01:30  04:00      0  Elm
+
+    DRIVERS ON RETURN
+    Van  Returns  Plug into
+    Elm  18:00    A
+
+    ATTENDANT'S SWAP LIST
+    None
+
+    CHARGE AT DEPARTURE
+    Van  Leaves  Battery     Charge      Route  Status
+    Elm  04:00       52%  26.00 kWh  20.00 kWh  ready
+
+    """
+  expect_ready(
+    one_van_night(8_000, 44).replace(`"start"`, `"reserve_percent": 10, "start"`),
+    expected,
+  )
+}
+
+test "the latest of the other quarters is turned down to make up for the minimum" with scenarios {
+  expected = """
+    CHARGING PLAN FOR FRI 8 JAN 2027
+    Vans ready     1 of 1
+    Energy bought  10.50 kWh
+    Cost           1.15
+    Peak draw      14000 W of 40000 W, counting the building
+
+    CHARGER SETTINGS
+    Charger  From   To     Watts  Van
+    A        18:00  01:00      0  Elm
+    A        01:00  01:45  10000  Elm
+    A        01:45  02:00   8000  Elm
+    A        02:00  02:15   4000  Elm
+    A        02:15  04:00      0  Elm
+
+    DRIVERS ON RETURN
+    Van  Returns  Plug into
+    Elm  18:00    A
+
+    ATTENDANT'S SWAP LIST
+    None
+
+    CHARGE AT DEPARTURE
+    Van  Leaves  Battery     Charge      Route  Status
+    Elm  04:00       40%  20.00 kWh  20.00 kWh  ready
+
+    """
+  expect_ready(one_van_night(4_000, 19), expected)
+}
+
+test "a replan keeps each charger's own minimum" with scenarios {
+  chargers_and_vans = `
+    "chargers": [
+      {"name": "A", "max_watts": 10000, "min_watts": 4000},
+      {"name": "B", "max_watts": 10000},
+      {"name": "C", "max_watts": 10000, "min_watts": 4000}
+    ],
+    "models": [{"name": "Van", "battery_kwh": 50, "wh_per_km": 200, "max_watts": 10000,
+      "slows_at_percent": 100, "efficiency_percent": 100}],
+    "vans": [
+      {"name": "Elm", "model": "Van", "returns": "18:00", "battery_percent": 10,
+        "leaves": "04:00", "route_km": 100},
+      {"name": "Birch", "model": "Van", "returns": "18:00", "battery_percent": 10,
+        "leaves": "04:00", "route_km": 100},
+      {"name": "Oak", "model": "Van", "returns": "18:00", "battery_percent": 10,
+        "leaves": "04:00", "route_km": 100}
+    ],
+    "now": {"time": "00:00", "vans": [
+      {"name": "Elm", "battery_percent": 39, "charger": "A"},
+      {"name": "Birch", "battery_percent": 39, "charger": "B"},
+      {"name": "Oak", "battery_percent": 40, "charger": "C"}
+    ]}
+    `
+  expected = """
+    CHARGING PLAN FOR FRI 8 JAN 2027, FROM 00:00
+    Vans ready     3 of 3
+    Energy bought  1.50 kWh
+    Cost           0.15
+    Peak draw      10000 W of 40000 W, counting the building
+
+    CHARGER SETTINGS
+    Charger  From   To     Watts  Van
+    A        00:00  01:00      0  Elm
+    A        01:00  01:15   4000  Elm
+    A        01:15  04:00      0  Elm
+    B        00:00  01:00      0  Birch
+    B        01:00  01:15   2000  Birch
+    B        01:15  04:00      0  Birch
+    C        00:00  04:00      0  Oak
+
+    DRIVERS ON RETURN
+    None
+
+    ATTENDANT'S SWAP LIST
+    None
+
+    CHARGE AT DEPARTURE
+    Van    Leaves  Battery     Charge      Route  Status
+    Elm    04:00       41%  20.50 kWh  20.00 kWh  ready
+    Birch  04:00       40%  20.00 kWh  20.00 kWh  ready
+    Oak    04:00       40%  20.00 kWh  20.00 kWh  ready
+
+    """
+  site = one_van_night(0, 0).cut_text(`"chargers"`).0
+  expect_ready(site + chargers_and_vans + `}`, expected)
+}
+
+test "a minimum that's negative or above the rating gets no plan" with scenarios {
+  with_tool(() => {
+    run = run_command("-", input: one_van_night(each(-1, 10_001), 39))
+    expect run.exit_code == 2 and run.stdout.is_empty() and run.stderr.contains("min_watts")
+  })
+}
+
+test "a van is named as short if the site or its battery can't take the minimum" with scenarios {
+  night = each(
+    one_van_night(4_000, 39).replace("40000", "7999"),
+    one_van_night(4_000, 39).replace(`200, "max_watts": 10000`, `200, "max_watts": 3999`),
+    one_van_night(4_000, 99).replace(`"route_km": 100`, `"route_km": 250`),
+  )
+
+  with_tool(() => {
+    run = run_command("-", input: night)
+    expect run.exit_code == 1 and run.stdout.contains("Energy bought  0.00 kWh\n")
+    expect run.stdout.contains("SHORT by 0.50 kWh\n")
+  })
+}

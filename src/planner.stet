@@ -33,7 +33,7 @@ spec fn serves_as_well(depot: Depot, planned: Schedule, baseline: Schedule) -> B
   }
 
   every position, van in depot.vans {
-    planned.drawn[position] >= baseline.drawn[position]
+    planned.drawn[position] >= depot.worth_keeping(position, baseline.drawn[position])
       or (planned.drawn[position] >= van.route_draw() and is_for_a_route)
   }
 }
@@ -44,7 +44,7 @@ fn loses_charge(depot: Depot, planned: Schedule, baseline: Schedule) -> Bool {
 
   may_lose_reserve = helps_a_route(depot, planned.drawn, baseline.drawn)
   for position, van in depot.vans {
-    had = baseline.drawn[position]
+    had = depot.worth_keeping(position, baseline.drawn[position])
     floor = if may_lose_reserve { min(had, van.route_draw()) } else { had }
     if planned.drawn[position] < floor { return true }
   }

@@ -421,3 +421,10 @@ test "when power is short, no other settings leave fewer priority vans short, or
   planned = priced_plan(depot, List.filled_by(8, _ => rng.between(-1_000, 90_000)))
   expect short_counts(depot, planned.drawn) == fewest_by_settings(depot, planned.plugs)
 }
+
+test "a negative price doesn't draw a van to the charger that forces it to buy more" {
+  var depot = plain_depot("..", [plain_van(0, 2, 0)], chargers: 2)
+  depot.vans[0].route_wh = 250
+  depot.chargers[each(0, 1)].min_watts = 4_000
+  expect site_draws(priced_plan(depot, [5, each(-1, 0, 1)])) == [0, 1_000]
+}

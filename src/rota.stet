@@ -1,7 +1,6 @@
 // Works out each van's stays on the chargers from a list of wishes, which a search can change
 // freely.
-import ./battery { Watts }
-import ./depot { Depot, Span }
+import ./depot { Depot, Rating, Span }
 import ./plugs { Plugs }
 
 // A wish to plug a van in at `quarter`, or when it returns if that's later. The van stays until it
@@ -153,11 +152,15 @@ pub fn Rota.has_time_at(self, depot: Depot, quarter: Int) -> Bool {
 pub fn Rota.change_count(self) -> Int { @changed_chargers.sum(chargers => chargers.size) }
 
 // For each van and quarter, the rating of its charger, or 0 if it can't charge then.
-pub fn Rota.ratings(self, depot: Depot) -> List<List<Watts>> {
-  var ratings = List.filled(depot.vans.size, List.filled(depot.quarters.size, Watts(0)))
+pub fn Rota.ratings(self, depot: Depot) -> List<List<Rating>> {
+  var ratings = List.filled(depot.vans.size, List.filled(depot.quarters.size, Rating {}))
   @each_held_quarter((booking, quarter) => {
-    if depot.vans[booking.van].chargeable.has(quarter) {
-      ratings[booking.van][quarter] = depot.chargers[booking.charger].rating(quarter)
+    charger = depot.chargers[booking.charger]
+    if depot.vans[booking.van].chargeable.has(quarter) and not charger.is_out(quarter) {
+      ratings[booking.van][quarter] = Rating {
+        min_watts: charger.min_watts,
+        max_watts: charger.max_watts,
+      }
     }
   })
 

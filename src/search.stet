@@ -2,7 +2,7 @@
 // effort is counted rather than timed, so the same night always gets the same plan.
 import random { Rng }
 import ./allocation { Allocation }
-import ./depot { Depot }
+import ./depot { Depot, runnable }
 import ./moves
 import ./opening
 import ./rota { Rota }
@@ -33,6 +33,7 @@ data Score {
   below_target: Int = 0,
   cost: i128 = 0,
   changes: Int,
+  surplus: Int = 0,  // what the minimums force beyond the targets
 }
 
 Score is Ordered
@@ -70,7 +71,14 @@ fn route_aim(depot: Depot, prices: [Int]) -> Aim {
 }
 
 fn Draft.reserve_aim(self, depot: Depot, prices: [Int]) -> Aim {
-  Aim { floors: @totals(), targets: depot.vans.map(van => van.goal_draw()), prices }
+  Aim {
+    floors: List.filled_by(
+      depot.vans.size,
+      van => depot.worth_keeping(van, @allocation.loads[van].drawn),
+    ),
+    targets: depot.vans.map(van => van.goal_draw()),
+    prices,
+  }
 }
 
 // Takes back every reserve, and gives the routes all that they can use of it on the same plugs.
@@ -108,8 +116,15 @@ fn Draft.score(self, depot: Depot, aim: Aim) -> Score? {
       score.missing_wh += van.route_wh - van.battery.charge_after(load.drawn)
     }
 
-    score.below_target += aim.targets[position] - load.drawn
     for quarter, slot in load.slots { score.cost += i128(slot.watts) * aim.prices[quarter] }
+    surplus = load.drawn - aim.targets[position]
+    if surplus <= 0 {
+      score.below_target -= surplus
+    } else {
+      // A surplus earns nothing, or a negative price would buy more than is needed.
+      score.surplus += surplus
+      score.cost -= i128(surplus) * min(load.lowest_forced_price(aim.prices) else 0, 0)
+    }
   }
 
   score
@@ -200,7 +215,9 @@ fn Draft.is_crowded_out(self, depot: Depot, position: Int) -> Bool {
   if not (van.has_priority and van.is_short(load.drawn)) { return false }
   var drawn = 0
   for quarter, rating in load.ratings {
-    drawn += min(min(rating, depot.headroom(quarter)), load.curve.intake(drawn))
+    supply = runnable(min(rating.max_watts, depot.headroom(quarter)), rating.min_watts)
+    reached = drawn + min(supply, load.curve.intake(drawn))
+    drawn = max(drawn, min(reached, load.curve.ceiling(rating.min_watts)))
   }
 
   not van.is_short(drawn)
