@@ -44,6 +44,13 @@ pub fn Allocation.drop_reserves(edit self, depot: Depot) {
   }
 }
 
+// Takes back all that the vans draw beyond their routes and reserves, the dearest first.
+pub fn Allocation.drop_surplus(edit self, depot: Depot, prices: [Int]) {
+  for position, van in depot.vans {
+    @change_load(position, load => load.trim(van.goal_draw(), prices))
+  }
+}
+
 fn Allocation.change_load(edit self, van: Int, change: fn(edit Load)) {
   edit load = @loads[van]
   for quarter, slot in load.slots { @spare[quarter] += slot.watts }

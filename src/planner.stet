@@ -1,4 +1,5 @@
 // Plans a night: first for the routes, next for the reserves, and only then for the price.
+import ./battery { Watts }
 import ./depot { Depot }
 import ./idle
 import ./schedule { Schedule, settle }
@@ -16,7 +17,7 @@ pub fn plan(depot: Depot, prices: [Int], max_effort: Int = full_effort) -> Plan 
   claim serves_as_well(depot, result.schedule, plan_without_prices(depot, max_effort))
 
   draft = draft_without_prices(depot, max_effort)
-  baseline = carry_out(depot, draft)
+  baseline = carry_out(depot, no_prices(depot), draft)
   choose(depot, cheaper_plan(depot, prices, draft, baseline, max_effort), baseline)
 }
 
@@ -71,13 +72,15 @@ fn cheaper_plan(
 ) -> Schedule {
   draft.adopt(depot, baseline)
   cheapest = search.cut_cost(depot, prices, draft, max_effort)
-  carry_out(depot, put_routes_first(depot, prices, cheapest))
+  carry_out(depot, prices, put_routes_first(depot, prices, cheapest))
 }
 
 fn draft_without_prices(depot: Depot, max_effort: Int) -> Draft {
   draft = search.fill_reserves(depot, search.cover_routes(depot, max_effort), max_effort)
-  put_routes_first(depot, List.filled(depot.quarters.size, 0), draft)
+  put_routes_first(depot, no_prices(depot), draft)
 }
+
+fn no_prices(depot: Depot) -> List<Int> { List.filled(depot.quarters.size, 0) }
 
 // A search that runs out of effort can leave power or a charger with a reserve, where a short van
 // could use it.
@@ -86,7 +89,7 @@ fn put_routes_first(depot: Depot, prices: [Int], take draft: Draft) -> Draft {
   loop {
     var bare = copy draft
     bare.give_up_reserves(depot, prices)
-    for_routes = carry_out(depot, bare)
+    for_routes = carry_out(depot, prices, bare)
     if not helps_a_route(depot, for_routes.drawn, draft.totals()) { return draft }
     draft.adopt(depot, for_routes)
     draft.restore_reserves(depot, prices)
@@ -94,13 +97,14 @@ fn put_routes_first(depot: Depot, prices: [Int], take draft: Draft) -> Draft {
 }
 
 spec fn plan_without_prices(depot: Depot, max_effort: Int) -> Schedule {
-  carry_out(depot, draft_without_prices(depot, max_effort))
+  carry_out(depot, no_prices(depot), draft_without_prices(depot, max_effort))
 }
 
 pub spec fn is_sound(depot: Depot, planned: Schedule) -> Bool {
   planned.is_safe(depot)
     and planned.adds_up(depot)
     and planned.holds_nothing_back(depot)
+    and (not depot.has_minimums() or planned.buys_only_what_is_forced(depot))
     and idle.wastes_no_charger(depot, planned)
     and planned.plugs.hold_parked_vans_once(depot)
     and planned.plugs.move_only_by_hand(depot)
@@ -109,17 +113,34 @@ pub spec fn is_sound(depot: Depot, planned: Schedule) -> Bool {
 }
 
 // The search only proposes. Nothing that it says reaches the user except through this.
-fn carry_out(depot: Depot, draft: Draft) -> Schedule {
+fn carry_out(depot: Depot, prices: [Int], draft: Draft) -> Schedule {
   claim is_sound(depot, result)
 
   var plugs = draft.rota.plugs(depot), settings = draft.allocation.settings()
 
-  // This ends, since each offer gives one van more and no van less.
+  // This ends, since each offer gives one route more and no route less. Trimming only has to be
+  // done again if a route has gained since.
   loop {
     if not plugs.are_workable(depot) { panic("the plan has plug changes that nobody can make") }
     planned = settle(depot, plugs, settings)
-    offer = idle.find_offer(depot, planned) else return planned
-    plugs = offer.plugs(depot, planned)
-    settings = offer.settings(depot, planned)
+    if idle.find_offer(depot, planned) is some(offer) {
+      plugs = offer.plugs(depot, planned)
+      settings = offer.settings(depot, planned)
+    } else if depot.has_minimums() and planned.could_be_trimmed(depot) {
+      settings = trimmed_settings(depot, prices, draft, planned)
+    } else {
+      return planned
+    }
   }
+}
+
+fn trimmed_settings(
+  depot: Depot,
+  prices: [Int],
+  take draft: Draft,
+  planned: Schedule,
+) -> List<List<Watts>> {
+  draft.adopt(depot, planned)
+  draft.allocation.drop_surplus(depot, prices)
+  draft.allocation.settings()
 }

@@ -1,11 +1,11 @@
 import graph
 import random
 import ./allocation { Allocation }
-import ./battery { Watts }
 import ./plugs { Plugs }
 import ./rota { Rota }
 import ./samples {
-  drawn_plugs, ordinary_depot, plain_depot, plain_van, random_depot, random_replan, solvable_depot,
+  add_minimums, drawn_plugs, ordinary_depot, plain_depot, plain_van, random_depot, random_replan,
+  solvable_depot,
 }
 
 // No night in these tests should need the fallback.
@@ -165,7 +165,7 @@ test "on an ordinary night, with batteries that slow down, the cheaper plan is t
   var rng = random.new(each(0..30))
   depot = ordinary_depot(edit rng)
   draft = draft_without_prices(depot, full_effort)
-  baseline = carry_out(depot, draft)
+  baseline = carry_out(depot, no_prices(depot), draft)
   planned = priced_plan(depot, tariff)
   expect planned == cheaper_plan(depot, tariff, draft, baseline, full_effort)
   expect cost_of(planned, tariff) < cost_of(baseline, tariff)
@@ -186,7 +186,7 @@ test "a search that charges nobody is put right, and the cheaper plan loses none
   var depot = ordinary_depot(edit rng)
   depot.attendant.max_changes = rng.below(3)
   draft = Draft { rota: Rota.untouched(depot), allocation: Allocation.new(depot) }
-  baseline = carry_out(depot, draft)
+  baseline = carry_out(depot, no_prices(depot), draft)
 
   // Drivers take the three chargers, and the fourth van needs the attendant.
   charged = if baseline.plugs.swaps(depot).is_empty() { 3 } else { 4 }
@@ -427,4 +427,33 @@ test "a negative price doesn't draw a van to the charger that forces it to buy m
   depot.vans[0].route_wh = 250
   depot.chargers[each(0, 1)].min_watts = 4_000
   expect site_draws(priced_plan(depot, [5, each(-1, 0, 1)])) == [0, 1_000]
+}
+
+test "what an idle charger's minimum adds is taken off the dearest of the van's other quarters" {
+  var depot = plain_depot("...", [plain_van(0, 3, 0)])
+  depot.vans[0].route_wh = 2_625
+  depot.chargers[0].min_watts = 3_000
+  draft = Draft { rota: Rota.untouched(depot), allocation: Allocation.new(depot) }
+  expect site_draws(carry_out(depot, [2, 1, 3], draft)) == [3_500, 4_000, 3_000]
+}
+
+test "however soon the search stops, a van's settings can run, and buy only what that forces" {
+  set_time_limit(120s)
+  var rng = random.new(each(0..1_000))
+  var depot = random_replan(edit rng, vans: 8, chargers: rng.between(2, 8), quarters: 10)
+  add_minimums(edit rng, edit depot)
+  depot.limit_watts += rng.below(8_000)
+  for edit van in depot.vans { van.reserve_wh = rng.below(2) * 1_000 }
+
+  prices = List.filled_by(10, _ => rng.between(-9_000, 90_000))
+  planned = priced_plan(depot, prices, max_effort: rng.below(40_000))
+  for quarter, holders in planned.plugs.vans {
+    for position, charger in depot.chargers {
+      van = holders[position] else continue
+      watts = planned.steps[quarter].watts[van]
+      surplus = planned.drawn[van] - depot.vans[van].goal_draw()
+      expect watts == 0 or watts >= charger.min_watts
+      if watts > 0 and surplus > 0 { expect surplus < watts == charger.min_watts }
+    }
+  }
 }

@@ -145,6 +145,35 @@ spec fn Schedule.is_flat_out(self, depot: Depot, van: Size) -> Bool {
   every quarter, step in @steps { step.is_flat_out(depot, @plugs, quarter, van) }
 }
 
+// A van that ends up beyond its route and reserve couldn't be turned down and still cover them:
+// each of its settings is a minimum, and is more than the surplus.
+pub spec fn Schedule.buys_only_what_is_forced(self, depot: Depot) -> Bool {
+  every van in 0..depot.vans.size {
+    surplus = @drawn[van] - depot.vans[van].goal_draw()
+    every quarter, step in @steps {
+      if surplus > 0 and step.watts[van] > 0 {
+        step.watts[van] <= van_minimum(depot, @plugs, quarter, van) and surplus < step.watts[van]
+      }
+    }
+  }
+}
+
+pub fn Schedule.could_be_trimmed(self, depot: Depot) -> Bool {
+  claim result != @buys_only_what_is_forced(depot)
+
+  for van in 0..depot.vans.size {
+    surplus = @drawn[van] - depot.vans[van].goal_draw()
+    if surplus <= 0 { continue }
+    for quarter, step in @steps {
+      watts = step.watts[van]
+      if watts == 0 { continue }
+      if watts <= surplus or watts > van_minimum(depot, @plugs, quarter, van) { return true }
+    }
+  }
+
+  false
+}
+
 // What each van has drawn, at each quarter and at the end, is the sum of its settings so far.
 pub spec fn Schedule.adds_up(self, depot: Depot) -> Bool {
   are_totals(depot, @drawn, @steps)
