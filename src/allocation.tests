@@ -133,6 +133,16 @@ test "a minimum never overfills a battery, but the van is filled if its quarters
   expect with_minimum(van, van.route_draw(), [1, 1]) == expected
 }
 
+test "the dearest quarter makes up for a minimum, though the battery fills or slows in a cheap one" {
+  var van = plain_van(0, 3, 50)
+  van.battery.start_wh = 47_375
+  expect with_minimum(van, van.route_draw(), [3, 2, 1]) == [3_000, 3_500, 4_000]
+
+  // The last quarter keeps all that the battery takes by then.
+  slowing = slowing_van(3, 44_900)
+  expect with_minimum(slowing, 10_000, [3, 2, 1]) == [3_000, 3_480, 3_520]
+}
+
 // It takes 3,000 W until it holds 47,833 Wh.
 test "a battery that slows is charged until it takes just the minimum" {
   van = slowing_van(4, 45_400)

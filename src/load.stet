@@ -39,18 +39,15 @@ pub fn Load.shift(edit self, from: Int, to: Int, watts: Int) {
 // Draws more in one of its openings. A minimum can take the van past `target`, or leave its battery
 // too full for a quarter that it draws in, and then other quarters are turned down to make up.
 pub fn Load.raise(edit self, quarter: Int, watts: Int, target: Int, prices: [Int]) {
-  if not @has_minimum { return @add(quarter, watts) }
   @slots[quarter].watts += watts
-  var drawn = 0
-  for at in 0..@slots.size {
-    if @slots[at].watts == 0 { continue }
-    min_watts = @ratings[at].min_watts
-    @slots[at].watts = max(min(@slots[at].watts, @curve.intake(drawn)), min_watts)
-    drawn += @slots[at].watts
-    drawn -= @turn_down(at + 1, drawn - @curve.ceiling(min_watts), prices)
+  if @has_minimum {
+    while @outcome(@slots.size).overfull_at is some(at) {
+      @turn_down(at + 1, Int.max_value(), prices)
+    }
+
+    @turn_down(@slots.size, target, prices)
   }
 
-  _ = @turn_down(@slots.size, drawn - target, prices)
   @refresh()
 }
 
@@ -59,29 +56,55 @@ pub fn Load.cut_back(edit self, total: Int) { @trim(total, List.filled(@slots.si
 
 // The same, but it gives up its dearest quarters, and not its last.
 pub fn Load.trim(edit self, total: Int, prices: [Int]) {
-  _ = @turn_down(@slots.size, @drawn - total, prices)
+  @turn_down(@slots.size, total, prices)
   @refresh()
 }
 
-// Takes up to `excess` off the quarters before `end`, and returns how much. The dearest go first,
-// and of those at one price, the latest.
-fn Load.turn_down(edit self, end: Int, excess: Int, prices: [Int]) -> Int {
-  if excess <= 0 { return 0 }
-  var left = excess
+// Turns down the quarters before `end`, as far as they still give `total`, or all that the battery
+// would take of them. The dearest go first, and of those at one price, the latest.
+fn Load.turn_down(edit self, end: Int, total: Int, prices: [Int]) {
+  start = @outcome(end)
+  exact = Outcome { drawn: min(total, start.drawn) }
+  if start == exact { return }
   quarters = List.filled_by(end, quarter => quarter).filter(quarter => @slots[quarter].watts > 0)
   for quarter in quarters.sorted_by(quarter => (-prices[quarter], -quarter)) {
-    edit slot = @slots[quarter]
-    cut = if slot.watts <= left {
-      slot.watts
-    } else {
-      min(left, slot.watts - @ratings[quarter].min_watts)
-    }
+    @lower(quarter, end, exact.drawn)
+    if @outcome(end) == exact { return }
+  }
+}
 
-    slot.watts -= cut
-    left -= cut
+// Gives a quarter the lowest setting with which those before `end` still give `total`.
+fn Load.lower(edit self, quarter: Int, end: Int, total: Int) {
+  var low: Int = @ratings[quarter].min_watts, high: Int = @slots[quarter].watts
+  @slots[quarter].watts = 0
+  if @outcome(end).drawn >= total { return }
+  while low < high {
+    middle = (low + high) / 2
+    @slots[quarter].watts = middle
+    if @outcome(end).drawn >= total { high = middle } else { low = middle + 1 }
   }
 
-  excess - left
+  @slots[quarter].watts = high
+}
+
+// `overfull_at` is the first quarter that would take the battery past its ceiling.
+data Outcome { drawn: Int, overfull_at: Int? = none }
+
+// What the battery would take of the settings before `end`. One that it slows down for is simply
+// lowered, but no further than its minimum.
+fn Load.outcome(self, end: Int) -> Outcome {
+  when_full = @curve.intake_ending_at(@curve.room)
+  var drawn = 0, overfull_at: Int? = none
+  for quarter, slot in @slots[..end] {
+    if slot.watts == 0 { continue }
+    min_watts = @ratings[quarter].min_watts
+    asked = drawn + min(slot.watts, max(@curve.intake(drawn), max(min_watts, when_full)))
+    ceiling = @curve.ceiling(min_watts)
+    if asked > ceiling and overfull_at is none { overfull_at = quarter }
+    drawn = max(drawn, min(asked, ceiling))
+  }
+
+  Outcome { drawn, overfull_at }
 }
 
 fn Load.refresh(edit self) {
