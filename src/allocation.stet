@@ -11,7 +11,7 @@ import ./load { Leeway, Load, Margin }
 
 pub type Allocation {
   pub readonly loads: List<Load>,      // for each van
-  spare: List<Watts>,                  // for each quarter
+  pub readonly spare: List<Watts>,     // for each quarter
   pub readonly paths_sought: Int = 0,  // a measure of the work done so far
 }
 
@@ -77,6 +77,13 @@ pub fn Allocation.charge(edit self, van: Int, target: Int, prices: [Int]) {
     end = @cheapest_end(reaches, prices) else return
     @augment(van, target, prices, reaches, end)
   }
+}
+
+// The same, as if the site had this much less to spare in each quarter.
+pub fn Allocation.charge_without(edit self, held: [Watts], van: Int, target: Int, prices: [Int]) {
+  for quarter, watts in held { @spare[quarter] -= watts }
+  @charge(van, target, prices)
+  for quarter, watts in held { @spare[quarter] += watts }
 }
 
 // Brings a van to `target` at the cost of others, which keep their `floors`, and returns those that

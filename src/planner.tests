@@ -1,11 +1,12 @@
 import graph
 import random
 import ./allocation { Allocation }
+import ./battery { Battery }
 import ./plugs { Plugs }
 import ./rota { Rota }
 import ./samples {
-  add_minimums, drawn_plugs, ordinary_depot, plain_depot, plain_van, random_depot, random_replan,
-  solvable_depot,
+  add_minimums, drawn_plugs, find_back, ordinary_depot, plain_depot, plain_van, random_depot,
+  random_replan, solvable_depot,
 }
 
 // No night in these tests should need the fallback.
@@ -456,4 +457,107 @@ test "however soon the search stops, a van's settings can run, and buy only what
       if watts > 0 and surplus > 0 { expect surplus < watts == charger.min_watts }
     }
   }
+}
+
+test "two vans share quarters, though either would leave the other less than its minimum" {
+  var depot =
+    plain_depot("....", List.filled(2, plain_van(0, 4, 3)), chargers: 2, spare_watts: 6_000)
+  for edit charger in depot.chargers { charger.min_watts = 2_500 }
+  expect priced_plan(depot, [1, 2, 3, 4]).drawn == [12_000, 12_000]
+}
+
+test "a van passes over weak quarters, if their minimums would make it buy too much" {
+  var depot = plain_depot("....", [plain_van(0, 4, 1)], spare_watts: 4_000)
+  depot.chargers[0].min_watts = 2_500
+  for edit quarter in depot.quarters[..2] { quarter.building_watts = 2_000 }
+  expect site_draws(priced_plan(depot, [1, 1, 1, 1])) == [0, 0, 4_000, 0]
+}
+
+// Tries every setting in every quarter for one van. Gives the least cost of each total.
+fn costs_by_total(depot: Depot, prices: [Int]) -> Map<Int, Int> {
+  charger = depot.chargers[0]
+  var costs = Map.of_pairs([(0, 0)])
+  for quarter, price in prices {
+    var next = copy costs
+    for drawn, cost in costs {
+      supply = min(charger.max_watts, depot.limit_watts - depot.quarters[quarter].building_watts)
+      for watts in charger.min_watts..=min(supply, depot.vans[0].battery.curve().intake(drawn)) {
+        edit least = next.get_or_insert(drawn + watts, Int.max_value())
+        least = min(least, cost + watts * price)
+      }
+    }
+
+    costs = next
+  }
+
+  costs
+}
+
+test "one van on a charger with a minimum gets as much as any settings could give it" {
+  set_time_limit(120s)
+  var rng = random.new(each(0..500))
+  var depot = plain_depot("......", [plain_van(0, 6, 0)], spare_watts: 60)
+  for edit quarter in depot.quarters { quarter.building_watts += rng.below(40) }
+  depot.chargers[0].max_watts = 50
+  depot.chargers[0].min_watts = rng.between(1, 5) * 10
+  depot.vans[0].route_wh = rng.between(20, 60)
+  is_slowing = rng.chance(0.5)
+  depot.vans[0].battery = Battery {
+    capacity_wh: 60,
+    start_wh: rng.below(40),
+    slows_at_wh: if is_slowing { 40 } else { 60 },
+    max_watts: rng.between(40, 60),
+    watts_when_full: 5,
+    efficiency_percent: 90,
+  }
+
+  prices = List.filled_by(6, _ => rng.between(1, 4))
+  planned = priced_plan(depot, prices)
+  costs = costs_by_total(depot, prices)
+  needed = min(depot.vans[0].route_draw(), costs.keys().max() else 0)
+  expect planned.drawn[0] >= needed
+
+  // If the battery doesn't slow down, no other settings are cheaper either.
+  for drawn, cost in costs {
+    if drawn >= needed and not is_slowing { expect cost_of(planned, prices) <= cost }
+  }
+}
+
+test "on a tight night with minimums that's known to be solvable, every van is ready" {
+  set_time_limit(120s)
+  var rng = random.new(each(0..50))
+  var depot = plain_depot(
+    ".".repeat(10),
+    List.filled(3, plain_van(0, 10, 0)),
+    chargers: 3,
+    spare_watts: 9_000,
+  )
+  add_minimums(edit rng, edit depot)
+
+  // The routes need 97% of a hidden plan, which gives the vans their minimums and then the rest.
+  var hidden = [0, 0, 0]
+  for edit quarter in depot.quarters {
+    var spare = rng.between(3_000, 9_000), running = List<Int>(), vans: List<Int> = [0, 1, 2]
+    quarter.building_watts = depot.limit_watts - spare
+    rng.shuffle(edit vans)
+    for van in vans {
+      if depot.chargers[van].min_watts > spare { continue }
+      spare -= depot.chargers[van].min_watts
+      running.push(van)
+    }
+
+    for van in running {
+      extra = min(spare, 4_000 - depot.chargers[van].min_watts)
+      spare -= extra
+      hidden[van] += depot.chargers[van].min_watts + extra
+    }
+  }
+
+  for van, drawn in hidden {
+    find_back(edit depot, van, charger: van)
+    depot.vans[van].route_wh = drawn * 97 / 400
+  }
+
+  planned = priced_plan(depot, List.filled_by(10, _ => rng.below(50_000)))
+  expect shortage(depot, planned.drawn) == (0, 0)
 }

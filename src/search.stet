@@ -5,6 +5,7 @@ import ./allocation { Allocation }
 import ./depot { Depot, runnable }
 import ./moves
 import ./opening
+import ./restraint
 import ./rota { Rota }
 import ./schedule { Schedule }
 
@@ -167,6 +168,7 @@ fn improve(depot: Depot, aim: Aim, take start: Draft, max_effort: Int) -> Draft 
     past_score = score
   }
 
+  if depot.has_minimums() { best.straighten(depot, aim) }
   best.top_up(depot, aim)
   best
 }
@@ -190,8 +192,36 @@ fn Draft.neighbor(self, depot: Depot, aim: Aim, edit rng: Rng) -> Draft? {
   }
 
   rng.shuffle(edit vans)
+  if depot.has_minimums() and rng.chance(0.5) {
+    for position, van in vans {
+      held = restraint.power_to_hold(
+        next.allocation,
+        van,
+        aim.targets[van],
+        vans[position + 1..],
+        edit rng,
+      )
+      next.allocation.charge_without(held, van, aim.targets[van], aim.prices)
+    }
+  }
+
   next.charge(depot, vans, aim)
   next
+}
+
+// Restraint can leave a van's settings later or more uneven than they need be. This plans each van
+// again without it, wherever that's no worse.
+fn Draft.straighten(edit self, depot: Depot, aim: Aim) {
+  var score = @score(depot, aim) else panic("the best draft meets its floors")
+  for van, ratings in @rota.ratings(depot) {
+    var trial = copy self
+    trial.allocation.replug(van, ratings)
+    trial.charge(depot, [van], aim)
+    trial_score = trial.score(depot, aim) else continue
+    if trial_score > score { continue }
+    self = trial
+    score = trial_score
+  }
 }
 
 // No van gains any reserve until each has had its chance to cover its route.
