@@ -137,6 +137,7 @@ def audit(night):
         for name, van in vans.items()
     }
     ratings = {charger["name"]: charger["max_watts"] for charger in night["chargers"]}
+    minimums = {charger["name"]: charger.get("min_watts", 0) for charger in night["chargers"]}
     outages = {charger["name"]: charger.get("out_of_service", []) for charger in night["chargers"]}
     plugged = {charger: "-" for charger in ratings}
     plugged.update({van["charger"]: name for name, van in parked.items() if "charger" in van})
@@ -177,12 +178,22 @@ def audit(night):
             # The program works in whole watt-hours, so the curve is read one lower.
             at_least = kwh[van] - Fraction(1, 1_000)
             assert plugged[charger] == van and at_least < model["battery_kwh"]
-            assert watts <= min(ratings[charger], accepted_watts(model, at_least))
+            assert minimums[charger] <= watts <= min(ratings[charger], accepted_watts(model, at_least))
             total += watts
             draws[minute] += watts
         assert total <= night["site_limit_watts"]
         if minute - minute % 15 < last_departure:
             peak = max(peak, total)
+
+    # Beyond its route and reserve, a van gets only what its chargers' minimums force.
+    for charger, _, _, watts, name in settings:
+        if watts == "0" or not any(minimums.values()):
+            continue
+        model = models[vans[name]["model"]]
+        reserve_wh = model["battery_kwh"] * night["reserve_percent"] * 10
+        goal_wh = vans[name]["route_km"] * model["wh_per_km"] + reserve_wh
+        surplus = (kwh[name] * 1_000 - goal_wh) * 400 / model["efficiency_percent"]
+        assert surplus < 1 or surplus - 1 < int(watts) == minimums[charger]
 
     short = {
         name

@@ -77,3 +77,10 @@ def gone_wrong(rng, night, minute):
             van["charger"] = charger["name"]
     night["now"] = {"time": clock(minute), "changes_made": rng.randrange(3), "vans": parked}
     return night
+
+
+def with_minimums(rng, night, choices):
+    """Gives each charger one of these minimums. One above its rating makes it just on or off."""
+    for charger in night["chargers"]:
+        charger["min_watts"] = min(rng.choice(choices), charger["max_watts"])
+    return night
