@@ -133,20 +133,20 @@ fn Allocation.explore(self, van: Int, prices: [Int]) -> List<Reach?> {
   is_used[van] = true
   @loads[van].each_opening(prices, (quarter, leeway, margin) => {
     reaches[quarter] = Reach { leeway, margin, shift: none }
-    waiting.push_back(quarter)
+    if leeway.least > @spare[quarter] { waiting.push_back(quarter) }
   })
 
   while waiting.pop_front() is some(from) {
     reach = reaches[from] else panic("a waiting quarter has been reached")
     lacking = reach.leeway.least - @spare[from]
-    if lacking <= 0 { continue }
     for other, load in @loads {
       if is_used[other] or load.slots[from].watts == 0 { continue }
       is_used[other] = true
-      load.each_shift(from, lacking, (to, leeway) => {
+      load.each_shift(from, (to, room) => {
         if reaches[to] is not none { return }
+        leeway = load.shift_leeway(from, to, lacking, room) else return
         reaches[to] = Reach { ..reach, leeway, shift: Shift { van: other, from } }
-        waiting.push_back(to)
+        if leeway.least > @spare[to] { waiting.push_back(to) }
       })
     }
   }

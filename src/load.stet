@@ -5,7 +5,7 @@ import ./depot { Rating }
 // Each list has an item for each quarter. No slot is above 0 W and below its charger's minimum.
 pub type Load {
   pub readonly curve: Curve,
-  pub readonly ratings: List<Rating>,  // its charger's rating, or 0 where it can't charge
+  pub readonly ratings: Frozen<List<Rating>>,  // its charger's rating, or 0 where it can't charge
   pub readonly slots: List<Slot>,
   pub readonly drawn: Int = 0,
   has_minimum: Bool,
@@ -20,7 +20,13 @@ pub data Slot {
 
 pub fn Load.new(curve: Curve, take ratings: List<Rating>) -> Load {
   has_minimum = ratings.any(rating => rating.min_watts > 0)
-  var load = Load { curve, slots: List.filled(ratings.size, Slot {}), ratings, has_minimum }
+  var load = Load {
+    curve,
+    slots: List.filled(ratings.size, Slot {}),
+    ratings: Frozen.of(ratings),
+    has_minimum,
+  }
+
   load.refresh()
   load
 }
@@ -172,7 +178,7 @@ pub fn Margin.net_price(self, price: Int) -> F64 {
 }
 
 // A change to a setting of at least `least` watts, and at most `most`.
-pub data Leeway { least: Int, most: Int }
+pub data Leeway { least: Watts, most: Watts }
 
 // A charger that's off has to start at its minimum.
 fn Load.least_rise(self, quarter: Int) -> Int {
@@ -182,11 +188,13 @@ fn Load.least_rise(self, quarter: Int) -> Int {
 // Visits each quarter in which the van could draw more, from the last to the first.
 pub fn Load.each_opening(self, prices: [Int], visit: fn(Int, Leeway, Margin)) {
   slope = @curve.slope()
-  is_open = @openings()
+  is_open: List<Bool> = if @has_minimum { @openings() } else { [] }
   var margin = Margin {}
   for quarter, slot in reverse @slots {
-    least = @least_rise(quarter)
-    if is_open[quarter] {
+    if not @has_minimum {
+      if slot.room > 0 { visit(quarter, Leeway { least: 1, most: slot.room }, margin) }
+    } else if is_open[quarter] {
+      least = @least_rise(quarter)
       visit(quarter, Leeway { least, most: max(least, slot.room) }, margin)
     }
 
@@ -201,7 +209,6 @@ pub fn Load.each_opening(self, prices: [Int], visit: fn(Int, Leeway, Margin)) {
 // that it draws in, has to end below the ceiling that its minimum puts on the battery.
 fn Load.openings(self) -> List<Bool> {
   var is_open = @slots.map(slot => slot.room > 0)
-  if not @has_minimum { return is_open }
 
   // `lowest` is what the van would have drawn with each of its quarters turned down to the minimum.
   // The gaps are how far it and `drawn` are from the nearest ceiling.
@@ -227,29 +234,23 @@ fn Load.openings(self) -> List<Bool> {
   is_open
 }
 
-// Visits each quarter that the van could move `lacking` watts or more to, with no loss of charge,
-// and says how much.
-pub fn Load.each_shift(self, from: Int, lacking: Int, visit: fn(Int, Leeway)) {
+// Visits each quarter that the van could move power to with no loss of charge, and says how much.
+pub fn Load.each_shift(self, from: Int, visit: fn(Int, Int)) {
   var most: Int = @slots[from].watts
   for to in from + 1..@slots.size {
-    if @shift_leeway(from, to, lacking, @slots[to].room_to_delay) is some(leeway) {
-      visit(to, leeway)
-    }
+    if @slots[to].room_to_delay > 0 { visit(to, min(most, @slots[to].room_to_delay)) }
   }
 
   for to in reverse 0..from {
-    if @shift_leeway(from, to, lacking, min(most, @slots[to].room)) is some(leeway) {
-      visit(to, leeway)
-    }
-
+    if @slots[to].room > 0 { visit(to, min(most, @slots[to].room)) }
     most = min(most, @slots[to].slack)
     if most == 0 { return }
   }
 }
 
-// The quarter that the power comes from keeps its minimum, or else gives up all that it has.
-fn Load.shift_leeway(self, from: Int, to: Int, lacking: Int, room: Int) -> Leeway? {
-  if room < lacking { return none }
+// What the minimums leave of a shift of up to `room` watts, if it has to free `lacking`. The
+// quarter that the power comes from keeps its minimum, or else gives up all that it has.
+pub fn Load.shift_leeway(self, from: Int, to: Int, lacking: Int, room: Int) -> Leeway? {
   watts = @slots[from].watts
   least = max(lacking, @least_rise(to))
   most = min(room, watts - @ratings[from].min_watts)

@@ -186,7 +186,7 @@ fn Draft.neighbor(self, depot: Depot, aim: Aim, edit rng: Rng) -> Draft? {
   bystanders = [@needy_van(depot, aim, edit rng), rng.below(depot.vans.size)]
   var vans = List<Int>()
   for van, ratings in next.rota.ratings(depot) {
-    if ratings == @allocation.loads[van].ratings and not bystanders.has(van) { continue }
+    if ratings == @allocation.loads[van].ratings.value and not bystanders.has(van) { continue }
     next.allocation.replug(van, ratings)
     vans.push(van)
   }
