@@ -41,6 +41,9 @@ pub fn Van.route_draw(self) -> Int { @battery.draw_to_reach(min(@route_wh, @batt
 
 // The same for the route and the reserve together.
 pub fn Van.goal_draw(self) -> Int {
+  claim @battery.holds(result) >= min(@route_wh + @reserve_wh, @battery.capacity_wh)
+  claim every less in 0..result { @battery.holds(less) < @route_wh + @reserve_wh }
+
   @battery.draw_to_reach(min(@route_wh + @reserve_wh, @battery.capacity_wh))
 }
 
@@ -95,6 +98,8 @@ pub fn Depot.has_minimums(self) -> Bool { @chargers.any(charger => charger.min_w
 // How much of what a van has drawn another plan has to match. A minimum can force it beyond its
 // route and reserve, and that part needn't be kept.
 pub fn Depot.worth_keeping(self, van: Int, drawn: Int) -> Int {
+  claim result == drawn or (@has_minimums() and @vans[van].goal_draw() == result < drawn)
+
   if @has_minimums() { min(drawn, @vans[van].goal_draw()) } else { drawn }
 }
 

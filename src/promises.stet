@@ -159,6 +159,68 @@ pub proof fn van_can_take_it(
   battery.intake_is_safe(depot.vans[van].battery, planned.steps[quarter].drawn[van], watts)
 }
 
+// A charger is off, or at least at the minimum that the manager gave it.
+pub proof fn no_charger_is_set_too_low(
+  given: Form,
+  night: Night,
+  planned: Schedule,
+  quarter: Size,
+  charger: Size,
+  van: Size,
+) {
+  require night.is_true_to(given), is_sound(night.depot, planned)
+  require quarter < planned.steps.size, charger < given.chargers.size
+  require planned.plugs.holder(quarter, charger) == van
+
+  spec watts = planned.steps[quarter].watts[van]
+  claim watts == 0 or watts >= given.chargers[charger].min_watts
+}
+
+// On a night with minimums, any lower setting that a charger could run at, or 0 W, would leave its
+// van without all of its route and reserve.
+pub proof fn nothing_could_be_turned_down(
+  depot: Depot,
+  planned: Schedule,
+  quarter: Size,
+  charger: Size,
+  van: Size,
+  lower: Watts,
+) {
+  require is_sound(depot, planned), any each in depot.chargers { each.min_watts > 0 }
+  require quarter < planned.steps.size, charger < depot.chargers.size, van < depot.vans.size
+  require planned.plugs.holder(quarter, charger) == van
+  require lower < planned.steps[quarter].watts[van]
+  require lower == 0 or lower >= depot.chargers[charger].min_watts
+
+  spec own = depot.vans[van]
+  claim own.battery.holds(planned.drawn[van] - planned.steps[quarter].watts[van] + lower)
+    < own.route_wh + own.reserve_wh
+
+  spec left = planned.drawn[van] - planned.steps[quarter].watts[van] + lower
+  prove planned.buys_only_what_is_forced(depot)
+  prove left >= 0
+  prove left < own.goal_draw()
+}
+
+// A van that ends up beyond its route and reserve does so by less than a quarter hour at the
+// minimum of any charger that it draws from.
+pub proof fn surplus_is_less_than_a_minimum(
+  depot: Depot,
+  planned: Schedule,
+  quarter: Size,
+  charger: Size,
+  van: Size,
+) {
+  require is_sound(depot, planned), quarter < planned.steps.size
+  require charger < depot.chargers.size, depot.chargers[charger].min_watts > 0
+  require van < depot.vans.size, planned.plugs.holder(quarter, charger) == van
+  require planned.steps[quarter].watts[van] > 0
+
+  spec own = depot.vans[van]
+  claim own.battery.holds(planned.drawn[van] - depot.chargers[charger].min_watts)
+    < own.route_wh + own.reserve_wh
+}
+
 // While the clock is within one of a charger's periods out of service, the van on it draws nothing.
 // That goes for both showings of a time that comes twice.
 pub proof fn no_power_while_out_of_service(
@@ -181,7 +243,9 @@ pub proof fn no_power_while_out_of_service(
 }
 
 // While a van that leaves short and not full is plugged in, only the site's limit, its charger or
-// its battery holds it back. No price does.
+// its battery holds it back, or else they leave less than the charger's minimum. No price does.
+// This leaves out a van whose battery ends up taking less than the minimum of a charger that it
+// drew from.
 pub proof fn short_van_is_not_held_back(
   depot: Depot,
   planned: Schedule,
@@ -194,15 +258,24 @@ pub proof fn short_van_is_not_held_back(
   require depot.vans[van].chargeable.start <= quarter < depot.vans[van].chargeable.end
   require depot.vans[van].battery.holds(planned.drawn[van])
     < min(depot.vans[van].route_wh, depot.vans[van].battery.capacity_wh)
+  require every used, each in planned.steps {
+    every position, own in depot.chargers {
+      if planned.plugs.holder(used, position) == van and each.watts[van] > 0 {
+        own.min_watts <= depot.vans[van].battery.curve().intake(planned.drawn[van])
+      }
+    }
+  }
 
   spec step = planned.steps[quarter]
-  claim depot.quarters[quarter].building_watts + step.watts.sum() == depot.limit_watts
+  spec spare = depot.limit_watts - depot.quarters[quarter].building_watts - step.watts.sum()
+  spec intake = depot.vans[van].battery.curve().intake(step.drawn[van])
+  claim spare == 0
     or step.watts[van] == depot.chargers[charger].rating(quarter)
     or depot.vans[van].battery.takes_no_more(step.drawn[van], step.watts[van])
+    or (step.watts[van] == 0
+      and min(min(spare, intake), depot.chargers[charger].rating(quarter))
+        < depot.chargers[charger].min_watts)
 
-  battery.intake_is_the_most(
-    depot.vans[van].battery,
-    step.drawn[van],
-    depot.vans[van].battery.curve().intake(step.drawn[van]),
-  )
+  prove not planned.ends_too_full(depot, van)
+  battery.intake_is_the_most(depot.vans[van].battery, step.drawn[van], intake)
 }

@@ -33,6 +33,16 @@ fn van_limit(depot: Depot, plugs: Plugs, quarter: Int, van: Size, drawn: Int) ->
 
 // The least that a van's charger can run at, or 0 if it isn't on one.
 fn van_minimum(depot: Depot, plugs: Plugs, quarter: Int, van: Size) -> Watts {
+  claim if plugs.vans[quarter].has(van) {
+    any charger, holder in plugs.vans[quarter] {
+      holder == van
+        and charger < depot.chargers.size
+        and result == depot.chargers[charger].min_watts
+    }
+  } else {
+    result == 0
+  }
+
   charger = plugs.vans[quarter].find(van) else return 0
   depot.chargers[charger].min_watts
 }
@@ -124,7 +134,7 @@ pub spec fn Schedule.is_safe(self, depot: Depot) -> Bool {
 // costs.
 pub spec fn Schedule.holds_nothing_back(self, depot: Depot) -> Bool {
   every van in 0..depot.vans.size {
-    if depot.vans[van].needs_more(@drawn[van]) and not @is_too_full(depot, van) {
+    if depot.vans[van].needs_more(@drawn[van]) and not @ends_too_full(depot, van) {
       @is_flat_out(depot, van)
     }
   }
@@ -132,7 +142,18 @@ pub spec fn Schedule.holds_nothing_back(self, depot: Depot) -> Bool {
 
 // The van's battery ends up taking less than the minimum of a charger that it drew from. More power
 // early on could then cost it a whole quarter hour later.
+pub spec fn Schedule.ends_too_full(self, depot: Depot, van: Size) -> Bool {
+  any quarter, step in @steps {
+    step.watts[van] > 0
+      and depot.vans[van].battery.curve().intake(@drawn[van])
+        < van_minimum(depot, @plugs, quarter, van)
+  }
+}
+
 fn Schedule.is_too_full(self, depot: Depot, van: Size) -> Bool {
+  proved require @is_safe(depot) and @adds_up(depot) and van < depot.vans.size
+  claim result == @ends_too_full(depot, van)
+
   intake = depot.vans[van].battery.curve().intake(@drawn[van])
   for quarter, step in @steps {
     if step.watts[van] > 0 and intake < van_minimum(depot, @plugs, quarter, van) { return true }
@@ -159,6 +180,7 @@ pub spec fn Schedule.buys_only_what_is_forced(self, depot: Depot) -> Bool {
 }
 
 pub fn Schedule.could_be_trimmed(self, depot: Depot) -> Bool {
+  proved require @is_safe(depot) and @adds_up(depot)
   claim result != @buys_only_what_is_forced(depot)
 
   for van in 0..depot.vans.size {
@@ -241,15 +263,16 @@ pub fn settle(depot: Depot, plugs: Plugs, proposed: [List<Watts>]) -> Schedule {
 }
 
 fn Schedule.overlooked(self, depot: Depot, is_urgent: [Bool]) -> List<Int> {
+  proved require @is_safe(depot) and @adds_up(depot) and is_urgent.size == depot.vans.size
   claim if result.is_empty() {
     every van in 0..depot.vans.size {
-      if depot.vans[van].needs_more(@drawn[van]) { is_urgent[van] or @is_too_full(depot, van) }
+      if depot.vans[van].needs_more(@drawn[van]) { is_urgent[van] or @ends_too_full(depot, van) }
     }
   }
 
   var vans = List<Int>()
   for van in 0..depot.vans.size {
-    if is_urgent[van] or not depot.vans[van].needs_more(@drawn[van]) { continue }
+    if not depot.vans[van].needs_more(@drawn[van]) or is_urgent[van] { continue }
     if not @is_too_full(depot, van) { vans.push(van) }
   }
 
