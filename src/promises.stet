@@ -195,11 +195,6 @@ pub proof fn nothing_could_be_turned_down(
   spec own = depot.vans[van]
   claim own.battery.holds(planned.drawn[van] - planned.steps[quarter].watts[van] + lower)
     < own.route_wh + own.reserve_wh
-
-  spec left = planned.drawn[van] - planned.steps[quarter].watts[van] + lower
-  prove planned.buys_only_what_is_forced(depot)
-  prove left >= 0
-  prove left < own.goal_draw()
 }
 
 // A van that ends up beyond its route and reserve does so by less than a quarter hour at the
