@@ -2,7 +2,7 @@
 
 `vancharge` plans a night's charging for a depot that has more vans than chargers, and one power limit. It prints each charger's settings by the quarter hour, where returning drivers plug in, the attendant's swap list and each van's expected charge at departure.
 
-It first gets as many vans ready for their routes as it can, starting with those that have priority. Then it adds any reserve, then cuts the cost, and then saves the attendant work. It buys only what the routes and reserves need.
+It first gets as many vans ready for their routes as it can, starting with those that have priority. Then it adds any reserve, then cuts the cost, and then saves the attendant work. It buys only what the routes and reserves need, and what a charger's minimum forces.
 
 ## Running it
 
@@ -50,7 +50,7 @@ Planning takes far longer when the site's limit binds, so allow minutes for a la
 | 50 | 33 | 10 s | 87 s at 81 kW |
 | 1,000 | 660 | 19 s | 143 s at 1,620 kW |
 
-A replan of the largest from midnight, with failed chargers and priority vans, took 66 s and 199 s.
+A replan of the largest from midnight, with failed chargers and priority vans, took 66 s and 199 s. Minimums about double the time for a night with power to spare, and make little difference when the limit binds.
 
 ## The input
 
@@ -65,7 +65,7 @@ Copy [examples/depot.json](examples/depot.json) and change it. Power is in whole
 | `building` | The building's own use, as `from` and `watts`. The first entry is from the start, and each lasts until the next. |
 | `prices` | The same, with `from` on a quarter hour and `per_kwh`, which may be negative. |
 | `attendant` | Optional. `hours` lists shifts as `from` and `to`. `max_changes` limits the night's plug changes, and the optional `max_changes_per_quarter` those in a quarter hour. |
-| `chargers` | Each has a `name` and `max_watts`. The optional `out_of_service` lists periods as `from` and `to`, which may overlap. The charger is set to 0 W in each quarter hour that one touches, though a van may wait on it. |
+| `chargers` | Each has a `name` and `max_watts`. The optional `min_watts` is the least that it can run at, from 0 (if left out) to its `max_watts`. The optional `out_of_service` lists periods as `from` and `to`, which may overlap. The charger is set to 0 W in each quarter hour that one touches, though a van may wait on it. |
 | `models` | Each kind of van has a `name`, `battery_kwh`, `wh_per_km` and `max_watts`. |
 | `vans` | Each has a `name`, a `model`, when it `returns`, its `battery_percent` then, when it `leaves`, and its `route_km`. With `"priority": true`, making it ready comes before any number of vans without priority. If it's still short, its status ends in `(priority)`. Its reserve has no priority. |
 | `now` | Optional. How things stand, for a replan. See below. |
@@ -73,6 +73,16 @@ Copy [examples/depot.json](examples/depot.json) and change it. Power is in whole
 A battery takes `max_watts` up to `slows_at_percent` (80), and then less and less, down to `watts_when_full` (a tenth of `max_watts`). It stores `efficiency_percent` (90) of what it draws. A model can set those three.
 
 A plug change is one line of the swap list: one charger's plug comes out of a van, goes into a van, or both. Drivers plug in on return where the plan says so, and unplug when they leave, and that isn't counted.
+
+## Chargers that can't give a trickle
+
+    {"name": "A", "max_watts": 11000, "min_watts": 4100}
+
+Each of this charger's settings is 0 W, or at least 4,100 W, and a van may wait on it at 0 W. If `min_watts` equals `max_watts`, the charger is just on or off.
+
+A van that needs less than the minimum to finish gets the minimum. Its other quarter hours are turned down to make up for it: the dearest first, and of those at one price, the latest. What's left over is bought, and counts in the totals.
+
+A battery is never given more than it takes. So a van stops charging once its battery takes less than the minimum, or has no room for a quarter hour of it, and is marked if that leaves it short or without its reserve. With the default curve, an 11,000 W van on the charger above stops at about 94%.
 
 ## Replanning in the night
 
@@ -134,13 +144,15 @@ Their drivers have gone, so those vans stay as listed until the attendant moves 
 - A van draws power only while it's plugged in, in quarter hours that it's at the depot for the whole of.
 - A van is never taken to be away, and its plug to be free, while the clock is within its stay. That goes for both showings of a time that comes twice.
 - A van draws no more than its charger's rating, or than its battery takes by the end of the quarter hour, on the curve described above. Charges are in whole watt-hours, and the curve is read to within two.
+- No charger is set above 0 W and below its `min_watts`.
+- On a night with any minimum, no setting could be turned down, to one that its charger can run at or to 0 W, and still give its van all of its route and reserve. So a van ends up beyond them by less than one quarter hour at `min_watts`.
 - A van draws nothing at any minute that its charger is out of service, in either showing of a time that comes twice.
 - A replan starts at its `time`, with each van that's already back at its listed charge, on its listed charger or on none. Until such a van leaves, it gets or loses a plug only by a line of the swap list. The changes already made come off the attendant's limit.
 - The attendant counts as there for just the quarter hours that start within a shift.
 - The swap list has every plug change that the settings need and the drivers don't make, with the right vans, in order of time, and no other.
 - Each van's charge is what its settings add up to, less its losses. A van is marked and counted as `SHORT` just when that's below its route.
-- A van that leaves short, and not full, passed up no power while it was plugged in: in each whole quarter hour, it drew all that its charger and battery allow, or the site was at its limit.
-- Nor would it have got more, with the power that the other vans leave, by trading its plugs for any one of these. So somebody is charged, if any van that needs it could have a charger for its whole stay.
+- A van that leaves short, and not full, passed up no power while it was plugged in: in each whole quarter hour, it drew all that its charger and battery allow, or the site was at its limit, or they left less than the charger's minimum. This doesn't cover a van whose battery ends up taking less than the minimum of a charger that it drew from.
+- Nor would it have got more, with the power that the other vans leave, by trading its plugs for any one of these and drawing all that it could in each quarter hour. So somebody is charged, if any van that needs it could have a charger for its whole stay, and run it.
   - A charger for its whole stay, if no other van that charges that night is on it then.
   - A charger until it leaves, from the attendant's first chance after that charger's vans have finished.
   - A charger that's empty when it returns, until the attendant's last chance to free it.
@@ -149,14 +161,15 @@ That last rule doesn't cover a gap between two other vans, or a second turn on t
 
 **Checked on every run,** before anything is printed. Each check is proved to accept just the plans that keep its rules. If the first failed, the program would stop with no plan. If the second did, it would print the plan made without prices. That they don't fail is only tested.
 - Plugs change only when the driver or the attendant is there, both of the attendant's limits are kept, the attendant handles no van before it's surely back, and a van on a charger is within its stay and on no other.
-- Prices take nothing from any route: each van gets at least as much for it as in the program's own plan made without prices. A reserve gets less only if a short van gets more. That plan keeps all the rules above, but beyond them, how good it is is only tested.
+- Prices take nothing from any route: each van gets at least as much for it as in the program's own plan made without prices. A reserve gets less only if a short van gets more. What a minimum forces beyond both doesn't count. That plan keeps all the rules above, but beyond them, how good it is is only tested.
 
 **Only tested:**
 - Parsing the JSON, accepting a valid night, refusing a wrong list in `now`, matching names, and what the clock shows at each minute in a time zone, which decides who's back before a replan.
 - Laying out the printed tables, the drivers' list, the totals for energy, cost and peak draw, the warning and the exit code. test/audit.py acts out printed plans and replans minute by minute, on nights when the clocks don't change.
 - That planning ends, and doesn't crash.
 - That each quarter hour has the right price, and that prices save money.
-- That reserves are charged, that no van gets more than its route and reserve, and that no reserve keeps a short van off a charger.
+- That reserves are charged, that no van gets more than its route and reserve on a night with no minimum, and that no reserve keeps a short van off a charger.
 - That no van is short of power that went to another's reserve, or to a van that could have charged at a dearer time. With batteries that don't slow down, the routes get all that a maximum flow could give them on the plan's plugs. With those that do, the test only tries moving one other van. These tests also cut the search short, as a large depot does.
+- Which quarter hours make up for a minimum, and how good a plan with minimums is. One van on a small night gets as much of its route as any settings could give it, and at the least cost if its battery doesn't slow down. Three vans are all made ready on tight nights that are known to be solvable. Sharing power among minimums is a packing problem, so the search can miss a way. The tests in the points above and below that compare with a flow, or with trying every plan, have no minimums.
 - That priority vans come first, and how good a replan is. Small replans match trying every plan: with one charger, in the vans and the energy that are short, and with two and power to spare, in the vans. On small replans that are short of power, with batteries that don't slow down, no other settings for the plan's plugs leave fewer priority vans short, or then fewer others.
 - How good the plan is. It comes from a search, which matches trying every plan on small one-charger nights, does all that can be done on small nights with a charger and power for each van, and solves tight nights that are known to be solvable. It can miss the best plan, so `SHORT` means that it found no way, and not that there is none. It can miss by a lot with hundreds of vans, a limit that binds and chargers of very different speeds.
