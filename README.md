@@ -41,7 +41,7 @@ The exit code is 0 if every van is ready, 1 if the plan leaves a van short, 2 if
 
 If a fault ever made the cheaper plan take charge from a van, you'd get the plan made without prices, and a warning on standard error.
 
-Planning takes far longer when the site's limit binds, so allow minutes for a large depot. slow/timings.py measured these nights, which have three models, routes of 40% to 88% of a battery and a 10% reserve. They're examples, and not limits, and they've taken nearly twice as long on another run.
+Planning takes far longer when the site's limit binds, so allow minutes for a large depot. slow/timings.py measured these nights, which have three models, routes of 40% to 88% of a battery and a 10% reserve. They're examples, and not limits, and they've taken up to three times as long on other runs.
 
 | Vans | Chargers | With power to spare | Under a limit that binds |
 |-:|-:|-:|-:|
