@@ -139,20 +139,22 @@ Their drivers have gone, so those vans stay as listed until the attendant moves 
 
 ## How sure you can be
 
+The limits on power and the printed charges are proved. That a short van couldn't have been made ready is not: `SHORT` means that the search found no way. In particular, "a cheaper hour never leaves a van short" and "no reserve is charged at the cost of a route" aren't proved where one van takes power that another needs. With `min_watts` and a site limit that binds, both are known to fail, even with two vans. REVIEWS.md has examples.
+
 **Proved,** of any plan or replan that's printed. The proofs run from the fields of the input to the numbers that go into the plan's tables. src/promises.stet states the main ones.
 - At every minute of the plan, the building and the chargers together keep the site's limit. Each quarter hour carries the building's highest use in it.
 - A van draws power only while it's plugged in, in quarter hours that it's at the depot for the whole of.
 - A van is never taken to be away, and its plug to be free, while the clock is within its stay. That goes for both showings of a time that comes twice.
 - A van draws no more than its charger's rating, or than its battery takes by the end of the quarter hour, on the curve described above. Charges are in whole watt-hours, and the curve is read to within two.
 - No charger is set above 0 W and below its `min_watts`.
-- On a night with any minimum, no setting could be turned down, to one that its charger can run at or to 0 W, and still give its van all of its route and reserve. So a van ends up beyond them by less than one quarter hour at `min_watts`.
+- On a night with any minimum, no setting could be switched off, or lowered to one that its charger can run at, and still cover its van's route and reserve. So a van that's charged ends up beyond them by less than one quarter hour at `min_watts`.
 - A van draws nothing at any minute that its charger is out of service, in either showing of a time that comes twice.
 - A replan starts at its `time`, with each van that's already back at its listed charge, on its listed charger or on none. Until such a van leaves, it gets or loses a plug only by a line of the swap list. The changes already made come off the attendant's limit.
 - The attendant counts as there for just the quarter hours that start within a shift.
 - The swap list has every plug change that the settings need and the drivers don't make, with the right vans, in order of time, and no other.
 - Each van's charge is what its settings add up to, less its losses. A van is marked and counted as `SHORT` just when that's below its route.
-- A van that leaves short, and not full, passed up no power while it was plugged in: in each whole quarter hour, it drew all that its charger and battery allow, or the site was at its limit, or they left less than the charger's minimum. This doesn't cover a van whose battery ends up taking less than the minimum of a charger that it drew from.
-- Nor would it have got more, with the power that the other vans leave, by trading its plugs for any one of these and drawing all that it could in each quarter hour. So somebody is charged, if any van that needs it could have a charger for its whole stay, and run it.
+- A van that leaves short, and not full, passed up none of the power that the building and the other vans left. In each whole quarter hour on a charger, it drew all of that power that the charger and its battery allow, unless that came to less than the charger's minimum. This doesn't cover a van that ends up too full to take the minimum of a charger that it drew from.
+- Nor would a short van have got more of that leftover power by trading its plugs for any one of these and drawing all that it could in each quarter hour. So somebody is charged, if any van that needs it could have a charger for its whole stay, and run it.
   - A charger for its whole stay, if no other van that charges that night is on it then.
   - A charger until it leaves, from the attendant's first chance after that charger's vans have finished.
   - A charger that's empty when it returns, until the attendant's last chance to free it.
@@ -161,15 +163,15 @@ That last rule doesn't cover a gap between two other vans, or a second turn on t
 
 **Checked on every run,** before anything is printed. Each check is proved to accept just the plans that keep its rules. If the first failed, the program would stop with no plan. If the second did, it would print the plan made without prices. That they don't fail is only tested.
 - Plugs change only when the driver or the attendant is there, both of the attendant's limits are kept, the attendant handles no van before it's surely back, and a van on a charger is within its stay and on no other.
-- Prices take nothing from any route: each van gets at least as much for it as in the program's own plan made without prices. A reserve gets less only if a short van gets more. What a minimum forces beyond both doesn't count. That plan keeps all the rules above, but beyond them, how good it is is only tested.
+- Each van gets at least as much for its route as in a first plan that the program makes without prices. Its reserve gets less only if a short van gets more. That first plan keeps all the rules above, but may leave a van short needlessly. So a van can be short under one tariff and ready under another, with no warning about prices.
 
 **Only tested:**
 - Parsing the JSON, accepting a valid night, refusing a wrong list in `now`, matching names, and what the clock shows at each minute in a time zone, which decides who's back before a replan.
-- Laying out the printed tables, the drivers' list, the totals for energy, cost and peak draw, the warning and the exit code. test/audit.py acts out printed plans and replans minute by minute, on nights when the clocks don't change.
+- Laying out the printed tables, the drivers' list, the `reserve not met` mark, the totals for energy, cost and peak draw, the warning and the exit code. test/audit.py acts out printed plans and replans minute by minute, on nights when the clocks don't change.
 - That planning ends, and doesn't crash.
 - That each quarter hour has the right price, and that prices save money.
 - That reserves are charged, that no van gets more than its route and reserve on a night with no minimum, and that no reserve keeps a short van off a charger.
-- That no van is short of power that went to another's reserve, or to a van that could have charged at a dearer time. With batteries that don't slow down, the routes get all that a maximum flow could give them on the plan's plugs. With those that do, the test only tries moving one other van. These tests also cut the search short, as a large depot does.
-- Which quarter hours make up for a minimum, and how good a plan with minimums is. One van on a small night gets as much of its route as any settings could give it, and at the least cost if its battery doesn't slow down. Three vans are all made ready on tight nights that are known to be solvable. Sharing power among minimums is a packing problem, so the search can miss a way. The tests in the points above and below that compare with a flow, or with trying every plan, have no minimums.
-- That priority vans come first, and how good a replan is. Small replans match trying every plan: with one charger, in the vans and the energy that are short, and with two and power to spare, in the vans. On small replans that are short of power, with batteries that don't slow down, no other settings for the plan's plugs leave fewer priority vans short, or then fewer others.
-- How good the plan is. It comes from a search, which matches trying every plan on small one-charger nights, does all that can be done on small nights with a charger and power for each van, and solves tight nights that are known to be solvable. It can miss the best plan, so `SHORT` means that it found no way, and not that there is none. It can miss by a lot with hundreds of vans, a limit that binds and chargers of very different speeds.
+- On nights with no minimum, that no van is short of power that went to another's reserve, or to a van that could have charged at a dearer time. With batteries that don't slow down, the routes get all that a maximum flow could give them on the plan's plugs. With those that do, the test only tries moving one other van. These tests also cut the search short, as a large depot does.
+- Which quarter hours make up for a minimum, and how good a plan with minimums is. One van on a small night gets as much of its route as any settings could give it, and at the least cost if its battery doesn't slow down. Three vans are all made ready on 50 short, tight nights that are known to be solvable.
+- On nights with no minimum, that priority vans come first, and how good a replan is. Small replans match trying every plan: with one charger, in the vans and the energy that are short, and with two and power to spare, in the vans. On small replans that are short of power, with batteries that don't slow down, no other settings for the plan's plugs leave fewer priority vans short, or then fewer others.
+- How good the plan is. With no minimums, the search matches trying every plan on small one-charger nights, does all that can be done on small nights with a charger and power for each van, and solves tight nights that are known to be solvable. When the limit binds, it can miss the best plan by a lot: with minimums, or with hundreds of vans and chargers of very different speeds.
