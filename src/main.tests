@@ -650,3 +650,56 @@ test "a van is named as short if the site or its battery can't take the minimum"
     expect run.stdout.contains("SHORT by 0.50 kWh\n")
   })
 }
+
+// One van that needs an hour on one charger.
+fn named_night(charger: Str, van: Str) -> Text {
+  night = `
+    {"start": "2027-01-08T17:00", "time_zone": "Europe/London", "site_limit_watts": 30000,
+    "building": [{"from": "17:00", "watts": 0}], "prices": [{"from": "17:00", "per_kwh": 0.2}],
+    "chargers": [{"name": "CHARGER", "max_watts": 10000}],
+    "models": [{"name": "M", "battery_kwh": 100, "wh_per_km": 250, "max_watts": 11000,
+      "efficiency_percent": 100}],
+    "vans": [{"name": "VAN", "model": "M", "returns": "18:00", "battery_percent": 20,
+      "leaves": "20:00", "route_km": 120}]}
+    `
+  night.replace("CHARGER", charger).replace("VAN", van)
+}
+
+test "a charger or a van whose name is just a dash gets no plan" with scenarios {
+  (night, field) =
+    each((named_night("-", "Elm"), `"chargers[0].name"`), (named_night("A", "-"), `"vans[0].name"`))
+
+  with_tool(() => {
+    run = run_command("-", input: night)
+    expect run.exit_code == 2 and run.stdout.is_empty() and run.stderr.contains(field)
+  })
+}
+
+test "any other name may have a dash" with scenarios {
+  expected = """
+    CHARGING PLAN FOR FRI 8 JAN 2027
+    Vans ready     1 of 1
+    Energy bought  10.00 kWh
+    Cost           2.00
+    Peak draw      10000 W of 30000 W, counting the building
+
+    CHARGER SETTINGS
+    Charger  From   To     Watts  Van
+    A-1      17:00  18:00      0  -
+    A-1      18:00  19:00  10000  -Elm
+    A-1      19:00  20:00      0  -Elm
+
+    DRIVERS ON RETURN
+    Van   Returns  Plug into
+    -Elm  18:00    A-1
+
+    ATTENDANT'S SWAP LIST
+    None
+
+    CHARGE AT DEPARTURE
+    Van   Leaves  Battery     Charge      Route  Status
+    -Elm  20:00       30%  30.00 kWh  30.00 kWh  ready
+
+    """
+  expect_ready(named_night("A-1", "-Elm"), expected)
+}
