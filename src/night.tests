@@ -1,3 +1,4 @@
+import random
 import ./samples { small_night }
 
 test "times between quarter hours are rounded the safe way" {
@@ -108,6 +109,16 @@ test "a field that's misspelled or out of range is refused, with its line" {
     == "line 5: atendant isn't allowed here. Did you mean attendant?"
   expect complaint("11000", `11000, "watts_when_full": 11001`)
     == `line 7: "models[0]": has a watts_when_full that's above its max_watts`
+}
+
+// The tables print a dash where there's no van or no charger, and spaces can't be seen in them.
+test "a name is refused just if it would look like an empty cell, or like the mark for none" {
+  var rng = random.new(each(0..300))
+  pieces = List.filled_by(rng.below(5), _ => ["-", "x", " ", "\u{a0}", "\u{200b}"][rng.below(5)])
+  seen = pieces.filter(piece => piece is "-" | "x").join("")
+  (name, field) = each((`"A"`, `"chargers[0].name"`), (`"Elm"`, `"vans[1].name"`))
+  message = complaint(name, `"` + pieces.join("") + `"`)
+  expect if seen is "" | "-" { message.contains(field) } else { message == "none" }
 }
 
 test "a damaged file is read or refused, and never crashes" (position: u16, new_byte: u8?) {
