@@ -54,7 +54,7 @@ A replan of the largest from midnight, with failed chargers and priority vans, t
 
 ## The input
 
-Copy [examples/depot.json](examples/depot.json) and change it. Power is in whole watts. A time such as `"06:30"` is on the depot's clock, in the 24 hours after `start`.
+Copy [examples/depot.json](examples/depot.json) and change it. Power is in whole watts. A time such as `"06:30"` is on the depot's clock, in the 24 hours after `start`. A van's or a charger's name can't be just `-`, with or without spaces around it, since the plan prints that for none.
 
 | Field | What it holds |
 |-|-|

@@ -7,12 +7,18 @@ import ./timeline { ClockTime, is_on_quarter }
 pub type Price = Decimal(6) where -1_000_000 <= it <= 1_000_000
 
 type Name = Text where not it.is_blank(), "can't be blank"
+type PrintedName = Name where not is_dash(it), "can't be just a dash, which the plan uses for none"
 pub type Percent = Decimal(2) where 0 <= it <= 100
 type BatteryKwh = Decimal(3) where 0.001 <= it <= 10_000
 type Kilometers = Decimal(3) where 0 <= it <= 1_000_000
 type WhPerKm = Int where 1 <= it <= 1_000_000
 type Start = zone.LocalTime where is_on_quarter(it.time), "must be on a quarter hour"
 type QuarterTime = ClockTime where is_on_quarter(it), "must be on a quarter hour"
+
+fn is_dash(name: Str) -> Bool {
+  (before, some(after)) = name.cut('-') else return false
+  before.is_blank() and after.is_blank()
+}
 
 pub data Form {
   start: Start,
@@ -36,7 +42,7 @@ pub data Period { from: ClockTime, to: ClockTime }
 pub data Attendant { hours: List<Period>, max_changes: Size, max_changes_per_quarter: Size? = none }
 
 pub data Charger {
-  name: Name,
+  name: PrintedName,
   max_watts: Watts,
   min_watts: Watts = 0,
   out_of_service: List<Period> = [],
@@ -53,7 +59,7 @@ pub data Model {
 } where (watts_when_full else 0) <= max_watts, "has a watts_when_full that's above its max_watts"
 
 pub data Van {
-  name: Name,
+  name: PrintedName,
   model: Name,
   returns: ClockTime,
   battery_percent: Percent,
