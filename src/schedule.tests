@@ -58,3 +58,10 @@ test "a short van isn't given spare power that would leave it too full for a lat
   expect settings(settle(depot, drawn_plugs("00"), [[2_900], [2_900]])) == [[2_900], [2_900]]
   expect settings(settle(depot, drawn_plugs("00"), [[4_000], [2_900]])) == [[4_000], [0]]
 }
+
+test "a short van that's too full for one charger gets the spare power on the next" {
+  var depot = plain_depot("aa", [plain_van(0, 2, 50)], chargers: 2)
+  depot.vans[0].battery.start_wh = 48_500
+  depot.chargers[0].min_watts = 2_900
+  expect settings(settle(depot, drawn_plugs("0. .0"), [[4_000], [0]])) == [[4_000], [2_000]]
+}
