@@ -239,8 +239,8 @@ pub proof fn no_power_while_out_of_service(
 
 // While a van that leaves short and not full is plugged in, only the site's limit, its charger or
 // its battery holds it back, or else they leave less than the charger's minimum. No price does.
-// This leaves out a van whose battery ends up taking less than the minimum of a charger that it
-// drew from.
+// If its battery ends up taking less than the minimum of a charger that it drew from, this covers
+// just the quarters from its last draw on.
 pub proof fn short_van_is_not_held_back(
   depot: Depot,
   planned: Schedule,
@@ -253,13 +253,17 @@ pub proof fn short_van_is_not_held_back(
   require depot.vans[van].chargeable.start <= quarter < depot.vans[van].chargeable.end
   require depot.vans[van].battery.holds(planned.drawn[van])
     < min(depot.vans[van].route_wh, depot.vans[van].battery.capacity_wh)
-  require every used, each in planned.steps {
+
+  spec takes_every_minimum = every used, each in planned.steps {
     every position, own in depot.chargers {
       if planned.plugs.holder(used, position) == van and each.watts[van] > 0 {
         own.min_watts <= depot.vans[van].battery.curve().intake(planned.drawn[van])
       }
     }
   }
+
+  require takes_every_minimum
+    or every later in quarter + 1..planned.steps.size { planned.steps[later].watts[van] == 0 }
 
   spec step = planned.steps[quarter]
   spec spare = depot.limit_watts - depot.quarters[quarter].building_watts - step.watts.sum()
@@ -271,6 +275,6 @@ pub proof fn short_van_is_not_held_back(
       and min(min(spare, intake), depot.chargers[charger].rating(quarter))
         < depot.chargers[charger].min_watts)
 
-  prove not planned.ends_too_full(depot, van)
+  prove planned.is_owed_power(depot, van, quarter)
   battery.intake_is_the_most(depot.vans[van].battery, step.drawn[van], intake)
 }

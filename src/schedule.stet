@@ -130,14 +130,20 @@ pub spec fn Schedule.is_safe(self, depot: Depot) -> Bool {
     and every quarter, step in @steps { step.is_safe(depot, @plugs, quarter) }
 }
 
-// A van that ends up short, and not too full, passes up no power in any quarter, whatever that
-// costs.
+// A van that ends up short passes up no power, whatever that costs. If it ends too full, that goes
+// for the quarters from its last draw on.
 pub spec fn Schedule.holds_nothing_back(self, depot: Depot) -> Bool {
   every van in 0..depot.vans.size {
-    if depot.vans[van].needs_more(@drawn[van]) and not @ends_too_full(depot, van) {
-      @is_flat_out(depot, van)
+    every quarter, step in @steps {
+      if @is_owed_power(depot, van, quarter) { step.is_flat_out(depot, @plugs, quarter, van) }
     }
   }
+}
+
+pub spec fn Schedule.is_owed_power(self, depot: Depot, van: Size, quarter: Size) -> Bool {
+  depot.vans[van].needs_more(@drawn[van])
+    and (not @ends_too_full(depot, van)
+      or every later in quarter + 1..@steps.size { @steps[later].watts[van] == 0 })
 }
 
 // The van's battery ends up taking less than the minimum of a charger that it drew from. More power
