@@ -153,7 +153,7 @@ The limits on power and the printed charges are proved. That a short van couldn'
 - The attendant counts as there for just the quarter hours that start within a shift.
 - The swap list has every plug change that the settings need and the drivers don't make, with the right vans, in order of time, and no other.
 - Each van's charge is what its settings add up to, less its losses. A van is marked and counted as `SHORT` just when that's below its route.
-- A van that leaves short, and not full, passed up none of the power that the building and the other vans left. In each whole quarter hour on a charger, it drew all of that power that the charger and its battery allow, unless that came to less than the charger's minimum. This doesn't cover a van that ends up too full to take the minimum of a charger that it drew from.
+- A van that leaves short, and not full, passed up none of the power that the building and the other vans left. In each whole quarter hour on a charger, it drew all of that power that the charger and its battery allow, unless that came to less than the charger's minimum. For a van that ends up too full to take the minimum of a charger that it drew from, this covers just the quarter hours from its last draw on.
 - Nor would a short van have got more of that leftover power by trading its plugs for any one of these and drawing all that it could in each quarter hour. So somebody is charged, if any van that needs it could have a charger for its whole stay, and run it.
   - A charger for its whole stay, if no other van that charges that night is on it then.
   - A charger until it leaves, from the attendant's first chance after that charger's vans have finished.

@@ -168,10 +168,6 @@ fn Schedule.is_too_full(self, depot: Depot, van: Size) -> Bool {
   false
 }
 
-spec fn Schedule.is_flat_out(self, depot: Depot, van: Size) -> Bool {
-  every quarter, step in @steps { step.is_flat_out(depot, @plugs, quarter, van) }
-}
-
 // A van that ends up beyond its route and reserve couldn't be turned down and still cover them:
 // each of its settings is a minimum, and is more than the surplus.
 pub spec fn Schedule.buys_only_what_is_forced(self, depot: Depot) -> Bool {
@@ -234,17 +230,21 @@ fn play_quarter(
   Step { drawn, watts: share(depot.headroom(quarter), minimums, limits, proposed, is_urgent) }
 }
 
-fn play(depot: Depot, plugs: Plugs, proposed: [List<Watts>], is_urgent: [Bool]) -> Schedule {
-  require is_urgent.size == depot.vans.size
+// `urgent_from` has the quarter from which each van gets any spare power.
+fn play(depot: Depot, plugs: Plugs, proposed: [List<Watts>], urgent_from: [Int]) -> Schedule {
+  require urgent_from.size == depot.vans.size
   claim result.plugs == plugs
   claim result.is_safe(depot)
   claim result.adds_up(depot)
   claim every van in 0..depot.vans.size {
-    if is_urgent[van] { result.is_flat_out(depot, van) }
+    every quarter, step in result.steps {
+      if quarter >= urgent_from[van] { step.is_flat_out(depot, plugs, quarter, van) }
+    }
   }
 
   var steps = List<Step>(), drawn = List.filled(depot.vans.size, 0)
   for quarter in 0..depot.quarters.size {
+    is_urgent = urgent_from.map(first => quarter >= first)
     step = play_quarter(depot, plugs, quarter, drawn, proposed[quarter], is_urgent)
     drawn = List.filled_by(depot.vans.size, van => step.drawn[van] + step.watts[van])
     steps.push(step)
@@ -259,28 +259,24 @@ pub fn settle(depot: Depot, plugs: Plugs, proposed: [List<Watts>]) -> Schedule {
   claim result.plugs == plugs
   claim result.is_safe(depot) and result.adds_up(depot) and result.holds_nothing_back(depot)
 
-  var is_urgent = List.filled(depot.vans.size, false)
+  var urgent_from = List.filled(depot.vans.size, depot.quarters.size)
   loop {
-    schedule = play(depot, plugs, proposed, is_urgent)
-    overlooked = schedule.overlooked(depot, is_urgent)
-    if overlooked.is_empty() { return schedule }
-    for van in overlooked { is_urgent[van] = true }
+    schedule = play(depot, plugs, proposed, urgent_from)
+    owed_from = List.filled_by(depot.vans.size, van => schedule.owed_from(depot, van))
+    sooner = List.filled_by(depot.vans.size, van => min(urgent_from[van], owed_from[van]))
+    if sooner == urgent_from { return schedule }
+    urgent_from = sooner
   }
 }
 
-fn Schedule.overlooked(self, depot: Depot, is_urgent: [Bool]) -> List<Int> {
-  proved require @is_safe(depot) and @adds_up(depot) and is_urgent.size == depot.vans.size
-  claim if result.is_empty() {
-    every van in 0..depot.vans.size {
-      if depot.vans[van].needs_more(@drawn[van]) { is_urgent[van] or @ends_too_full(depot, van) }
-    }
+// The first quarter in which the van mustn't pass up power, or the night's end if there's none.
+fn Schedule.owed_from(self, depot: Depot, van: Size) -> Int {
+  proved require @is_safe(depot) and @adds_up(depot) and van < depot.vans.size
+  claim every quarter in 0..@steps.size {
+    if @is_owed_power(depot, van, quarter) { quarter >= result }
   }
 
-  var vans = List<Int>()
-  for van in 0..depot.vans.size {
-    if not depot.vans[van].needs_more(@drawn[van]) or is_urgent[van] { continue }
-    if not @is_too_full(depot, van) { vans.push(van) }
-  }
-
-  vans
+  if not depot.vans[van].needs_more(@drawn[van]) { return @steps.size }
+  if not @is_too_full(depot, van) { return 0 }
+  @steps.find_last_where(step => step.watts[van] > 0) else panic("a van that's too full has drawn")
 }

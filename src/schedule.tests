@@ -55,7 +55,7 @@ test "a short van isn't given spare power that would leave it too full for a lat
   var depot = plain_depot("..", [plain_van(0, 2, 50)])
   depot.vans[0].battery.start_wh = 48_500
   depot.chargers[0].min_watts = 2_900
-  expect settings(settle(depot, drawn_plugs("00"), [[2_900], [2_900]])) == [[2_900], [2_900]]
+  expect settings(settle(depot, drawn_plugs("00"), [[2_900], [2_900]])) == [[2_900], [3_100]]
   expect settings(settle(depot, drawn_plugs("00"), [[4_000], [2_900]])) == [[4_000], [0]]
 }
 
