@@ -703,3 +703,36 @@ test "any other name may have a dash" with scenarios {
     """
   expect_ready(named_night("A-1", "-Elm"), expected)
 }
+
+// Elm and Oak share 13,000 W, on chargers that need 4,100 W to run.
+const two_vans = `
+  {"start": "2027-01-08T17:00", "time_zone": "Europe/London", "site_limit_watts": 13000,
+  "building": [{"from": "17:00", "watts": 0}], "prices": [{"from": "17:00", "per_kwh": 0.2}],
+  "chargers": [{"name": "A", "max_watts": 11000, "min_watts": 4100},
+    {"name": "B", "max_watts": 11000, "min_watts": 4100}],
+  "models": [{"name": "M", "battery_kwh": 100, "wh_per_km": 250, "max_watts": 11000,
+    "efficiency_percent": 100}],
+  "vans": [
+    {"name": "Elm", "model": "M", "returns": "22:00", "battery_percent": 10,
+      "leaves": "04:00", "route_km": 160},
+    {"name": "Oak", "model": "M", "returns": "22:00", "battery_percent": 10,
+      "leaves": "06:00", "route_km": 316}
+  ]}
+  `
+
+fn expect_all_ready(night: Str) {
+  with_tool(() => {
+    run = run_command("-", input: night)
+    expect (run.exit_code, run.stderr) == (0, "")
+  })
+}
+
+test "two vans that share the power are ready, with a dear hour or a reserve too" with scenarios {
+  expect_all_ready(
+    each(
+      two_vans.replace("0.2}", `0.2}, {"from": "04:00", "per_kwh": 0.5}`),
+      two_vans.replace(`"start"`, `"reserve_percent": 10, "start"`),
+      two_vans.replace("0.2}", "0.3}"),
+    )
+  )
+}
