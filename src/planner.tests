@@ -218,7 +218,11 @@ test "with a charger and power for each van, each gets all that it could use, wh
 
 // A small night whose search is cut short, as a large depot's is. Each seed is also tried as a
 // replan.
-fn hurried_plan(seed: Int, may_slow: Bool = false) -> (Depot, Schedule) {
+fn hurried_plan(
+  seed: Int,
+  may_slow: Bool = false,
+  has_minimums: Bool = false,
+) -> (Depot, Schedule) {
   var rng = random.new(seed)
   chargers = rng.between(2, 8)
   is_replan = each(false, true)
@@ -234,6 +238,7 @@ fn hurried_plan(seed: Int, may_slow: Bool = false) -> (Depot, Schedule) {
     van.reserve_wh = 1_000
   }
 
+  if has_minimums { add_minimums(edit rng, edit depot) }
   prices = List.filled_by(10, _ => rng.below(90_000))
   (depot, priced_plan(depot, prices, max_effort: rng.below(40_000)))
 }
@@ -247,7 +252,6 @@ fn can_charge(depot: Depot, van: Int, charger: Int, quarter: Int) -> Bool {
 
 // The most that any settings for these plugs could give the routes, by the library's flow.
 fn most_for_routes(depot: Depot, plugs: Plugs) -> Int {
-  // Each edge has its two ends and its capacity. The source is 0, and the sink is 1.
   var edges = List<(Int, Int, Int)>()
   first_van = 2 + depot.quarters.size
   for position, van in depot.vans { edges.push((0, first_van + position, van.route_draw())) }
@@ -261,9 +265,15 @@ fn most_for_routes(depot: Depot, plugs: Plugs) -> Int {
     }
   }
 
+  most_flow(depot, edges)
+}
+
+// Each edge has its two ends and its capacity. The source is 0 and the sink is 1, and then come the
+// quarters and the vans.
+fn most_flow(depot: Depot, edges: [(Int, Int, Int)]) -> Int {
   ends = edges.map(edge => (edge.0, edge.1))
-  network =
-    graph.Network.from_edges(first_van + depot.vans.size, ends) else panic("the nodes exist")
+  network = graph.Network.from_edges(2 + depot.quarters.size + depot.vans.size, ends)
+    else panic("the nodes exist")
   network.max_flow(0, 1, edges.map(edge => u32(edge.2))).total
 }
 
@@ -272,6 +282,35 @@ test "however soon the search stops, no price or reserve costs the routes any po
   (depot, planned) = hurried_plan(each(0..400))
   given = List.filled_by(8, van => min(planned.drawn[van], depot.vans[van].route_draw()))
   expect given.sum() == most_for_routes(depot, planned.plugs)
+}
+
+// The most that the routes could get if each charger that runs kept running, and no other started.
+fn most_above_minimums(depot: Depot, planned: Schedule) -> Int {
+  var edges = List<(Int, Int, Int)>(), lacking = depot.vans.map(van => van.route_draw())
+  first_van = 2 + depot.quarters.size
+  for quarter, holders in planned.plugs.vans {
+    var spare = depot.headroom(quarter)
+    for position, charger in depot.chargers {
+      van = holders[position] else continue
+      if planned.steps[quarter].watts[van] == 0 { continue }
+      most = min(charger.max_watts, depot.vans[van].battery.max_watts)
+      edges.push((first_van + van, 2 + quarter, most - charger.min_watts))
+      spare -= charger.min_watts
+      lacking[van] = max(lacking[van] - charger.min_watts, 0)
+    }
+
+    edges.push((2 + quarter, 1, spare))
+  }
+
+  for van, watts in lacking { edges.push((0, first_van + van, watts)) }
+  depot.vans.sum(van => van.route_draw()) - lacking.sum() + most_flow(depot, edges)
+}
+
+test "with minimums, no price or reserve costs the routes power that the running chargers could give" {
+  set_time_limit(120s)
+  (depot, planned) = hurried_plan(each(0..400), has_minimums: true)
+  given = List.filled_by(8, van => min(planned.drawn[van], depot.vans[van].route_draw()))
+  expect given.sum() == most_above_minimums(depot, planned)
 }
 
 test "however soon the search stops, no reserve keeps a short van off a charger" {
