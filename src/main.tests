@@ -736,3 +736,149 @@ test "two vans that share the power are ready, with a dear hour or a reserve too
     )
   )
 }
+
+test "two vans that each need half of the power are both ready" with scenarios {
+  expect_all_ready(
+    two_vans
+      .replace("13000", "15000")
+      .replace("04:00", "06:00")
+      .replace("160", "272")
+      .replace("316", "272")
+  )
+}
+
+// A replan from 02:00, which finds Elm on A and Oak on B. Each has when it leaves, and its km.
+fn late_night(site: Str, elm: (Str, Int), oak: (Str, Int)) -> Text {
+  night = `
+    {"start": "2027-01-08T17:00", "time_zone": "Europe/London", SITE,
+    "models": [{"name": "M", "battery_kwh": 100, "wh_per_km": 250, "max_watts": 11000,
+      "efficiency_percent": 100}],
+    "vans": [
+      {"name": "Elm", "model": "M", "returns": "22:00", "battery_percent": 10, ELM},
+      {"name": "Oak", "model": "M", "returns": "22:00", "battery_percent": 10, OAK}
+    ],
+    "now": {"time": "02:00", "vans": [
+      {"name": "Elm", "battery_percent": 10, "charger": "A"},
+      {"name": "Oak", "battery_percent": 10, "charger": "B"}
+    ]}}
+    `
+  night
+    .replace("SITE", site)
+    .replace("ELM", "\"leaves\": \"{elm.0}\", \"route_km\": {elm.1}")
+    .replace("OAK", "\"leaves\": \"{oak.0}\", \"route_km\": {oak.1}")
+}
+
+test "a van waits for a dear hour, if only that lets both be ready" with scenarios {
+  site = `
+    "site_limit_watts": 12000,
+    "building": [{"from": "17:00", "watts": 3000}, {"from": "02:45", "watts": 0}],
+    "prices": [{"from": "17:00", "per_kwh": 0.2}, {"from": "02:15", "per_kwh": 0.5}],
+    "chargers": [{"name": "A", "max_watts": 11000, "min_watts": 6000},
+      {"name": "B", "max_watts": 11000, "min_watts": 4000}]
+    `
+  expected = """
+    CHARGING PLAN FOR FRI 8 JAN 2027, FROM 02:00
+    Vans ready     2 of 2
+    Energy bought  21.25 kWh
+    Cost           9.95
+    Peak draw      12000 W of 12000 W, counting the building
+
+    CHARGER SETTINGS
+    Charger  From   To     Watts  Van
+    A        02:00  02:45      0  Elm
+    A        02:45  03:30   8000  Elm
+    A        03:30  04:00      0  -
+    B        02:00  02:45   9000  Oak
+    B        02:45  03:30   4000  Oak
+    B        03:30  04:00  11000  Oak
+
+    DRIVERS ON RETURN
+    None
+
+    ATTENDANT'S SWAP LIST
+    None
+
+    CHARGE AT DEPARTURE
+    Van  Leaves  Battery     Charge      Route  Status
+    Elm  03:30       16%  16.00 kWh  16.00 kWh  ready
+    Oak  04:00       25%  25.25 kWh  25.25 kWh  ready
+
+    """
+  expect_ready(late_night(site, elm: ("03:30", 64), oak: ("04:00", 101)), expected)
+}
+
+test "the one way to share the power that readies both vans is found" with scenarios {
+  site = `
+    "site_limit_watts": 15000,
+    "building": [{"from": "17:00", "watts": 4000}, {"from": "02:15", "watts": 0}],
+    "prices": [{"from": "17:00", "per_kwh": 0.2}],
+    "chargers": [{"name": "A", "max_watts": 10000, "min_watts": 6000},
+      {"name": "B", "max_watts": 11000, "min_watts": 6000}]
+    `
+  expected = """
+    CHARGING PLAN FOR FRI 8 JAN 2027, FROM 02:00
+    Vans ready     2 of 2
+    Energy bought  14.00 kWh
+    Cost           2.80
+    Peak draw      15000 W of 15000 W, counting the building
+
+    CHARGER SETTINGS
+    Charger  From   To     Watts  Van
+    A        02:00  02:15      0  Elm
+    A        02:15  03:00   9000  Elm
+    B        02:00  02:15  11000  Oak
+    B        02:15  03:00   6000  Oak
+
+    DRIVERS ON RETURN
+    None
+
+    ATTENDANT'S SWAP LIST
+    None
+
+    CHARGE AT DEPARTURE
+    Van  Leaves  Battery     Charge      Route  Status
+    Elm  03:00       16%  16.75 kWh  16.75 kWh  ready
+    Oak  03:00       17%  17.25 kWh  17.25 kWh  ready
+
+    """
+  expect_ready(late_night(site, elm: ("03:00", 67), oak: ("03:00", 69)), expected)
+}
+
+test "a reserve gets just the power that sharing leaves over from both routes" with scenarios {
+  site = `
+    "site_limit_watts": 15000, "reserve_percent": 10,
+    "building": [{"from": "17:00", "watts": 4000}, {"from": "03:00", "watts": 0}],
+    "prices": [{"from": "17:00", "per_kwh": 0.2}],
+    "chargers": [{"name": "A", "max_watts": 10000, "min_watts": 6000},
+      {"name": "B", "max_watts": 11000, "min_watts": 6000}]
+    `
+  expected = """
+    CHARGING PLAN FOR FRI 8 JAN 2027, FROM 02:00
+    Vans ready     2 of 2
+    Energy bought  40.00 kWh
+    Cost           8.00
+    Peak draw      15000 W of 15000 W, counting the building
+
+    CHARGER SETTINGS
+    Charger  From   To     Watts  Van
+    A        02:00  03:00      0  Elm
+    A        03:00  04:45   9000  Elm
+    A        04:45  05:00      0  -
+    B        02:00  03:00  11000  Oak
+    B        03:00  04:45   6000  Oak
+    B        04:45  05:00  11000  Oak
+
+    DRIVERS ON RETURN
+    None
+
+    ATTENDANT'S SWAP LIST
+    None
+
+    CHARGE AT DEPARTURE
+    Van  Leaves  Battery     Charge      Route  Status
+    Elm  04:45       25%  25.75 kWh  25.75 kWh  ready (reserve not met)
+    Oak  05:00       34%  34.25 kWh  33.75 kWh  ready (reserve not met)
+
+    """
+  expect_ready(late_night(site, elm: ("04:45", 103), oak: ("05:00", 135)), expected)
+}
