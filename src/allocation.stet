@@ -13,6 +13,7 @@ pub type Allocation {
   pub readonly loads: List<Load>,      // for each van
   pub readonly spare: List<Watts>,     // for each quarter
   pub readonly paths_sought: Int = 0,  // a measure of the work done so far
+  has_minimums: Bool,
 }
 
 // Starts with no van plugged in.
@@ -22,6 +23,7 @@ pub fn Allocation.new(depot: Depot) -> Allocation {
       van => Load.new(van.battery.curve(), List.filled(depot.quarters.size, Rating {}))
     ),
     spare: List.filled_by(depot.quarters.size, quarter => depot.headroom(quarter)),
+    has_minimums: depot.has_minimums(),
   }
 }
 
@@ -41,6 +43,13 @@ pub fn Allocation.add(edit self, van: Int, settings: [Watts]) {
 pub fn Allocation.drop_reserves(edit self, depot: Depot) {
   for position, van in depot.vans {
     @change_load(position, load => load.cut_back(van.route_draw()))
+  }
+}
+
+// The same, as far as it can without stopping a charger that has a minimum.
+pub fn Allocation.ease_reserves(edit self, depot: Depot) {
+  for position, van in depot.vans {
+    @change_load(position, load => load.ease_back(van.route_draw()))
   }
 }
 
@@ -72,11 +81,21 @@ data Move { shift: Shift, to: Int, watts: Int }
 // It only goes beyond `target` where a minimum forces that.
 pub fn Allocation.charge(edit self, van: Int, target: Int, prices: [Int]) {
   while @loads[van].drawn < target {
-    @paths_sought += 1
-    reaches = @explore(van, prices)
-    end = @cheapest_end(reaches, prices) else return
-    @augment(van, target, prices, reaches, end)
+    if @take_path(van, target, prices, may_switch: true) { continue }
+
+    // A path that dead-ends at a minimum can use up a van or a quarter that another path needs.
+    if not (@has_minimums and @take_path(van, target, prices, may_switch: false)) { return }
   }
+}
+
+// `may_switch` lets the path start or stop a charger that has a minimum. Returns false if there's
+// no path.
+fn Allocation.take_path(edit self, van: Int, target: Int, prices: [Int], may_switch: Bool) -> Bool {
+  @paths_sought += 1
+  reaches = @explore(van, prices, may_switch)
+  end = @cheapest_end(reaches, prices) else return false
+  @augment(van, target, prices, reaches, end)
+  true
 }
 
 // The same, as if the site had this much less to spare in each quarter.
@@ -118,7 +137,7 @@ pub fn Allocation.preempt(
 // The other vans that draw power in a quarter where this one could use it.
 fn Allocation.rivals(edit self, van: Int, prices: [Int]) -> List<Int> {
   @paths_sought += 1
-  reaches = @explore(van, prices)
+  reaches = @explore(van, prices, may_switch: true)
   quarters =
     List.filled_by(reaches.size, quarter => quarter).filter(quarter => reaches[quarter] is not none)
   List.filled_by(@loads.size, other => other).filter(other => {
@@ -127,11 +146,12 @@ fn Allocation.rivals(edit self, van: Int, prices: [Int]) -> List<Int> {
 }
 
 // Searches breadth first. Each van is on a path at most once, so its shifts can't interfere.
-fn Allocation.explore(self, van: Int, prices: [Int]) -> List<Reach?> {
+fn Allocation.explore(self, van: Int, prices: [Int], may_switch: Bool) -> List<Reach?> {
   var reaches: List<Reach?> = List.filled(@spare.size, none)
   var waiting = Deque<Int>(), is_used = List.filled(@loads.size, false)
   is_used[van] = true
   @loads[van].each_opening(prices, (quarter, leeway, margin) => {
+    if leeway.least > 1 and not may_switch { return }
     reaches[quarter] = Reach { leeway, margin, shift: none }
     if leeway.least > @spare[quarter] { waiting.push_back(quarter) }
   })
@@ -141,10 +161,12 @@ fn Allocation.explore(self, van: Int, prices: [Int]) -> List<Reach?> {
     lacking = reach.leeway.least - @spare[from]
     for other, load in @loads {
       if is_used[other] or load.slots[from].watts == 0 { continue }
+      if not may_switch and load.slots[from].watts == load.ratings[from].min_watts { continue }
       is_used[other] = true
       load.each_shift(from, (to, room) => {
         if reaches[to] is not none { return }
         leeway = load.shift_leeway(from, to, lacking, room) else return
+        if leeway.least > 1 and not may_switch { return }
         reaches[to] = Reach { ..reach, leeway, shift: Shift { van: other, from } }
         if leeway.least > @spare[to] { waiting.push_back(to) }
       })

@@ -66,6 +66,19 @@ pub fn Load.trim(edit self, total: Int, prices: [Int]) {
   @refresh()
 }
 
+// Comes down toward `total`, the last quarters first, with none going below its minimum.
+pub fn Load.ease_back(edit self, total: Int) {
+  var surplus = max(@drawn - total, 0)
+  for quarter, edit slot in reverse @slots {
+    if slot.watts == 0 { continue }
+    cut = min(surplus, slot.watts - @ratings[quarter].min_watts)
+    slot.watts -= cut
+    surplus -= cut
+  }
+
+  @refresh()
+}
+
 // Turns down the quarters before `end`, as far as they still give `total`, or all that the battery
 // would take of them. The dearest go first, and of those at one price, the latest.
 fn Load.turn_down(edit self, end: Int, total: Int, prices: [Int]) {

@@ -84,8 +84,17 @@ fn Draft.reserve_aim(self, depot: Depot, prices: [Int]) -> Aim {
 
 // Takes back every reserve, and gives the routes all that they can use of it on the same plugs.
 pub fn Draft.give_up_reserves(edit self, depot: Depot, prices: [Int]) {
+  aim = Aim { ..route_aim(depot, prices), floors: @route_totals(depot) }
+
+  // A charger that's running for a reserve can take on part of its van's route, but once it has
+  // stopped there may be no path that starts it again.
+  if depot.has_minimums() {
+    @allocation.ease_reserves(depot)
+    @top_up(depot, aim)
+  }
+
   @allocation.drop_reserves(depot)
-  @top_up(depot, Aim { ..route_aim(depot, prices), floors: @totals() })
+  @top_up(depot, aim)
 }
 
 // Gives the reserves the power that's left, on the same plugs.
@@ -104,6 +113,14 @@ pub fn Draft.adopt(edit self, depot: Depot, planned: Schedule) {
 }
 
 pub fn Draft.totals(self) -> List<Int> { @allocation.loads.map(load => load.drawn) }
+
+// What each van has drawn toward its route.
+fn Draft.route_totals(self, depot: Depot) -> List<Int> {
+  List.filled_by(
+    depot.vans.size,
+    van => min(@allocation.loads[van].drawn, depot.vans[van].route_draw()),
+  )
+}
 
 // Returns none if a van is below its floor.
 fn Draft.score(self, depot: Depot, aim: Aim) -> Score? {
