@@ -134,6 +134,44 @@ pub fn Allocation.preempt(
   donors
 }
 
+pub fn Allocation.switch_off(edit self, van: Int, quarter: Int) {
+  @change_load(van, load => load.add(quarter, -load.slots[quarter].watts))
+}
+
+// Starts a van's charger at its minimum, and returns those of the `rivals` that gave way for it.
+// They come down to their own minimums in turn, and then stop, until there's room. The quarter has
+// to be one of the van's openings, and the building has to leave that much.
+pub fn Allocation.switch_on(
+  edit self,
+  van: Int,
+  quarter: Int,
+  rivals: [Int],
+  target: Int,
+  prices: [Int],
+) -> List<Int> {
+  min_watts = @loads[van].ratings[quarter].min_watts
+  var donors = List<Int>()
+  for may_stop in [false, true] {
+    for rival in rivals {
+      lacking = min_watts - @spare[quarter]
+      if lacking <= 0 { break }
+      watts = @loads[rival].slots[quarter].watts
+      cut = if may_stop {
+        watts
+      } else {
+        min(lacking, watts - @loads[rival].ratings[quarter].min_watts)
+      }
+
+      if cut <= 0 { continue }
+      @change_load(rival, load => load.add(quarter, -cut))
+      donors.push_unique(rival)
+    }
+  }
+
+  @change_load(van, load => load.raise(quarter, min_watts, target, prices))
+  donors
+}
+
 // The other vans that draw power in a quarter where this one could use it.
 fn Allocation.rivals(edit self, van: Int, prices: [Int]) -> List<Int> {
   @paths_sought += 1

@@ -164,6 +164,15 @@ test "a van that a minimum keeps above its floor gives way only once" {
   expect allocation.preempt(1, 3_000, [1, 0], [1]).is_empty()
 }
 
+test "to let a charger start, its rivals come down to their minimums before any of them stops" {
+  (spare_watts, expected) = each((9_500, [3_500, 3_000, 3_000]), (8_500, [3_000, 0, 3_000]))
+  depot = plain_depot(".", List.filled(3, plain_van(0, 1, 0)), spare_watts: spare_watts)
+  var allocation =
+    charged(depot, [[4_000], [4_000], [4_000]], [4_000, 4_000, 0], [1], min_watts: 3_000)
+  expect allocation.switch_on(2, 0, rivals: [1, 0], target: 4_000, prices: [1]) == [1, 0]
+  expect allocation.settings()[0] == expected
+}
+
 test "with minimums, charging one van costs the others nothing, and every setting can run" {
   var rng = random.new(each(0..3_000))
   vans = List.filled_by(4, _ => slowing_van(10, rng.between(41_000, 50_000)))

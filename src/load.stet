@@ -220,7 +220,7 @@ pub fn Load.each_opening(self, prices: [Int], visit: fn(Int, Leeway, Margin)) {
 
 // For each quarter, whether `raise` could give the van more there. That quarter, and each later one
 // that it draws in, has to end below the ceiling that its minimum puts on the battery.
-fn Load.openings(self) -> List<Bool> {
+pub fn Load.openings(self) -> List<Bool> {
   var is_open = @slots.map(slot => slot.room > 0)
 
   // `lowest` is what the van would have drawn with each of its quarters turned down to the minimum.

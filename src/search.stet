@@ -8,6 +8,7 @@ import ./opening
 import ./restraint
 import ./rota { Rota }
 import ./schedule { Schedule }
+import ./switching
 
 const rounds_per_van = 2_000
 
@@ -16,6 +17,9 @@ const memory_rounds = 50
 
 // After this many rounds for each van with no change in the score, the search shakes itself loose.
 const patience_per_van = 50
+
+// With minimums, this share of the rounds starts and stops chargers, while any van lacks charge.
+const switching_share = 0.4
 
 // Ends a large depot's search in reasonable time. A round, or seeking a path, costs one for each
 // van and quarter.
@@ -166,7 +170,12 @@ fn improve(depot: Depot, aim: Aim, take start: Draft, max_effort: Int) -> Draft 
     }
 
     effort += size
-    candidate = current.neighbor(depot, aim, edit rng) else continue
+    candidate = if depot.has_minimums() and score.below_target > 0 and rng.chance(switching_share) {
+      current.switched(depot, aim, edit rng)
+    } else {
+      current.neighbor(depot, aim, edit rng) else continue
+    }
+
     paths = candidate.allocation.paths_sought - current.allocation.paths_sought
     effort += paths * size
     candidate_score = candidate.score(depot, aim) else continue
@@ -222,6 +231,21 @@ fn Draft.neighbor(self, depot: Depot, aim: Aim, edit rng: Rng) -> Draft? {
     }
   }
 
+  next.charge(depot, vans, aim)
+  next
+}
+
+// Starts or stops a few chargers on the same plugs, and shares out the power again.
+fn Draft.switched(self, depot: Depot, aim: Aim, edit rng: Rng) -> Draft {
+  var next = copy self, vans: List<Int> = [@needy_van(depot, aim, edit rng)]
+  for _ in 0..rng.between(1, 2) {
+    van = @needy_van(depot, aim, edit rng)
+    donors =
+      switching.switch(depot, edit next.allocation, van, aim.targets[van], aim.prices, edit rng)
+    for each in donors + [van] { vans.push_unique(each) }
+  }
+
+  rng.shuffle(edit vans)
   next.charge(depot, vans, aim)
   next
 }
