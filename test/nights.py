@@ -84,3 +84,28 @@ def with_minimums(rng, night, choices):
     for charger in night["chargers"]:
         charger["min_watts"] = min(rng.choice(choices), charger["max_watts"])
     return night
+
+
+def depot_of_pairs(pairs, has_tariff=False, reserve_percent=0):
+    """Each charger can serve an E van that leaves early and then an L van, with an hour to spare."""
+    def vans(letter, returns, leaves):
+        van = {"model": "Big", "returns": returns, "leaves": leaves, "battery_percent": 20}
+        return [{**van, "name": f"{letter}{number}", "route_km": 250} for number in range(pairs)]
+
+    tariff = [{"from": "17:00", "per_kwh": 0.3}, {"from": "23:00", "per_kwh": 0.1}]
+    return {
+        "start": "2027-01-08T17:00",
+        "time_zone": "Europe/London",
+        "site_limit_watts": 22_000 * pairs,
+        "reserve_percent": reserve_percent,
+        "building": [{"from": "17:00", "watts": 0}],
+        "prices": tariff if has_tariff else [{"from": "17:00", "per_kwh": 0.2}],
+        "attendant": {
+            "hours": [{"from": "21:00", "to": "03:00"}],
+            "max_changes": pairs,
+            "max_changes_per_quarter": pairs,
+        },
+        "chargers": [{"name": f"C{number}", "max_watts": 11_000} for number in range(pairs)],
+        "models": [{"name": "Big", "battery_kwh": 100, "wh_per_km": 300, "max_watts": 11_000}],
+        "vans": vans("L", "18:00", "08:00") + vans("E", "19:00", "03:00"),
+    }
