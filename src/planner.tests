@@ -2,6 +2,7 @@ import graph
 import random
 import ./allocation { Allocation }
 import ./battery { Battery }
+import ./depot { Van }
 import ./plugs { Plugs }
 import ./rota { Rota }
 import ./samples {
@@ -115,6 +116,28 @@ test "on a tight night that's known to be solvable, every van is ready" {
   var rng = random.new(each(0..3))
   depot = solvable_depot(edit rng, charger_count: 3, percent: 95)
   planned = priced_plan(depot, List.filled_by(56, _ => rng.below(50_000)))
+  expect shortage(depot, planned.drawn) == (0, 0)
+}
+
+test "however soon the search stops, all are ready if each charger can serve a pair in turn" {
+  set_time_limit(120s)
+  var rng = random.new(each(0..100)), vans = List<Van>()
+  pairs = rng.between(2, 12)
+  for _ in 0..pairs {
+    swap_at = rng.between(5, 8)
+    vans.push(plain_van(rng.below(3), swap_at + rng.below(2), swap_at - 2))
+    vans.push(plain_van(rng.below(3), 16, 16 - swap_at))
+  }
+
+  for edit van in vans {
+    van.has_priority = rng.chance(0.2)
+    van.reserve_wh = rng.below(2) * 1_000
+  }
+
+  rng.shuffle(edit vans)
+  depot = plain_depot("...aaaaaa.......", vans, chargers: pairs, max_changes: pairs)
+  prices = List.filled_by(16, _ => rng.below(90_000))
+  planned = priced_plan(depot, prices, max_effort: rng.below(40_000))
   expect shortage(depot, planned.drawn) == (0, 0)
 }
 
