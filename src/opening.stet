@@ -3,9 +3,20 @@
 import ./depot { Charger, Depot, Van }
 import ./rota { Booking, Rota, on_return }
 
-// Takes the priority vans and then the rest, in order of return, and books each on the charger that
-// could start on it soonest. A van that's found on a working charger has its turn there.
+// Takes the priority vans and then the rest, in order of return.
 pub fn first_come_first_served(depot: Depot) -> Rota {
+  book_in_turn(depot, van => (if van.has_priority { 0 } else { 1 }, van.parked.start))
+}
+
+// This may keep a charger empty for a van that's yet to return. Of those that leave together, the
+// ones that need the most go first. Priority is left out, since that can cost a van for nothing.
+pub fn first_out_first_served(depot: Depot) -> Rota {
+  book_in_turn(depot, van => (van.parked.end, -van.route_draw()))
+}
+
+// Takes the vans from the lowest rank up, and books each on the charger that could start on it
+// soonest. A van that's found on a working charger has its turn there.
+fn book_in_turn(depot: Depot, rank: fn(Van) -> (Int, Int)) -> Rota {
   var booked = Rota.untouched(depot), is_waiting = depot.vans.map(van => van.is_short(0))
   var free_from = depot.chargers.map(charger => in_service_from(charger, 0))
   var is_taken = depot.chargers.map(charger => charger.first_van is not none)
@@ -17,9 +28,7 @@ pub fn first_come_first_served(depot: Depot) -> Rota {
 
   vans = List.filled_by(depot.vans.size, van => van).filter(van => is_waiting[van])
   chargers = List.filled_by(depot.chargers.size, charger => charger)
-  for position in vans.sorted_by(
-    van => (not depot.vans[van].has_priority, depot.vans[van].parked.start)
-  ) {
+  for position in vans.sorted_by(van => rank(depot.vans[van])) {
     van = depot.vans[position]
     charger = chargers.min_by(each => (free_from[each], is_taken[each])) else break
     is_by_driver =

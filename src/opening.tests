@@ -16,6 +16,12 @@ test "a priority van has the first turn, though it returns later" {
   expect first_come_first_served(depot).plugs(depot) == drawn_plugs(".100")
 }
 
+test "or else the van that leaves first has it, whichever has priority" {
+  var depot = plain_depot("..a.", [plain_van(0, 4, 2), plain_van(1, 3, 1)])
+  depot.vans[each(0, 1)].has_priority = true
+  expect first_out_first_served(depot).plugs(depot) == drawn_plugs(".100")
+}
+
 test "a van that's found on a failed charger waits for one that's found on a working one" {
   var depot = plain_depot("aaaa", List.filled(2, plain_van(0, 4, 2)), chargers: 2)
   depot.chargers[0].outages = [Span { start: 0, end: 4 }]

@@ -27,6 +27,13 @@ pub const full_effort = 20_000_000_000
 
 pub data Draft { rota: Rota, allocation: Allocation }
 
+// No van draws anything yet.
+pub fn Draft.new(depot: Depot, take rota: Rota) -> Draft {
+  var allocation = Allocation.new(depot)
+  for van, ratings in rota.ratings(depot) { allocation.replug(van, ratings) }
+  Draft { rota, allocation }
+}
+
 // `floors` and `targets` are in watt-quarters for each van. No van may fall below its floor.
 data Aim { floors: List<Int>, targets: List<Int>, prices: List<Int> }
 
@@ -43,16 +50,17 @@ data Score {
 
 Score is Ordered
 
-// Gets as many vans ready for their routes as it can, without seeing any prices.
+// Gets as many vans ready for their routes as it can, without seeing any prices. A search seldom
+// gets far from its opening in a large depot, so if a van still needs more, it tries another.
 pub fn cover_routes(depot: Depot, max_effort: Int) -> Draft {
   aim = route_aim(depot, List.filled(depot.quarters.size, 0))
-  var draft = Draft {
-    rota: opening.first_come_first_served(depot),
-    allocation: Allocation.new(depot),
-  }
+  first = improve(depot, aim, Draft(depot, opening.first_come_first_served(depot)), max_effort)
+  first_score = first.score(depot, aim) else panic("the routes' aim has no floors")
+  if first_score.below_target == 0 { return first }
 
-  for van, ratings in draft.rota.ratings(depot) { draft.allocation.replug(van, ratings) }
-  improve(depot, aim, draft, max_effort)
+  second =
+    improve(depot, aim, Draft(depot, opening.first_out_first_served(depot)), max_effort, seed: 2)
+  if second.score(depot, aim) is some(score) and score < first_score { second } else { first }
 }
 
 // Adds what it can of the reserves, without seeing any prices or taking anything from any van.
@@ -152,10 +160,10 @@ fn Draft.score(self, depot: Depot, aim: Aim) -> Score? {
   score
 }
 
-fn improve(depot: Depot, aim: Aim, take start: Draft, max_effort: Int) -> Draft {
+fn improve(depot: Depot, aim: Aim, take start: Draft, max_effort: Int, seed: Int = 1) -> Draft {
   if depot.vans.is_empty() or depot.chargers.is_empty() { return start }
   start.top_up(depot, aim)
-  var rng = random.new(1), effort = 0
+  var rng = random.new(seed), effort = 0
   var score =
     start.score(depot, aim) else panic("a search starts from a draft that meets its floors")
   var best = start, best_score = score, current = start
