@@ -51,6 +51,19 @@ test "a van charges at the dear rate if waiting would keep another off the charg
   expect planned.drawn == [8_000, 8_000]
 }
 
+test "a swap is brought forward, if a van keeps the next one waiting for a cheap hour or a reserve" {
+  var depot = plain_depot("aaaa", [plain_van(0, 3, 2), plain_van(0, 4, 2)], max_changes: 1)
+  depot.vans[0].reserve_wh = 1_000
+  first_watts = each(0, 4_000)
+  left_by_search =
+    settle(depot, drawn_plugs("0001"), [[first_watts, 0], [4_000, 0], [4_000, 0], [0, 4_000]])
+  var draft = Draft(depot, Rota.untouched(depot))
+  draft.adopt(depot, left_by_search)
+  prices = [9, 1, 1, 1]
+  planned = carry_out(depot, prices, put_routes_first(depot, prices, draft))
+  expect planned.plugs == drawn_plugs("0011") and planned.drawn == [8_000, 8_000]
+}
+
 test "a van is plugged in again after making way for a brief visitor" {
   depot = plain_depot("aaaaaa", [plain_van(0, 6, 4), plain_van(2, 4, 2)])
   expect priced_plan(depot, List.filled(6, 1)).plugs == drawn_plugs("001100")
