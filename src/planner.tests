@@ -2,7 +2,7 @@ import graph
 import random
 import ./allocation { Allocation }
 import ./battery { Battery }
-import ./depot { Van }
+import ./depot { Span, Van }
 import ./plugs { Plugs }
 import ./rota { Rota }
 import ./samples {
@@ -357,6 +357,51 @@ test "however soon the search stops, no reserve keeps a short van off a charger"
   }))
 
   expect idle.find_offer(depot, settle(depot, planned.plugs, without_reserves)) is none
+}
+
+// The plugs if a van gave up its own, and had this charger for just these quarters.
+fn with_turn(take plugs: Plugs, van: Size, charger: Int, turn: Span) -> Plugs {
+  for quarter, edit holders in plugs.vans {
+    if holders.find(van) is some(own) { holders[own] = none }
+    if turn.has(quarter) { holders[charger] = van }
+  }
+
+  plugs
+}
+
+test "however soon the search stops, no van is short of a turn that the others could do without" {
+  set_time_limit(120s)
+  var rng = random.new(each(0..400))
+  var depot = if each(false, true) {
+    random_replan(edit rng, vans: 8, chargers: 3, quarters: 10)
+  } else {
+    random_depot(edit rng, vans: 8, chargers: 3, quarters: 10)
+  }
+
+  depot.limit_watts = 100_000
+  depot.attendant.max_changes += 2
+  for edit van in depot.vans { van.reserve_wh = rng.below(2) * 1_000 }
+  prices = List.filled_by(10, _ => rng.below(90_000))
+  planned = priced_plan(depot, prices, max_effort: rng.below(40_000))
+  for short, van in depot.vans {
+    if not van.needs_more(planned.drawn[short]) { continue }
+    var owed = List.filled_by(8, each => min(planned.drawn[each], depot.vans[each].route_draw()))
+    owed[short] = van.route_draw()
+    for charger in 0..3 {
+      for start in van.parked.start..van.parked.end {
+        for end in start + 1..=van.parked.end {
+          plugs = with_turn(planned.plugs, short, charger, Span { start, end })
+          var drawn = List.filled(8, 0)
+          for quarter, holders in plugs.vans {
+            drawn = at_full_power(depot, holders, quarter, drawn)
+          }
+
+          serves_all = List.filled_by(8, each => drawn[each] >= owed[each]).all(each => each)
+          expect not (serves_all and plugs.are_workable(depot))
+        }
+      }
+    }
+  }
 }
 
 test "however soon the search stops, no van gets more than its route and reserve" {
