@@ -82,13 +82,14 @@ fn draft_without_prices(depot: Depot, max_effort: Int) -> Draft {
 
 fn no_prices(depot: Depot) -> List<Int> { List.filled(depot.quarters.size, 0) }
 
-// A search that runs out of effort can leave power or a charger with a reserve, where a short van
-// could use it.
+// A search that runs out of effort can leave power or a charger with a reserve, or with a van
+// that's waiting for a cheap hour, where a short van could use it.
 fn put_routes_first(depot: Depot, prices: [Int], take draft: Draft) -> Draft {
   // This ends, since each turn gives one route more and no route less.
   loop {
     var bare = copy draft
     bare.give_up_reserves(depot, prices)
+    bare.admit_short_vans(depot, prices)
     for_routes = carry_out(depot, prices, bare)
     if not helps_a_route(depot, for_routes.drawn, draft.totals()) { return draft }
     draft.adopt(depot, for_routes)

@@ -19,9 +19,9 @@ fn Booking.is_under_way(self, depot: Depot) -> Bool {
 }
 
 pub type Rota {
-  pub readonly bookings: List<Booking> = [],  // those that were kept, in order of time
-  spans: List<Span> = [],  // for each booking
-  changed_chargers: List<List<Int>>,  // for each quarter, the plugs that the attendant changes
+  pub readonly bookings: List<Booking> = [],       // those that were kept, in order of time
+  spans: List<Span> = [],                          // for each booking
+  pub readonly changed_chargers: List<List<Int>>,  // for each quarter, by the attendant
 }
 
 fn Rota.empty(depot: Depot) -> Rota {
@@ -147,6 +147,11 @@ fn Rota.last_free_quarter(self, depot: Depot, latest: Int) -> Int? {
 pub fn Rota.has_time_at(self, depot: Depot, quarter: Int) -> Bool {
   depot.quarters[quarter].is_attended
     and @changed_chargers[quarter].size < depot.attendant.max_changes_per_quarter
+}
+
+// The quarters in which the booking at this position holds its plug.
+pub fn Rota.stay(self, position: Int) -> Span {
+  Span { start: max(@spans[position].start, 0), end: @spans[position].end }
 }
 
 pub fn Rota.change_count(self) -> Int { @changed_chargers.sum(chargers => chargers.size) }

@@ -5,6 +5,7 @@ import ./allocation { Allocation }
 import ./depot { Depot, runnable }
 import ./moves
 import ./opening
+import ./queues
 import ./restraint
 import ./rota { Rota }
 import ./schedule { Schedule }
@@ -107,6 +108,33 @@ pub fn Draft.give_up_reserves(edit self, depot: Depot, prices: [Int]) {
 
   @allocation.drop_reserves(depot)
   @top_up(depot, aim)
+}
+
+// Makes ready each short van that some charger's queue has room for, with no loss to any route.
+// Priority vans go first, and then those that need the least.
+pub fn Draft.admit_short_vans(edit self, depot: Depot, prices: [Int]) {
+  vans = List
+    .filled_by(depot.vans.size, van => van)
+    .sorted_by(van => (not depot.vans[van].has_priority, depot.vans[van].route_draw()))
+  for van in vans {
+    if depot.vans[van].needs_more(@allocation.loads[van].drawn) { @admit(depot, prices, van) }
+  }
+}
+
+fn Draft.admit(edit self, depot: Depot, prices: [Int], van: Int) {
+  var aim = Aim { ..route_aim(depot, prices), floors: @route_totals(depot) }
+  aim.floors[van] = aim.targets[van]
+  for lineup in queues.lineups(depot, @rota, @allocation, van) {
+    kept =
+      @rota.bookings.filter(booking => booking.van != van and booking.charger != lineup.charger)
+    rota = Rota.from_bookings(depot, kept + lineup.bookings) else continue
+    var trial = Draft { rota, allocation: @allocation }
+    moved = trial.replug(depot, [van])
+    trial.charge(depot, moved, aim)
+    if trial.score(depot, aim) is none { continue }
+    self = trial
+    return
+  }
 }
 
 // Gives the reserves the power that's left, on the same plugs.
@@ -218,13 +246,7 @@ fn Draft.neighbor(self, depot: Depot, aim: Aim, edit rng: Rng) -> Draft? {
 
   // These two join in so that power can change hands even between vans whose plugs stay put.
   bystanders = [@needy_van(depot, aim, edit rng), rng.below(depot.vans.size)]
-  var vans = List<Int>()
-  for van, ratings in next.rota.ratings(depot) {
-    if ratings == @allocation.loads[van].ratings.value and not bystanders.has(van) { continue }
-    next.allocation.replug(van, ratings)
-    vans.push(van)
-  }
-
+  var vans = next.replug(depot, bystanders)
   rng.shuffle(edit vans)
   if depot.has_minimums() and rng.chance(0.5) {
     for position, van in vans {
@@ -241,6 +263,18 @@ fn Draft.neighbor(self, depot: Depot, aim: Aim, edit rng: Rng) -> Draft? {
 
   next.charge(depot, vans, aim)
   next
+}
+
+// Takes back the power of these vans, and of any whose plugs have changed, and returns them all.
+fn Draft.replug(edit self, depot: Depot, chosen: [Int]) -> List<Int> {
+  var vans = List<Int>()
+  for van, ratings in @rota.ratings(depot) {
+    if ratings == @allocation.loads[van].ratings.value and not chosen.has(van) { continue }
+    @allocation.replug(van, ratings)
+    vans.push(van)
+  }
+
+  vans
 }
 
 // Starts or stops a few chargers on the same plugs, and shares out the power again.
