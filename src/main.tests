@@ -882,3 +882,84 @@ test "a reserve gets just the power that sharing leaves over from both routes" w
     """
   expect_ready(late_night(site, elm: ("04:45", 103), oak: ("05:00", 135)), expected)
 }
+
+// The charger can ready Oak and Ash, if Oak has a turn before Ash and another after.
+const one_charger_night = `
+  {"start": "2027-01-08T17:00", "time_zone": "Europe/London", "site_limit_watts": 30000,
+  "building": [{"from": "17:00", "watts": 0}], "prices": [{"from": "17:00", "per_kwh": 0.2}],
+  "attendant": {"hours": [{"from": "22:00", "to": "03:00"}], "max_changes": 2},
+  "chargers": [{"name": "A", "max_watts": 10000}],
+  "models": [{"name": "M", "battery_kwh": 100, "wh_per_km": 250, "max_watts": 11000,
+    "efficiency_percent": 100}],
+  "vans": [
+    {"name": "Elm", "model": "M", "returns": "19:00", "battery_percent": 20,
+      "leaves": "04:00", "route_km": ELM},
+    {"name": "Oak", "model": "M", "returns": "19:00", "battery_percent": 20,
+      "leaves": "04:00", "route_km": 280, "priority": true},
+    {"name": "Ash", "model": "M", "returns": "21:00", "battery_percent": 20,
+      "leaves": "02:00", "route_km": 240, "priority": true}
+  ]}
+  `
+
+const one_charger_plan = """
+  CHARGING PLAN FOR FRI 8 JAN 2027
+  Vans ready     2 of 3, with 1 SHORT
+  Energy bought  90.00 kWh
+  Cost           18.00
+  Peak draw      10000 W of 30000 W, counting the building
+
+  CHARGER SETTINGS
+  Charger  From   To     Watts  Van
+  A        17:00  19:00      0  -
+  A        19:00  22:00  10000  Oak
+  A        22:00  02:00  10000  Ash
+  A        02:00  04:00  10000  Oak
+
+  DRIVERS ON RETURN
+  Van  Returns  Plug into
+  Elm  19:00    -
+  Oak  19:00    A
+  Ash  21:00    -
+
+  ATTENDANT'S SWAP LIST
+  Time   Charger  Unplug  Plug in
+  22:00  A        Oak     Ash
+  02:00  A        -       Oak
+
+  CHARGE AT DEPARTURE
+  Van  Leaves  Battery     Charge      Route  Status
+  Elm  04:00       20%  20.00 kWh  70.00 kWh  SHORT by 50.00 kWh
+  Oak  04:00       70%  70.00 kWh  70.00 kWh  ready
+  Ash  02:00       60%  60.00 kWh  60.00 kWh  ready
+
+  """
+
+test "a van without priority gets nothing, if two priority vans need all of the charger"
+    with scenarios {
+  (km, expected) = each(
+    ("280", "{one_charger_plan}"),
+    ("200", one_charger_plan.replace("70.00 kWh  SHORT by 50.00", "50.00 kWh  SHORT by 30.00")),
+  )
+
+  with_tool(() => {
+    expect run_command("-", input: one_charger_night.replace("ELM", km)) == CommandResult {
+      exit_code: 1,
+      stdout: expected,
+      stderr: "vancharge: 1 van will be short\n",
+    }
+  })
+}
+
+test "nor does it have the time that they leave, if that takes a change that they need"
+    with scenarios {
+  night = one_charger_night
+    .replace("10000", "11000")
+    .replace(`"efficiency_percent": 100`, `"efficiency_percent": 90`)
+    .replace("280", "230")
+    .replace("240", "220")
+    .replace("ELM", "280")
+  with_tool(() => {
+    run = run_command("-", input: night)
+    expect run.stdout.contains("2 of 3, with 1 SHORT\n") and not run.stdout.contains("(priority)")
+  })
+}
