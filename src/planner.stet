@@ -21,6 +21,15 @@ pub fn plan(depot: Depot, prices: [Int], max_effort: Int = full_effort) -> Plan 
   choose(depot, cheaper_plan(depot, prices, draft, baseline, max_effort), baseline)
 }
 
+// Whatever the tariff, each van gets as much of its route as it would at one price all night.
+pub proof fn no_tariff_costs_a_route(depot: Depot, prices: [Int], flat: [Int], van: Size) {
+  require prices.size == depot.quarters.size, flat.size == depot.quarters.size
+  require every price in flat { price == flat[0] and price > 0 }
+  require van < depot.vans.size
+  claim plan(depot, prices).schedule.drawn[van]
+    >= min(plan(depot, flat).schedule.drawn[van], depot.vans[van].route_draw())
+}
+
 // Only a bug should make the cheaper plan lose charge, but a dear plan is better than none.
 fn choose(depot: Depot, take cheaper: Schedule, take baseline: Schedule) -> Plan {
   is_fallback = loses_charge(depot, cheaper, baseline)

@@ -410,6 +410,21 @@ test "however soon the search stops, no van gets more than its route and reserve
   for position, van in depot.vans { expect planned.drawn[position] <= van.goal_draw() }
 }
 
+test "however soon the search stops, no tariff or reserve takes from what a route gets at one price" {
+  set_time_limit(120s)
+  var rng = random.new(each(0..400))
+  var depot = random_replan(edit rng, vans: 8, chargers: rng.between(2, 5), quarters: 10)
+  if rng.chance(0.5) { add_minimums(edit rng, edit depot) }
+  max_effort = rng.below(40_000)
+  plain = priced_plan(depot, List.filled(10, 20_000), max_effort)
+
+  for edit van in depot.vans { van.reserve_wh = rng.below(2) * 1_000 }
+  planned = priced_plan(depot, List.filled_by(10, _ => rng.between(-9_000, 90_000)), max_effort)
+  for position, van in depot.vans {
+    expect planned.drawn[position] >= min(plain.drawn[position], van.route_draw())
+  }
+}
+
 // What a van could draw on its plugs, from the power that the others leave and `extra` in
 // `changed`.
 fn most_alone(depot: Depot, planned: Schedule, van: Size, changed: Int, extra: Int) -> Int {
