@@ -95,6 +95,10 @@ pub fn Depot.is_disrupted(self) -> Bool {
 
 pub fn Depot.has_minimums(self) -> Bool { @chargers.any(charger => charger.min_watts > 0) }
 
+pub fn Depot.without_reserves(self) -> Depot {
+  Depot { ..self, vans: @vans.map(van => Van { ..van, reserve_wh: 0 }) }
+}
+
 // How much of what a van has drawn another plan has to match. A minimum can force it beyond its
 // route and reserve, and that part needn't be kept.
 pub fn Depot.worth_keeping(self, van: Int, drawn: Int) -> Int {

@@ -3,7 +3,7 @@ import ./battery { Watts }
 import ./depot { Depot }
 import ./idle
 import ./schedule { Schedule, settle }
-import ./search { Draft, full_effort }
+import ./search { Draft, full_effort, no_prices }
 
 // `is_fallback` means that the cheaper plan was set aside, for the one made without prices.
 pub data Plan { schedule: Schedule, is_fallback: Bool }
@@ -16,8 +16,20 @@ pub fn plan(depot: Depot, prices: [Int], max_effort: Int = full_effort) -> Plan 
   // Looking at prices takes nothing from any route, so it can't be what leaves a van short.
   claim serves_as_well(depot, result.schedule, plan_without_prices(depot, max_effort))
 
+  claim if is_one_price(prices)
+      and leaves_a_need(depot, plan_without_prices(depot, max_effort).drawn) {
+    result.schedule.drawn == plan_without_prices(depot, max_effort).drawn
+  }
+
   draft = draft_without_prices(depot, max_effort)
   baseline = carry_out(depot, no_prices(depot), draft)
+
+  // The routes have had a second search already. If a third were lucky at one price, a tariff could
+  // leave a van short by comparison.
+  if is_one_price(prices) and leaves_a_need(depot, baseline.drawn) {
+    return Plan { schedule: baseline, is_fallback: false }
+  }
+
   choose(depot, cheaper_plan(depot, prices, draft, baseline, max_effort), baseline)
 }
 
@@ -25,9 +37,28 @@ pub fn plan(depot: Depot, prices: [Int], max_effort: Int = full_effort) -> Plan 
 pub proof fn no_tariff_costs_a_route(depot: Depot, prices: [Int], flat: [Int], van: Size) {
   require prices.size == depot.quarters.size, flat.size == depot.quarters.size
   require every price in flat { price == flat[0] and price > 0 }
-  require van < depot.vans.size
-  claim plan(depot, prices).schedule.drawn[van]
-    >= min(plan(depot, flat).schedule.drawn[van], depot.vans[van].route_draw())
+  require van < depot.vans.size, depot.vans[van].reserve_wh >= 0
+  claim if plan(depot, prices) returns priced
+      and plan(depot, flat) returns plain
+      and plan_without_prices(depot, full_effort) returns _ {
+    priced.schedule.drawn[van] >= min(plain.schedule.drawn[van], depot.vans[van].route_draw())
+  }
+
+  prove is_one_price(flat)
+  prove depot.vans[van].goal_draw() >= depot.vans[van].route_draw()
+}
+
+fn is_one_price(prices: [Int]) -> Bool { prices.all(price => price == prices[0] and price > 0) }
+
+fn leaves_a_need(depot: Depot, drawn: [Int]) -> Bool {
+  require drawn.size == depot.vans.size
+  claim result == any position, van in depot.vans { drawn[position] < van.route_draw() }
+
+  for position, van in depot.vans {
+    if drawn[position] < van.route_draw() { return true }
+  }
+
+  false
 }
 
 // Only a bug should make the cheaper plan lose charge, but a dear plan is better than none.
@@ -85,11 +116,18 @@ fn cheaper_plan(
 }
 
 fn draft_without_prices(depot: Depot, max_effort: Int) -> Draft {
-  draft = search.fill_reserves(depot, search.cover_routes(depot, max_effort), max_effort)
-  put_routes_first(depot, no_prices(depot), draft)
+  draft = draft_for_routes(depot.without_reserves(), max_effort)
+  if depot.vans.all(van => van.reserve_wh == 0) { return draft }
+  put_routes_first(
+    depot,
+    no_prices(depot),
+    search.cut_cost(depot, no_prices(depot), draft, max_effort),
+  )
 }
 
-fn no_prices(depot: Depot) -> List<Int> { List.filled(depot.quarters.size, 0) }
+fn draft_for_routes(depot: Depot, max_effort: Int) -> Draft {
+  put_routes_first(depot, no_prices(depot), search.cover_routes(depot, max_effort))
+}
 
 // A search that runs out of effort can leave power or a charger with a reserve, or with a van
 // that's waiting for a cheap hour, where a short van could use it.

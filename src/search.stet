@@ -51,10 +51,13 @@ data Score {
 
 Score is Ordered
 
+// Every quarter costs the same, so all that can be saved is what a minimum forces a van to buy.
+pub fn no_prices(depot: Depot) -> List<Int> { List.filled(depot.quarters.size, 1) }
+
 // Gets as many vans ready for their routes as it can, without seeing any prices. A search seldom
 // gets far from its opening in a large depot, so if a van still needs more, it tries another.
 pub fn cover_routes(depot: Depot, max_effort: Int) -> Draft {
-  aim = route_aim(depot, List.filled(depot.quarters.size, 0))
+  aim = route_aim(depot, no_prices(depot))
   first = improve(depot, aim, Draft(depot, opening.first_come_first_served(depot)), max_effort)
   first_score = first.score(depot, aim) else panic("the routes' aim has no floors")
   if first_score.below_target == 0 { return first }
@@ -62,12 +65,6 @@ pub fn cover_routes(depot: Depot, max_effort: Int) -> Draft {
   second =
     improve(depot, aim, Draft(depot, opening.first_out_first_served(depot)), max_effort, seed: 2)
   if second.score(depot, aim) is some(score) and score < first_score { second } else { first }
-}
-
-// Adds what it can of the reserves, without seeing any prices or taking anything from any van.
-pub fn fill_reserves(depot: Depot, take draft: Draft, max_effort: Int) -> Draft {
-  if depot.vans.all(van => van.reserve_wh == 0) { return draft }
-  cut_cost(depot, List.filled(depot.quarters.size, 0), draft, max_effort)
 }
 
 // Looks for a cheaper way to give every van at least what it has in `draft`. More charge toward a
