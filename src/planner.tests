@@ -558,6 +558,28 @@ test "when power is short, no other settings leave fewer priority vans short, or
   expect short_counts(depot, planned.drawn) == fewest_by_settings(depot, planned.plugs)
 }
 
+test "however soon the search stops, adding vans without priority costs no priority van its route" {
+  set_time_limit(120s)
+  var rng = random.new(each(0..400))
+  chargers = rng.between(1, 3)
+  var depot = if each(false, true) {
+    random_replan(edit rng, vans: 5, chargers: chargers, quarters: 10)
+  } else {
+    random_depot(edit rng, vans: 5, chargers: chargers, quarters: 10)
+  }
+
+  if rng.chance(0.5) { add_minimums(edit rng, edit depot) }
+  depot.limit_watts += rng.below(8_000)
+  for edit van in depot.vans { van.has_priority = true }
+  max_effort = rng.below(40_000)
+  (short_alone, _) = short_counts(depot, priced_plan(depot, List.filled(10, 1), max_effort).drawn)
+
+  depot.vans += random_depot(edit rng, vans: 4, chargers: 1, quarters: 10).vans
+  for edit van in depot.vans { van.reserve_wh = rng.below(2) * 1_000 }
+  planned = priced_plan(depot, List.filled_by(10, _ => rng.below(90_000)), max_effort)
+  expect short_counts(depot, planned.drawn).0 <= short_alone
+}
+
 test "a negative price doesn't draw a van to the charger that forces it to buy more" {
   var depot = plain_depot("..", [plain_van(0, 2, 0)], chargers: 2)
   depot.vans[0].route_wh = 250
