@@ -113,7 +113,8 @@ fn windows(depot: Depot, rota: Rota) -> List<Span> {
   free
 }
 
-// Tries the new turn before, after and in the middle of each of the others.
+// Tries the new turn before, after and in the middle of each of the others, and in the place of one
+// that moves further back.
 fn Queue.ways_to_admit(self, depot: Depot, added: Turn) -> List<Lineup> {
   var before = Lineup {
     charger: @charger,
@@ -126,6 +127,10 @@ fn Queue.ways_to_admit(self, depot: Depot, added: Turn) -> List<Lineup> {
     rest = @turns[position + 1..]
     after = @serve(depot, copy before, turn) else break
     ways.push(@serve_all(depot, after, [added] + rest))
+    for later in 1..=rest.size {
+      ways.push(@serve_all(depot, copy before, [added] + rest[..later] + [turn] + rest[later..]))
+    }
+
     for pause in before.free_from + 1..after.free_from {
       if not @has_time[pause] { continue }
       paused = @serve(depot, copy before, turn, pause) else continue
