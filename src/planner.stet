@@ -2,6 +2,7 @@
 import ./battery { Watts }
 import ./depot { Depot }
 import ./idle
+import ./priority
 import ./schedule { Schedule, settle }
 import ./search { Draft, full_effort, no_prices }
 
@@ -125,8 +126,19 @@ fn draft_without_prices(depot: Depot, max_effort: Int) -> Draft {
   )
 }
 
+// If a priority van is short, the priority vans are planned alone. Where that readies more of them,
+// the others are fitted in around that plan.
 fn draft_for_routes(depot: Depot, max_effort: Int) -> Draft {
-  put_routes_first(depot, no_prices(depot), search.cover_routes(depot, max_effort))
+  prices = no_prices(depot)
+  draft = put_routes_first(depot, prices, search.cover_routes(depot, max_effort))
+  short = priority.short_count(depot, draft.totals())
+  part = priority.Part(depot)
+  if short == 0 or part.depot == depot { return draft }
+
+  alone = carry_out(part.depot, prices, draft_for_routes(part.depot, max_effort))
+  if priority.short_count(part.depot, alone.drawn) >= short { return draft }
+  around = put_routes_first(depot, prices, part.widen(depot, alone))
+  put_routes_first(depot, prices, search.cover_more_routes(depot, around, max_effort))
 }
 
 // A search that runs out of effort can leave power or a charger with a reserve, or with a van

@@ -67,6 +67,11 @@ pub fn cover_routes(depot: Depot, max_effort: Int) -> Draft {
   if second.score(depot, aim) is some(score) and score < first_score { second } else { first }
 }
 
+// The same from a given draft. No more priority vans end up short than it has.
+pub fn cover_more_routes(depot: Depot, take draft: Draft, max_effort: Int) -> Draft {
+  improve(depot, route_aim(depot, no_prices(depot)), draft, max_effort)
+}
+
 // Looks for a cheaper way to give every van at least what it has in `draft`. More charge toward a
 // route or a reserve outranks any saving.
 pub fn cut_cost(depot: Depot, prices: [Int], take draft: Draft, max_effort: Int) -> Draft {
@@ -116,6 +121,9 @@ pub fn Draft.admit_short_vans(edit self, depot: Depot, prices: [Int]) {
   for van in vans {
     if depot.vans[van].needs_more(@allocation.loads[van].drawn) { @admit(depot, prices, van) }
   }
+
+  // A van that has moved may have left power to spare.
+  @top_up(depot, Aim { ..route_aim(depot, prices), floors: @route_totals(depot) })
 }
 
 fn Draft.admit(edit self, depot: Depot, prices: [Int], van: Int) {
