@@ -126,14 +126,14 @@ fn draft_without_prices(depot: Depot, max_effort: Int) -> Draft {
   )
 }
 
-// If a priority van is short, the priority vans are planned alone. Where that readies more of them,
-// the others are fitted in around that plan.
+// If a priority van is short that might not be, the priority vans are planned alone. Where that
+// readies more of them, the others are fitted in around that plan.
 fn draft_for_routes(depot: Depot, max_effort: Int) -> Draft {
   prices = no_prices(depot)
   draft = put_routes_first(depot, prices, search.cover_routes(depot, max_effort))
   short = priority.short_count(depot, draft.totals())
   part = priority.Part(depot)
-  if short == 0 or part.depot == depot { return draft }
+  if short == priority.hopeless_count(depot) or part.depot == depot { return draft }
 
   alone = carry_out(part.depot, prices, draft_for_routes(part.depot, max_effort))
   if priority.short_count(part.depot, alone.drawn) >= short { return draft }

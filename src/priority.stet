@@ -45,3 +45,17 @@ pub fn short_count(depot: Depot, drawn: [Int]) -> Int {
     .filled_by(depot.vans.size, van => van)
     .count(van => depot.vans[van].has_priority and depot.vans[van].is_short(drawn[van]))
 }
+
+// How many priority vans would be short even with the site's power and its best charger to
+// themselves.
+pub fn hopeless_count(depot: Depot) -> Int {
+  best_watts = depot.chargers.map(charger => charger.max_watts).max() else 0
+  short_count(depot, depot.vans.map(van => {
+    var drawn = 0
+    for quarter in van.chargeable.start..van.chargeable.end {
+      drawn += min(min(best_watts, depot.headroom(quarter)), van.battery.curve().intake(drawn))
+    }
+
+    drawn
+  }))
+}
