@@ -1,21 +1,23 @@
 # Notes
 
 ## Open questions
-- **May a charger be set to `min_watts` for a battery that takes less?** A nearly full battery takes less than `min_watts`, or has no room for a quarter hour of it. Giving it `min_watts` anyway would break rules 4 and 5, and print charge that never arrives. So earlier quarter hours are turned down if that lets it take one more, and otherwise the charger stays at 0 W and the van is shown as short, or without its reserve. With the default curve, an 11,000 W van on a 4,100 W minimum stops at about 94%. If real chargers let a van taper below their minimum, those vans could be filled.
+None.
 
 ## Rules that always hold
-These hold for a plan and for a replan, with or without priority.
+These hold for a plan and for a replan, with or without priority. Rules 3, 7 and 11 rest on a search, and README.md says where it can miss.
 
 1. The chargers and the building together never draw more than the site's limit.
 2. A van changes plugs only when someone is there to move it, and the attendant is never asked for more changes than agreed, less those already made.
-3. A cheaper hour is never chosen if it would leave a van short for its route.
+3. No van is left short for the sake of a cheaper hour, whether that takes its power or its charger.
 4. A van charges only while it's at the depot and on a charger of its own, and no faster than that charger and its battery allow.
 5. The charge printed for a van is what the printed settings give it, and a van that will be short is always named.
 6. No van goes short if it would get more from an idle charger, with the power and plug changes that are left. README.md says which chargers count.
-7. No reserve is charged at the cost of a route.
+7. No van is left short for the sake of a reserve, whether that takes its power or its charger.
 8. A replan starts from the plugs and charges that the manager gave.
 9. A charger gives no power in any minute that it's out of service.
-10. No charger is ever set above 0 W and below its `min_watts`.
+10. No charger is ever set above 0 W and below its `min_watts`, or set at all for a battery that takes less than that.
+11. No priority van that could be ready is left short for the sake of a van without priority.
+12. A short van passes up no spare power that its charger and battery could take. If it ends too full for a charger that it drew from, that goes for the quarter hours from its last draw on.
 
 ## Other rules
 - A driver may plug into a free charger on returning, and unplugs on leaving. Every other change takes the attendant, including any for a van that was back before a replan's `time`.
@@ -27,8 +29,9 @@ These hold for a plan and for a replan, with or without priority.
 - A van that needs less than `min_watts` to finish its route or reserve gets `min_watts`, if the site and its battery allow that. Its other quarter hours are turned down to make up for it: the dearest first, and of those at one price, the latest. It ends up beyond its route and reserve by less than one quarter hour at `min_watts`.
 - What a minimum forces a van to buy counts toward the cost. So a plan may buy a little too much in cheap quarter hours, where the exact amount would cost more.
 - A driver may not take a charger that was freed earlier in the same quarter hour. If one van leaves at 22:05, another that's back at 22:10 needs the attendant.
-- The search stops after a fixed effort, so a large depot's plan may be far from the best. A few minutes' planning will do when the limit binds.
-- No tariff does worse than the plan without prices, but one may leave a van short that another doesn't.
+- Each search stops after a fixed effort, so a large depot's plan may be far from the best. A few minutes' more planning is better than a short van, but a small depot should stay quick.
+- A depot whose chargers can each serve an early van and then a late one, with power to spare, has every van ready, up to at least 500 chargers and with any tariff or reserve.
+- No tariff or reserve gives a van less of its route than one price and no reserve would. One may give it more, by the search's luck.
 - If the cheaper plan would take charge from a van, the plan made without prices is printed, with a warning on standard error. The warning doesn't change the exit code.
 - A van charges only in quarter hours that it's at the depot for the whole of, but holds its plug through any that it's partly there for.
 - The building counts at its highest use within each quarter hour. The plan ends with the quarter hour in which the last van leaves, and later use isn't looked at.
