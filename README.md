@@ -52,6 +52,8 @@ Planning takes far longer when the site's limit binds, so allow minutes for a la
 
 A replan of the largest from midnight, with failed chargers and priority vans, took 66 s and 199 s. Minimums about double the time for a night with power to spare, and make little difference when the limit binds.
 
+If the first search leaves a van short, there's a second, and up to three more if that van has priority. That typically adds a third to a half to the time. An overloaded depot of 1,000 vans under a limit that binds took up to nine minutes.
+
 ## The input
 
 Copy [examples/depot.json](examples/depot.json) and change it. Power is in whole watts. A time such as `"06:30"` is on the depot's clock, in the 24 hours after `start`. A van's or a charger's name can't be just `-`, with or without spaces around it, since the plan prints that for none.
@@ -139,7 +141,7 @@ Their drivers have gone, so those vans stay as listed until the attendant moves 
 
 ## How sure you can be
 
-The limits on power and the printed charges are proved. That a short van couldn't have been made ready is not: `SHORT` means that the search found no way. In particular, "a cheaper hour never leaves a van short" and "no reserve is charged at the cost of a route" aren't proved where one van takes power that another needs. With `min_watts` and a site limit that binds, both are known to fail, even with two vans. REVIEWS.md has examples.
+The limits on power and the printed charges are proved. That a short van couldn't have been made ready is not: `SHORT` means that the search found no way. The last section says where it can miss.
 
 **Proved,** of any plan or replan that's printed. The proofs run from the fields of the input to the numbers that go into the plan's tables. src/promises.stet states the main ones.
 - At every minute of the plan, the building and the chargers together keep the site's limit. Each quarter hour carries the building's highest use in it.
@@ -163,7 +165,7 @@ That last rule doesn't cover a gap between two other vans, or a second turn on t
 
 **Checked on every run,** before anything is printed. Each check is proved to accept just the plans that keep its rules. If the first failed, the program would stop with no plan. If the second did, it would print the plan made without prices. That they don't fail is only tested.
 - Plugs change only when the driver or the attendant is there, both of the attendant's limits are kept, the attendant handles no van before it's surely back, and a van on a charger is within its stay and on no other.
-- Each van gets at least as much for its route as in a first plan that the program makes without prices. Its reserve gets less only if a short van gets more. That first plan keeps all the rules above, but may leave a van short needlessly. So a van can be short under one tariff and ready under another, with no warning about prices.
+- Each van gets at least as much for its route as in a first plan that the program makes without prices. Its reserve gets less only if a short van gets more. That first plan keeps all the rules above. It's proved to follow that no tariff gives a van less of its route than one price above 0, all night, would.
 
 **Only tested:**
 - Parsing the JSON, accepting a valid night, refusing a wrong list in `now`, matching names, and what the clock shows at each minute in a time zone, which decides who's back before a replan.
@@ -171,7 +173,21 @@ That last rule doesn't cover a gap between two other vans, or a second turn on t
 - That planning ends, and doesn't crash.
 - That each quarter hour has the right price, and that prices save money.
 - That reserves are charged, that no van gets more than its route and reserve on a night with no minimum, and that no reserve keeps a short van off a charger.
-- On nights with no minimum, that no van is short of power that went to another's reserve, or to a van that could have charged at a dearer time. With batteries that don't slow down, the routes get all that a maximum flow could give them on the plan's plugs. With those that do, the test only tries moving one other van. These tests also cut the search short, as a large depot does.
-- Which quarter hours make up for a minimum, and how good a plan with minimums is. One van on a small night gets as much of its route as any settings could give it, and at the least cost if its battery doesn't slow down. Three vans are all made ready on 50 short, tight nights that are known to be solvable.
+- That no reserve gives a van less of its route than it gets with no reserve and one price, and that adding vans without priority leaves no more priority vans short than those alone at one price. The program is built to keep both, and these tests cut the search short, as a large depot does.
+- That no van is short for a turn on a charger that the other routes could do without, on small nights with power to spare and the search cut short.
+- On nights with no minimum, that no van is short of power that went to another's reserve, or to a van that could have charged at a dearer time. With batteries that don't slow down, the routes get all that a maximum flow could give them on the plan's plugs. With those that do, the test only tries moving one other van. With minimums and batteries that don't slow down, the routes get all that a maximum flow could give them with the same chargers running in each quarter hour. These tests also cut the search short.
+- Which quarter hours make up for a minimum, and how good a plan with minimums is. One van on a small night gets as much of its route as any settings could give it, and at the least cost if its battery doesn't slow down. Two to four vans are all made ready on 100 tight nights that are known to be solvable, half of them with nothing to spare.
 - On nights with no minimum, that priority vans come first, and how good a replan is. Small replans match trying every plan: with one charger, in the vans and the energy that are short, and with two and power to spare, in the vans. On small replans that are short of power, with batteries that don't slow down, no other settings for the plan's plugs leave fewer priority vans short, or then fewer others.
-- How good the plan is. With no minimums, the search matches trying every plan on small one-charger nights, does all that can be done on small nights with a charger and power for each van, and solves tight nights that are known to be solvable. When the limit binds, it can miss the best plan by a lot: with minimums, or with hundreds of vans and chargers of very different speeds.
+- How good the plan is. With no minimums, the search matches trying every plan on small one-charger nights, does all that can be done on small nights with a charger and power for each van, and solves tight nights that are known to be solvable. With power to spare and like chargers that can each serve an early van and then a late one, every van is ready. slow/pairs.py tries that with up to 500 chargers, with and without a tariff and a reserve.
+
+## Where the search can still miss
+
+The routes are planned first, without seeing prices or reserves. If a van is short, they're planned again in order of departure, and if a priority van is still short, for the priority vans alone. After that, and again after the reserves and the prices, each short van is tried in each charger's queue. A van that could have been ready can still be short in these cases:
+
+- **A large depot with no slack, where vans have to trade chargers.** A short van can join one charger's queue, but only the random search moves other vans between chargers, and that has too little effort for hundreds. In trials with power to spare and routes that need 92% of a known plan, about one van in seven was short among 1,000 on chargers of two speeds, and one in 30 among 900 that go three to a charger.
+- **A large depot whose limit binds,** above all with chargers of very different speeds. Hurrying a queue uses only spare power and that queue's own, so it misses a turn that needs vans on other chargers to give way too.
+- **Minimums under a limit that binds.** Which chargers run in each quarter hour is found by random trial. That's tested for up to four vans, and the more there are, the likelier it is to miss a tight fit.
+- **A van with two stays on chargers** that could make up in one what it gave up in the other. With the search cut short, that left a van short on 3 of 6,000 small nights.
+- **A replan** doesn't know the evening's plan, so it can miss what that had found.
+
+Any of these can leave a priority van short too, though no more of them than if the other vans weren't there. And a later search can be lucky where the first ones missed, so a van that's short at one price may be ready under some tariff or reserve, and short under another.
