@@ -1,10 +1,11 @@
 // Plans a night: first for the routes, next for the reserves, and only then for the price.
 import ./battery { Watts }
 import ./depot { Depot }
+import ./draft { Draft }
 import ./idle
 import ./priority
 import ./schedule { Schedule, settle }
-import ./search { Draft, full_effort, no_prices }
+import ./search { full_effort, no_prices }
 
 // `is_fallback` means that the cheaper plan was set aside, for the one made without prices.
 pub data Plan { schedule: Schedule, is_fallback: Bool }
@@ -147,12 +148,12 @@ fn put_routes_first(depot: Depot, prices: [Int], take draft: Draft) -> Draft {
   // This ends, since each turn gives one route more and no route less.
   loop {
     var bare = copy draft
-    bare.give_up_reserves(depot, prices)
-    bare.admit_short_vans(depot, prices)
+    search.give_up_reserves(depot, prices, edit bare)
+    search.admit_short_vans(depot, prices, edit bare)
     for_routes = carry_out(depot, prices, bare)
     if not helps_a_route(depot, for_routes.drawn, draft.totals()) { return draft }
     draft.adopt(depot, for_routes)
-    draft.restore_reserves(depot, prices)
+    search.restore_reserves(depot, prices, edit draft)
   }
 }
 

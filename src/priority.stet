@@ -1,10 +1,10 @@
 // The night as it would be without the vans that have no priority. Those can crowd a search, and
 // use up its effort, so that it misses a plan that it finds for the priority vans alone.
 import ./depot { Charger, Depot, Van }
+import ./draft { Draft }
 import ./plugs { Plugs }
 import ./rota { Rota }
 import ./schedule { Schedule }
-import ./search { Draft }
 
 // `positions` has where each of its vans is in the whole depot.
 pub type Part { pub readonly depot: Depot, positions: List<Size> }
