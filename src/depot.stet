@@ -107,6 +107,15 @@ pub fn Depot.worth_keeping(self, van: Int, drawn: Int) -> Int {
   if @has_minimums() { min(drawn, @vans[van].goal_draw()) } else { drawn }
 }
 
+// Whether some van that needed more `before` has now drawn more.
+pub fn Depot.helps_a_route(self, drawn: [Int], before: [Int]) -> Bool {
+  for position, van in @vans {
+    if before[position] < van.route_draw() and drawn[position] > before[position] { return true }
+  }
+
+  false
+}
+
 // The power that the building leaves for the chargers.
 pub fn Depot.headroom(self, quarter: Int) -> Watts {
   @limit_watts - @quarters[quarter].building_watts

@@ -4,6 +4,7 @@ import system
 import ./night { Night }
 import ./planner { Plan }
 import ./report
+import ./soundness { is_sound }
 
 // Plans a night's charging for a depot's electric vans.
 data Options {
@@ -35,7 +36,7 @@ fn main() -> u8 {
 }
 
 fn print_plan(tonight: Night, plan: Plan) -> u8 {
-  proved require planner.is_sound(tonight.depot, plan.schedule)
+  proved require is_sound(tonight.depot, plan.schedule)
 
   if plan.is_fallback {
     Log.line(

@@ -1,11 +1,11 @@
 // Plans a night: first for the routes, next for the reserves, and only then for the price.
-import ./battery { Watts }
 import ./depot { Depot }
 import ./draft { Draft }
-import ./idle
 import ./priority
-import ./schedule { Schedule, settle }
+import ./repairs { put_routes_first }
+import ./schedule { Schedule }
 import ./search { full_effort, no_prices }
+import ./soundness { carry_out, is_sound }
 
 // `is_fallback` means that the cheaper plan was set aside, for the one made without prices.
 pub data Plan { schedule: Schedule, is_fallback: Bool }
@@ -85,19 +85,11 @@ fn loses_charge(depot: Depot, planned: Schedule, baseline: Schedule) -> Bool {
   require planned.drawn.size == depot.vans.size, baseline.drawn.size == depot.vans.size
   claim result != serves_as_well(depot, planned, baseline)
 
-  may_lose_reserve = helps_a_route(depot, planned.drawn, baseline.drawn)
+  may_lose_reserve = depot.helps_a_route(planned.drawn, baseline.drawn)
   for position, van in depot.vans {
     had = depot.worth_keeping(position, baseline.drawn[position])
     floor = if may_lose_reserve { min(had, van.route_draw()) } else { had }
     if planned.drawn[position] < floor { return true }
-  }
-
-  false
-}
-
-fn helps_a_route(depot: Depot, drawn: [Int], before: [Int]) -> Bool {
-  for position, van in depot.vans {
-    if before[position] < van.route_draw() and drawn[position] > before[position] { return true }
   }
 
   false
@@ -142,66 +134,6 @@ fn draft_for_routes(depot: Depot, max_effort: Int) -> Draft {
   put_routes_first(depot, prices, search.cover_more_routes(depot, around, max_effort))
 }
 
-// A search that runs out of effort can leave power or a charger with a reserve, or with a van
-// that's waiting for a cheap hour, where a short van could use it.
-fn put_routes_first(depot: Depot, prices: [Int], take draft: Draft) -> Draft {
-  // This ends, since each turn gives one route more and no route less.
-  loop {
-    var bare = copy draft
-    search.give_up_reserves(depot, prices, edit bare)
-    search.admit_short_vans(depot, prices, edit bare)
-    for_routes = carry_out(depot, prices, bare)
-    if not helps_a_route(depot, for_routes.drawn, draft.totals()) { return draft }
-    draft.adopt(depot, for_routes)
-    search.restore_reserves(depot, prices, edit draft)
-  }
-}
-
 spec fn plan_without_prices(depot: Depot, max_effort: Int) -> Schedule {
   carry_out(depot, no_prices(depot), draft_without_prices(depot, max_effort))
-}
-
-pub spec fn is_sound(depot: Depot, planned: Schedule) -> Bool {
-  planned.is_safe(depot)
-    and planned.adds_up(depot)
-    and planned.holds_nothing_back(depot)
-    and (not depot.has_minimums() or planned.buys_only_what_is_forced(depot))
-    and idle.wastes_no_charger(depot, planned)
-    and planned.plugs.hold_parked_vans_once(depot)
-    and planned.plugs.move_only_by_hand(depot)
-    and planned.plugs.wait_for_returns(depot)
-    and planned.plugs.keep_change_limits(depot)
-}
-
-// The search only proposes. Nothing that it says reaches the user except through this.
-fn carry_out(depot: Depot, prices: [Int], draft: Draft) -> Schedule {
-  claim is_sound(depot, result)
-
-  var plugs = draft.rota.plugs(depot), settings = draft.allocation.settings()
-
-  // This ends, since each offer gives one route more and no route less. Trimming only has to be
-  // done again if a route has gained since.
-  loop {
-    if not plugs.are_workable(depot) { panic("the plan has plug changes that nobody can make") }
-    planned = settle(depot, plugs, settings)
-    if idle.find_offer(depot, planned) is some(offer) {
-      plugs = offer.plugs(depot, planned)
-      settings = offer.settings(depot, planned)
-    } else if depot.has_minimums() and planned.could_be_trimmed(depot) {
-      settings = trimmed_settings(depot, prices, draft, planned)
-    } else {
-      return planned
-    }
-  }
-}
-
-fn trimmed_settings(
-  depot: Depot,
-  prices: [Int],
-  take draft: Draft,
-  planned: Schedule,
-) -> List<List<Watts>> {
-  draft.adopt(depot, planned)
-  draft.allocation.drop_surplus(depot, prices)
-  draft.allocation.settings()
 }

@@ -1,14 +1,16 @@
 import graph
 import random
 import ./allocation { Allocation }
-import ./battery { Battery }
+import ./battery { Battery, Watts }
 import ./depot { Span, Van }
+import ./idle
 import ./plugs { Plugs }
 import ./rota { Rota }
 import ./samples {
   add_minimums, drawn_plugs, find_back, ordinary_depot, plain_depot, plain_van, random_depot,
   random_replan, solvable_depot,
 }
+import ./schedule { settle }
 
 // No night in these tests should need the fallback.
 fn priced_plan(depot: Depot, prices: [Int], max_effort: Int = full_effort) -> Schedule {
@@ -49,19 +51,6 @@ test "a van charges at the dear rate if waiting would keep another off the charg
   planned = priced_plan(depot, [900, 900, 1, 1])
   expect planned.plugs == drawn_plugs("0011")
   expect planned.drawn == [8_000, 8_000]
-}
-
-test "a swap is brought forward, if a van keeps the next one waiting for a cheap hour or a reserve" {
-  var depot = plain_depot("aaaa", [plain_van(0, 3, 2), plain_van(0, 4, 2)], max_changes: 1)
-  depot.vans[0].reserve_wh = 1_000
-  first_watts = each(0, 4_000)
-  left_by_search =
-    settle(depot, drawn_plugs("0001"), [[first_watts, 0], [4_000, 0], [4_000, 0], [0, 4_000]])
-  var draft = Draft(depot, Rota.untouched(depot))
-  draft.adopt(depot, left_by_search)
-  prices = [9, 1, 1, 1]
-  planned = carry_out(depot, prices, put_routes_first(depot, prices, draft))
-  expect planned.plugs == drawn_plugs("0011") and planned.drawn == [8_000, 8_000]
 }
 
 test "a van is plugged in again after making way for a brief visitor" {
@@ -585,14 +574,6 @@ test "a negative price doesn't draw a van to the charger that forces it to buy m
   depot.vans[0].route_wh = 250
   depot.chargers[each(0, 1)].min_watts = 4_000
   expect site_draws(priced_plan(depot, [5, each(-1, 0, 1)])) == [0, 1_000]
-}
-
-test "what an idle charger's minimum adds is taken off the dearest of the van's other quarters" {
-  var depot = plain_depot("...", [plain_van(0, 3, 0)])
-  depot.vans[0].route_wh = 2_625
-  depot.chargers[0].min_watts = 3_000
-  draft = Draft { rota: Rota.untouched(depot), allocation: Allocation.new(depot) }
-  expect site_draws(carry_out(depot, [2, 1, 3], draft)) == [3_500, 4_000, 3_000]
 }
 
 test "however soon the search stops, a van's settings can run, and buy only what that forces" {

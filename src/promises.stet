@@ -4,8 +4,8 @@ import ./battery { Watts }
 import ./depot { Depot }
 import ./form { Form }
 import ./night { Night, has_given_times, vans_to_plan }
-import ./planner { is_sound }
 import ./schedule { Schedule }
+import ./soundness { is_sound }
 
 // Only a replan leaves a van out, or starts with one that's back or on a charger.
 pub proof fn a_plan_starts_afresh(given: Form, night: Night) {

@@ -3,8 +3,8 @@ import unicode { Align }
 import ./battery { Watts, quarters_per_hour }
 import ./depot { Depot, Van }
 import ./night { Night }
-import ./planner { is_sound }
 import ./schedule { Schedule }
+import ./soundness { is_sound }
 
 type Hundredths = Decimal(2)
 

@@ -6,7 +6,6 @@ import ./depot { Depot }
 import ./draft { Draft }
 import ./moves
 import ./opening
-import ./queues
 import ./restraint
 import ./rota { Rota }
 import ./sharing
@@ -52,59 +51,6 @@ pub fn cover_more_routes(depot: Depot, take draft: Draft, max_effort: Int) -> Dr
 // route or a reserve outranks any saving.
 pub fn cut_cost(depot: Depot, prices: [Int], take draft: Draft, max_effort: Int) -> Draft {
   improve(depot, Aim.keeping_reserves(depot, prices, draft), draft, max_effort)
-}
-
-// Takes back every reserve, and gives the routes all that they can use of it on the same plugs.
-pub fn give_up_reserves(depot: Depot, prices: [Int], edit draft: Draft) {
-  aim = Aim.keeping_routes(depot, prices, draft)
-
-  // A charger that's running for a reserve can take on part of its van's route, but once it has
-  // stopped there may be no path that starts it again.
-  if depot.has_minimums() {
-    draft.allocation.ease_reserves(depot)
-    sharing.top_up(depot, aim, edit draft)
-  }
-
-  draft.allocation.drop_reserves(depot)
-  sharing.top_up(depot, aim, edit draft)
-}
-
-// Makes ready each short van that some charger's queue has room for, with no loss to any route.
-// Priority vans go first, and then those that need the least.
-pub fn admit_short_vans(depot: Depot, prices: [Int], edit draft: Draft) {
-  vans = List
-    .filled_by(depot.vans.size, van => van)
-    .sorted_by(van => (not depot.vans[van].has_priority, depot.vans[van].route_draw()))
-  for van in vans {
-    if depot.vans[van].needs_more(draft.allocation.loads[van].drawn) {
-      admit(depot, prices, edit draft, van)
-    }
-  }
-
-  // A van that has moved may have left power to spare.
-  sharing.top_up(depot, Aim.keeping_routes(depot, prices, draft), edit draft)
-}
-
-fn admit(depot: Depot, prices: [Int], edit draft: Draft, van: Int) {
-  var aim = Aim.keeping_routes(depot, prices, draft)
-  aim.floors[van] = aim.targets[van]
-  for lineup in queues.lineups(depot, draft.rota, draft.allocation, van) {
-    kept = draft.rota.bookings.filter(
-      booking => booking.van != van and booking.charger != lineup.charger
-    )
-    rota = Rota.from_bookings(depot, kept + lineup.bookings) else continue
-    var trial = Draft { rota, allocation: draft.allocation }
-    moved = trial.replug(depot, [van])
-    sharing.charge_in_turn(depot, aim, edit trial, moved)
-    if aim.score(depot, trial) is none { continue }
-    draft = trial
-    return
-  }
-}
-
-// Gives the reserves the power that's left, on the same plugs.
-pub fn restore_reserves(depot: Depot, prices: [Int], edit draft: Draft) {
-  sharing.top_up(depot, Aim.keeping_reserves(depot, prices, draft), edit draft)
 }
 
 fn improve(depot: Depot, aim: Aim, take start: Draft, max_effort: Int, seed: Int = 1) -> Draft {
