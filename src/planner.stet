@@ -1,10 +1,20 @@
-// Plans a night: first for the routes, next for the reserves, and only then for the price.
+// Plans a night in four stages. Only the last one sees the prices.
+//
+// 1. `cover_routes` gets as many vans ready as it can, as if there were no reserves.
+// 2. `favor_priority_vans` plans the priority vans alone, if one is short that might not be. Where
+//    that readies more of them, it fits the others in around that plan.
+// 3. `add_reserves` charges the reserves, and takes nothing from any route.
+// 4. `cut_cost` looks for a cheaper way to give every van as much.
+//
+// Each stage searches (search.stet) toward an aim (aim.stet), and then mends what the search left
+// undone for short vans (repairs.stet). A draft is printed only after `carry_out` has checked it.
+import ./aim { Aim }
 import ./depot { Depot }
 import ./draft { Draft }
 import ./priority
 import ./repairs { put_routes_first }
 import ./schedule { Schedule }
-import ./search { full_effort, no_prices }
+import ./search { full_effort }
 import ./soundness { carry_out, is_sound }
 
 // `is_fallback` means that the cheaper plan was set aside, for the one made without prices.
@@ -24,7 +34,7 @@ pub fn plan(depot: Depot, prices: [Int], max_effort: Int = full_effort) -> Plan 
   }
 
   draft = draft_without_prices(depot, max_effort)
-  baseline = carry_out(depot, no_prices(depot), draft)
+  baseline = carry_out(depot, one_price(depot), draft)
 
   // The routes have had a second search already. If a third were lucky at one price, a tariff could
   // leave a van short by comparison.
@@ -32,23 +42,67 @@ pub fn plan(depot: Depot, prices: [Int], max_effort: Int = full_effort) -> Plan 
     return Plan { schedule: baseline, is_fallback: false }
   }
 
-  choose(depot, cheaper_plan(depot, prices, draft, baseline, max_effort), baseline)
+  choose(depot, cut_cost(depot, prices, draft, baseline, max_effort), baseline)
 }
 
-// Whatever the tariff, each van gets as much of its route as it would at one price all night.
-pub proof fn no_tariff_costs_a_route(depot: Depot, prices: [Int], flat: [Int], van: Size) {
-  require prices.size == depot.quarters.size, flat.size == depot.quarters.size
-  require every price in flat { price == flat[0] and price > 0 }
-  require van < depot.vans.size, depot.vans[van].reserve_wh >= 0
-  claim if plan(depot, prices) returns priced
-      and plan(depot, flat) returns plain
-      and plan_without_prices(depot, full_effort) returns _ {
-    priced.schedule.drawn[van] >= min(plain.schedule.drawn[van], depot.vans[van].route_draw())
-  }
-
-  prove is_one_price(flat)
-  prove depot.vans[van].goal_draw() >= depot.vans[van].route_draw()
+fn draft_without_prices(depot: Depot, max_effort: Int) -> Draft {
+  routes_only = depot.without_reserves()
+  for_routes = cover_routes(routes_only, max_effort)
+  for_priority = favor_priority_vans(routes_only, for_routes, max_effort)
+  add_reserves(depot, for_priority, max_effort)
 }
+
+spec fn plan_without_prices(depot: Depot, max_effort: Int) -> Schedule {
+  carry_out(depot, one_price(depot), draft_without_prices(depot, max_effort))
+}
+
+// Stage 1.
+fn cover_routes(depot: Depot, max_effort: Int) -> Draft {
+  aim = Aim.for_routes(depot, one_price(depot))
+  put_routes_first(depot, aim.prices, search.from_scratch(depot, aim, max_effort))
+}
+
+// Stage 2. The score ranks priority vans first, so fitting the others in leaves no more of them
+// short than when they were alone.
+fn favor_priority_vans(depot: Depot, take draft: Draft, max_effort: Int) -> Draft {
+  short = priority.short_count(depot, draft.totals())
+  part = priority.Part(depot)
+  if short == priority.hopeless_count(depot) or part.depot == depot { return draft }
+
+  prices = one_price(depot)
+  alone = carry_out(part.depot, prices, cover_routes(part.depot, max_effort))
+  if priority.short_count(part.depot, alone.drawn) >= short { return draft }
+  around = put_routes_first(depot, prices, part.widen(depot, alone))
+  search_and_repair(depot, Aim.for_routes(depot, prices), around, max_effort)
+}
+
+// Stage 3.
+fn add_reserves(depot: Depot, take draft: Draft, max_effort: Int) -> Draft {
+  if depot.vans.all(van => van.reserve_wh == 0) { return draft }
+  search_and_repair(depot, Aim.keeping_reserves(depot, one_price(depot), draft), draft, max_effort)
+}
+
+// Stage 4. `baseline` is what came of carrying out `draft`, and may give a van more. The search has
+// to start from that, or its plan could give less.
+fn cut_cost(
+  depot: Depot,
+  prices: [Int],
+  take draft: Draft,
+  baseline: Schedule,
+  max_effort: Int,
+) -> Schedule {
+  draft.adopt(depot, baseline)
+  aim = Aim.keeping_reserves(depot, prices, draft)
+  carry_out(depot, prices, search_and_repair(depot, aim, draft, max_effort))
+}
+
+fn search_and_repair(depot: Depot, aim: Aim, take draft: Draft, max_effort: Int) -> Draft {
+  put_routes_first(depot, aim.prices, search.improve(depot, aim, draft, max_effort))
+}
+
+// Stands in for the tariff until stage 4. It's above 0 so that a search still saves what it can of
+// the surplus that a minimum forces a van to buy.
+fn one_price(depot: Depot) -> List<Int> { List.filled(depot.quarters.size, 1) }
 
 fn is_one_price(prices: [Int]) -> Bool { prices.all(price => price == prices[0] and price > 0) }
 
@@ -95,45 +149,17 @@ fn loses_charge(depot: Depot, planned: Schedule, baseline: Schedule) -> Bool {
   false
 }
 
-// `baseline` is what came of carrying out `draft`, and may give a van more. The search has to start
-// from that, or its plan could give less.
-fn cheaper_plan(
-  depot: Depot,
-  prices: [Int],
-  take draft: Draft,
-  baseline: Schedule,
-  max_effort: Int,
-) -> Schedule {
-  draft.adopt(depot, baseline)
-  cheapest = search.cut_cost(depot, prices, draft, max_effort)
-  carry_out(depot, prices, put_routes_first(depot, prices, cheapest))
-}
+// Whatever the tariff, each van gets as much of its route as it would at one price all night.
+pub proof fn no_tariff_costs_a_route(depot: Depot, prices: [Int], flat: [Int], van: Size) {
+  require prices.size == depot.quarters.size, flat.size == depot.quarters.size
+  require every price in flat { price == flat[0] and price > 0 }
+  require van < depot.vans.size, depot.vans[van].reserve_wh >= 0
+  claim if plan(depot, prices) returns priced
+      and plan(depot, flat) returns plain
+      and plan_without_prices(depot, full_effort) returns _ {
+    priced.schedule.drawn[van] >= min(plain.schedule.drawn[van], depot.vans[van].route_draw())
+  }
 
-fn draft_without_prices(depot: Depot, max_effort: Int) -> Draft {
-  draft = draft_for_routes(depot.without_reserves(), max_effort)
-  if depot.vans.all(van => van.reserve_wh == 0) { return draft }
-  put_routes_first(
-    depot,
-    no_prices(depot),
-    search.cut_cost(depot, no_prices(depot), draft, max_effort),
-  )
-}
-
-// If a priority van is short that might not be, the priority vans are planned alone. Where that
-// readies more of them, the others are fitted in around that plan.
-fn draft_for_routes(depot: Depot, max_effort: Int) -> Draft {
-  prices = no_prices(depot)
-  draft = put_routes_first(depot, prices, search.cover_routes(depot, max_effort))
-  short = priority.short_count(depot, draft.totals())
-  part = priority.Part(depot)
-  if short == priority.hopeless_count(depot) or part.depot == depot { return draft }
-
-  alone = carry_out(part.depot, prices, draft_for_routes(part.depot, max_effort))
-  if priority.short_count(part.depot, alone.drawn) >= short { return draft }
-  around = put_routes_first(depot, prices, part.widen(depot, alone))
-  put_routes_first(depot, prices, search.cover_more_routes(depot, around, max_effort))
-}
-
-spec fn plan_without_prices(depot: Depot, max_effort: Int) -> Schedule {
-  carry_out(depot, no_prices(depot), draft_without_prices(depot, max_effort))
+  prove is_one_price(flat)
+  prove depot.vans[van].goal_draw() >= depot.vans[van].route_draw()
 }

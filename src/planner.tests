@@ -191,9 +191,9 @@ test "on an ordinary night, with batteries that slow down, the cheaper plan is t
   var rng = random.new(each(0..30))
   depot = ordinary_depot(edit rng)
   draft = draft_without_prices(depot, full_effort)
-  baseline = carry_out(depot, no_prices(depot), draft)
+  baseline = carry_out(depot, one_price(depot), draft)
   planned = priced_plan(depot, tariff)
-  expect planned == cheaper_plan(depot, tariff, draft, baseline, full_effort)
+  expect planned == cut_cost(depot, tariff, draft, baseline, full_effort)
   expect cost_of(planned, tariff) < cost_of(baseline, tariff)
 }
 
@@ -212,13 +212,13 @@ test "a search that charges nobody is put right, and the cheaper plan loses none
   var depot = ordinary_depot(edit rng)
   depot.attendant.max_changes = rng.below(3)
   draft = Draft { rota: Rota.untouched(depot), allocation: Allocation.new(depot) }
-  baseline = carry_out(depot, no_prices(depot), draft)
+  baseline = carry_out(depot, one_price(depot), draft)
 
   // Drivers take the three chargers, and the fourth van needs the attendant.
   charged = if baseline.plugs.swaps(depot).is_empty() { 3 } else { 4 }
   expect baseline.drawn.count(drawn => drawn > 0) == charged
 
-  cheaper = cheaper_plan(depot, tariff, draft, baseline, full_effort)
+  cheaper = cut_cost(depot, tariff, draft, baseline, full_effort)
   for van, drawn in baseline.drawn { expect cheaper.drawn[van] >= drawn }
 }
 

@@ -26,15 +26,11 @@ const switching_share = 0.4
 // van and quarter.
 pub const full_effort = 20_000_000_000
 
-// Every quarter costs the same, so all that can be saved is what a minimum forces a van to buy.
-pub fn no_prices(depot: Depot) -> List<Int> { List.filled(depot.quarters.size, 1) }
-
-// Gets as many vans ready for their routes as it can, without seeing any prices. A search seldom
-// gets far from its opening in a large depot, so if a van still needs more, it tries another.
-pub fn cover_routes(depot: Depot, max_effort: Int) -> Draft {
-  aim = Aim.for_routes(depot, no_prices(depot))
+// A search seldom gets far from its opening in a large depot, so if a van is still below its
+// target, this tries another and keeps the better draft.
+pub fn from_scratch(depot: Depot, aim: Aim, max_effort: Int) -> Draft {
   first = improve(depot, aim, Draft(depot, opening.first_come_first_served(depot)), max_effort)
-  first_score = aim.score(depot, first) else panic("the routes' aim has no floors")
+  first_score = aim.score(depot, first) else panic("a search from scratch has no floors")
   if first_score.below_target == 0 { return first }
 
   second =
@@ -42,18 +38,8 @@ pub fn cover_routes(depot: Depot, max_effort: Int) -> Draft {
   if aim.score(depot, second) is some(score) and score < first_score { second } else { first }
 }
 
-// The same from a given draft. No more priority vans end up short than it has.
-pub fn cover_more_routes(depot: Depot, take draft: Draft, max_effort: Int) -> Draft {
-  improve(depot, Aim.for_routes(depot, no_prices(depot)), draft, max_effort)
-}
-
-// Looks for a cheaper way to give every van at least what it has in `draft`. More charge toward a
-// route or a reserve outranks any saving.
-pub fn cut_cost(depot: Depot, prices: [Int], take draft: Draft, max_effort: Int) -> Draft {
-  improve(depot, Aim.keeping_reserves(depot, prices, draft), draft, max_effort)
-}
-
-fn improve(depot: Depot, aim: Aim, take start: Draft, max_effort: Int, seed: Int = 1) -> Draft {
+// Returns the best draft that it comes across. `start` has to meet the aim's floors.
+pub fn improve(depot: Depot, aim: Aim, take start: Draft, max_effort: Int, seed: Int = 1) -> Draft {
   if depot.vans.is_empty() or depot.chargers.is_empty() { return start }
   sharing.top_up(depot, aim, edit start)
   var rng = random.new(seed), effort = 0
