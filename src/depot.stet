@@ -58,7 +58,7 @@ pub data Charger {
 pub fn Charger.is_out(self, quarter: Int) -> Bool { @outages.any(outage => outage.has(quarter)) }
 
 // The most that the charger can give in this quarter.
-pub fn Charger.rating(self, quarter: Int) -> Watts {
+pub fn Charger.max_watts_in(self, quarter: Int) -> Watts {
   claim if any outage in @outages { outage.start <= quarter < outage.end } {
     result == 0
   } else {

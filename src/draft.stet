@@ -23,8 +23,9 @@ pub fn Draft.adopt(edit self, depot: Depot, planned: Schedule) {
   }
 }
 
-// Takes back the power of these vans, and of any whose plugs have changed, and returns them all.
-pub fn Draft.replug(edit self, depot: Depot, chosen: [Int]) -> List<Int> {
+// Brings the allocation into line with a changed rota. Each van whose plugs have changed, and each
+// of the `chosen`, is left drawing nothing. Returns them all, so that they can be charged again.
+pub fn Draft.reset_moved_vans(edit self, depot: Depot, chosen: [Int]) -> List<Int> {
   var vans = List<Int>()
   for van, ratings in @rota.ratings(depot) {
     if ratings == @allocation.loads[van].ratings.value and not chosen.has(van) { continue }

@@ -146,9 +146,11 @@ spec fn draw_alone(
   before = draw_alone(depot, planned, van, charger, start, end - 1)
   own = depot.vans.get(van) else return before
   if end <= start or not own.chargeable.has(end - 1) { return before }
-  rating = depot.chargers.get(charger)?.rating(end - 1) else 0
-  most =
-    min(min(rating, power_left(depot, planned, van, end - 1)), own.battery.curve().intake(before))
+  max_watts = depot.chargers.get(charger)?.max_watts_in(end - 1) else 0
+  most = min(
+    min(max_watts, power_left(depot, planned, van, end - 1)),
+    own.battery.curve().intake(before),
+  )
   if most < (depot.chargers.get(charger)?.min_watts else 0) { before } else { before + most }
 }
 
@@ -379,7 +381,7 @@ fn watts_alone(
     invariant drawn == watts.sum()
       and drawn == draw_alone(depot, planned, van, charger, span.start, min(quarter, span.end))
 
-    supply = min(depot.chargers[charger].rating(quarter), spare[quarter] + step.watts[van])
+    supply = min(depot.chargers[charger].max_watts_in(quarter), spare[quarter] + step.watts[van])
     given = if span.has(quarter) and depot.vans[van].chargeable.has(quarter) {
       runnable(min(supply, curve.intake(drawn)), depot.chargers[charger].min_watts)
     } else {
@@ -486,7 +488,7 @@ pub proof fn somebody_is_charged(
   require planned.plugs.hold_parked_vans_once(depot)
   require van < depot.vans.size, charger < depot.chargers.size, quarter < depot.quarters.size
   require depot.vans[van].needs_more(0), depot.vans[van].battery.curve().intake(0) > 0
-  require depot.vans[van].chargeable.has(quarter), depot.chargers[charger].rating(quarter) > 0
+  require depot.vans[van].chargeable.has(quarter), depot.chargers[charger].max_watts_in(quarter) > 0
   require 0 <= depot.vans[van].parked.start <= quarter, can_begin_on(depot, planned, van, charger)
   require depot.quarters[quarter].building_watts < depot.limit_watts
 

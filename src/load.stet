@@ -1,4 +1,5 @@
-// One van's draw through the night while it's being planned, and how far that could be changed.
+// One van's draw through the night while it's being planned, and how far that could be changed. An
+// opening is a quarter in which the van could draw more.
 import ./battery { Curve, Watts }
 import ./depot { Rating }
 

@@ -1,7 +1,7 @@
 // Reads the manager's file, and puts it into quarter hours. Wherever that takes rounding, it's
 // toward less time, less power and less charge, so the real night is never worse than the planned
 // one.
-part replan, rounding
+part replan, true_to_form
 
 import json
 import scan

@@ -65,13 +65,13 @@ fn cover_routes(depot: Depot, max_effort: Int) -> Draft {
 // Stage 2. The score ranks priority vans first, so fitting the others in leaves no more of them
 // short than when they were alone.
 fn favor_priority_vans(depot: Depot, take draft: Draft, max_effort: Int) -> Draft {
-  short = priority.short_count(depot, draft.totals())
+  short = priority.short_priority_count(depot, draft.totals())
   part = priority.Part(depot)
   if short == priority.hopeless_count(depot) or part.depot == depot { return draft }
 
   prices = one_price(depot)
   alone = carry_out(part.depot, prices, cover_routes(part.depot, max_effort))
-  if priority.short_count(part.depot, alone.drawn) >= short { return draft }
+  if priority.short_priority_count(part.depot, alone.drawn) >= short { return draft }
   around = put_routes_first(depot, prices, part.widen(depot, alone))
   search_and_repair(depot, Aim.for_routes(depot, prices), around, max_effort)
 }

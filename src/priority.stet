@@ -40,7 +40,7 @@ pub fn Part.widen(self, whole: Depot, planned: Schedule) -> Draft {
 }
 
 // How many priority vans are short, if the vans have drawn this much.
-pub fn short_count(depot: Depot, drawn: [Int]) -> Int {
+pub fn short_priority_count(depot: Depot, drawn: [Int]) -> Int {
   List
     .filled_by(depot.vans.size, van => van)
     .count(van => depot.vans[van].has_priority and depot.vans[van].is_short(drawn[van]))
@@ -50,7 +50,7 @@ pub fn short_count(depot: Depot, drawn: [Int]) -> Int {
 // themselves.
 pub fn hopeless_count(depot: Depot) -> Int {
   best_watts = depot.chargers.map(charger => charger.max_watts).max() else 0
-  short_count(depot, depot.vans.map(van => {
+  short_priority_count(depot, depot.vans.map(van => {
     var drawn = 0
     for quarter in van.chargeable.start..van.chargeable.end {
       drawn += min(min(best_watts, depot.headroom(quarter)), van.battery.curve().intake(drawn))

@@ -269,10 +269,10 @@ pub proof fn short_van_is_not_held_back(
   spec spare = depot.limit_watts - depot.quarters[quarter].building_watts - step.watts.sum()
   spec intake = depot.vans[van].battery.curve().intake(step.drawn[van])
   claim spare == 0
-    or step.watts[van] == depot.chargers[charger].rating(quarter)
+    or step.watts[van] == depot.chargers[charger].max_watts_in(quarter)
     or depot.vans[van].battery.takes_no_more(step.drawn[van], step.watts[van])
     or (step.watts[van] == 0
-      and min(min(spare, intake), depot.chargers[charger].rating(quarter))
+      and min(min(spare, intake), depot.chargers[charger].max_watts_in(quarter))
         < depot.chargers[charger].min_watts)
 
   prove planned.is_owed_power(depot, van, quarter)

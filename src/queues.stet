@@ -174,7 +174,7 @@ fn Queue.serve(self, depot: Depot, take lineup: Lineup, turn: Turn, pause: Int? 
   quarter = max(quarter, van.chargeable.start)
   while drawn < turn.to and quarter < (pause else Int.max_value()) {
     if quarter >= min(turn.window.end, van.chargeable.end) { return none }
-    most = min(min(charger.rating(quarter), @supply[quarter]), curve.intake(drawn))
+    most = min(min(charger.max_watts_in(quarter), @supply[quarter]), curve.intake(drawn))
     drawn += runnable(most, charger.min_watts)
     quarter += 1
   }

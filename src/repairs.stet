@@ -64,7 +64,7 @@ fn admit(depot: Depot, prices: [Int], edit draft: Draft, van: Int) {
     )
     rota = Rota.from_bookings(depot, kept + lineup.bookings) else continue
     var trial = Draft { rota, allocation: draft.allocation }
-    moved = trial.replug(depot, [van])
+    moved = trial.reset_moved_vans(depot, [van])
     sharing.charge_in_turn(depot, aim, edit trial, moved)
     if aim.score(depot, trial) is none { continue }
     draft = trial

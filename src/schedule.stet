@@ -18,7 +18,7 @@ fn van_limit(depot: Depot, plugs: Plugs, quarter: Int, van: Size, drawn: Int) ->
       holder == van
         and charger < depot.chargers.size
         and result == min(
-          depot.chargers[charger].rating(quarter),
+          depot.chargers[charger].max_watts_in(quarter),
           depot.vans[van].battery.curve().intake(drawn),
         )
     }
@@ -28,7 +28,7 @@ fn van_limit(depot: Depot, plugs: Plugs, quarter: Int, van: Size, drawn: Int) ->
 
   if not depot.vans[van].chargeable.has(quarter) { return 0 }
   charger = plugs.vans[quarter].find(van) else return 0
-  min(depot.chargers[charger].rating(quarter), depot.vans[van].battery.curve().intake(drawn))
+  min(depot.chargers[charger].max_watts_in(quarter), depot.vans[van].battery.curve().intake(drawn))
 }
 
 // The least that a van's charger can run at, or 0 if it isn't on one.

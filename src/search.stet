@@ -4,8 +4,8 @@ import random { Rng }
 import ./aim { Aim }
 import ./depot { Depot }
 import ./draft { Draft }
+import ./first_rota { first_come_first_served, first_out_first_served }
 import ./moves
-import ./opening
 import ./restraint
 import ./rota { Rota }
 import ./sharing
@@ -26,15 +26,14 @@ const switching_share = 0.4
 // van and quarter.
 pub const full_effort = 20_000_000_000
 
-// A search seldom gets far from its opening in a large depot, so if a van is still below its
-// target, this tries another and keeps the better draft.
+// A search seldom gets far from its first rota in a large depot, so if a van is still below its
+// target, this starts again from another, and keeps the better draft.
 pub fn from_scratch(depot: Depot, aim: Aim, max_effort: Int) -> Draft {
-  first = improve(depot, aim, Draft(depot, opening.first_come_first_served(depot)), max_effort)
+  first = improve(depot, aim, Draft(depot, first_come_first_served(depot)), max_effort)
   first_score = aim.score(depot, first) else panic("a search from scratch has no floors")
   if first_score.below_target == 0 { return first }
 
-  second =
-    improve(depot, aim, Draft(depot, opening.first_out_first_served(depot)), max_effort, seed: 2)
+  second = improve(depot, aim, Draft(depot, first_out_first_served(depot)), max_effort, seed: 2)
   if aim.score(depot, second) is some(score) and score < first_score { second } else { first }
 }
 
@@ -97,7 +96,7 @@ fn neighbor(depot: Depot, aim: Aim, draft: Draft, edit rng: Rng) -> Draft? {
 
   // These two join in so that power can change hands even between vans whose plugs stay put.
   bystanders = [needy_van(depot, aim, draft, edit rng), rng.below(depot.vans.size)]
-  var vans = next.replug(depot, bystanders)
+  var vans = next.reset_moved_vans(depot, bystanders)
   rng.shuffle(edit vans)
   if depot.has_minimums() and rng.chance(0.5) {
     for position, van in vans {

@@ -72,7 +72,7 @@ fn finish(depot: Depot, booking: Booking) -> Int {
   var drawn = 0
   for quarter in max(booking.quarter, van.chargeable.start)..van.chargeable.end {
     supply = min(
-      depot.chargers[booking.charger].rating(quarter),
+      depot.chargers[booking.charger].max_watts_in(quarter),
       depot.headroom(quarter) / depot.chargers.size,
     )
     drawn += min(supply, van.battery.curve().intake(drawn))
