@@ -71,6 +71,11 @@ pub fn Charger.max_watts_in(self, quarter: Int) -> Watts {
 // A charger can be set to 0 W, or to anything from `min_watts` to `max_watts`.
 pub data Rating { min_watts: Watts = 0, max_watts: Watts = 0 }
 
+// A charger that's out of service can only be set to 0 W.
+pub fn Charger.rating_in(self, quarter: Int) -> Rating {
+  if @is_out(quarter) { Rating {} } else { Rating { min_watts: @min_watts, max_watts: @max_watts } }
+}
+
 // The highest setting, up to `watts`, for a charger that stops below `min_watts`.
 pub fn runnable(watts: Watts, min_watts: Watts) -> Watts {
   if watts < min_watts { 0 } else { watts }

@@ -1,6 +1,7 @@
 // A first rota for the search to improve on. In a large depot, random moves alone would use up the
 // search's effort just finding each van a charger.
 import ./depot { Charger, Depot, Van }
+import ./flat_out
 import ./rota { Booking, Rota, on_return }
 
 // Takes the priority vans and then the rest, in order of return.
@@ -57,7 +58,7 @@ fn first_chance(depot: Depot, booked: Rota, van: Van, free_from: Int) -> Int? {
 }
 
 fn free_after(depot: Depot, booking: Booking) -> Int {
-  in_service_from(depot.chargers[booking.charger], finish(depot, booking))
+  in_service_from(depot.chargers[booking.charger], likely_finish(depot, booking))
 }
 
 fn in_service_from(charger: Charger, earliest: Int) -> Int {
@@ -66,16 +67,16 @@ fn in_service_from(charger: Charger, earliest: Int) -> Int {
   quarter
 }
 
-// When the van would be done, if every charger had an equal share of the site's power.
-fn finish(depot: Depot, booking: Booking) -> Int {
+// When the van would be done, if every charger had an equal share of the site's power. The minimum
+// is ignored, since chargers whose shares are below it can take turns and get as much.
+fn likely_finish(depot: Depot, booking: Booking) -> Int {
   van = depot.vans[booking.van]
+  curve = van.battery.curve()
   var drawn = 0
   for quarter in max(booking.quarter, van.chargeable.start)..van.chargeable.end {
-    supply = min(
-      depot.chargers[booking.charger].max_watts_in(quarter),
-      depot.headroom(quarter) / depot.chargers.size,
-    )
-    drawn += min(supply, van.battery.curve().intake(drawn))
+    max_watts = depot.chargers[booking.charger].max_watts_in(quarter)
+    share = depot.headroom(quarter) / depot.chargers.size
+    drawn += flat_out.ignoring_minimum(curve, drawn, max_watts, share)
     if drawn >= van.route_draw() { return quarter + 1 }
   }
 

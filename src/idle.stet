@@ -1,7 +1,8 @@
 // Finds chargers that stand idle while a van goes short. The search can miss them in a large depot,
 // where its effort runs out before it has tried each van.
 import ./battery { Watts, max_draw }
-import ./depot { Depot, Span, runnable }
+import ./depot { Depot, Span }
+import ./flat_out
 import ./plugs { Plugs }
 import ./schedule { Schedule }
 
@@ -381,9 +382,9 @@ fn watts_alone(
     invariant drawn == watts.sum()
       and drawn == draw_alone(depot, planned, van, charger, span.start, min(quarter, span.end))
 
-    supply = min(depot.chargers[charger].max_watts_in(quarter), spare[quarter] + step.watts[van])
+    supply = spare[quarter] + step.watts[van]
     given = if span.has(quarter) and depot.vans[van].chargeable.has(quarter) {
-      runnable(min(supply, curve.intake(drawn)), depot.chargers[charger].min_watts)
+      flat_out.setting(curve, drawn, depot.chargers[charger].rating_in(quarter), supply)
     } else {
       0
     }
@@ -463,12 +464,12 @@ pub fn Offer.settings(self, depot: Depot, planned: Schedule) -> List<List<Watts>
 // The van's watts for each quarter, if it keeps these for the first few.
 fn Offer.settings_after(self, depot: Depot, take own: List<Watts>) -> List<Watts> {
   van = depot.vans[@van]
-  min_watts = depot.chargers[@charger].min_watts
   var drawn = own.sum()
-  for offered in @watts[own.size..] {
-    most = runnable(min(offered, van.battery.curve().intake(drawn)), min_watts)
+  for quarter in own.size..@watts.size {
+    rating = depot.chargers[@charger].rating_in(quarter)
+    most = flat_out.setting(van.battery.curve(), drawn, rating, @watts[quarter])
     lacking = van.route_draw() - drawn
-    watts = if lacking > 0 { min(most, max(lacking, min_watts)) } else { 0 }
+    watts = if lacking > 0 { min(most, max(lacking, rating.min_watts)) } else { 0 }
     own.push(watts)
     drawn += watts
   }

@@ -2,6 +2,7 @@
 // use up its effort, so that it misses a plan that it finds for the priority vans alone.
 import ./depot { Charger, Depot, Van }
 import ./draft { Draft }
+import ./flat_out
 import ./plugs { Plugs }
 import ./rota { Rota }
 import ./schedule { Schedule }
@@ -47,13 +48,15 @@ pub fn short_priority_count(depot: Depot, drawn: [Int]) -> Int {
 }
 
 // How many priority vans would be short even with the site's power and its best charger to
-// themselves.
+// themselves. Minimums are ignored, since a weaker charger's may be lower, and a van that could be
+// ready must never be counted.
 pub fn hopeless_count(depot: Depot) -> Int {
   best_watts = depot.chargers.map(charger => charger.max_watts).max() else 0
   short_priority_count(depot, depot.vans.map(van => {
+    curve = van.battery.curve()
     var drawn = 0
     for quarter in van.chargeable.start..van.chargeable.end {
-      drawn += min(min(best_watts, depot.headroom(quarter)), van.battery.curve().intake(drawn))
+      drawn += flat_out.ignoring_minimum(curve, drawn, best_watts, depot.headroom(quarter))
     }
 
     drawn

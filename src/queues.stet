@@ -1,7 +1,8 @@
 // Finds a short van a turn on a charger, by hurrying the turns that the charger already has. That
 // may move several swaps at once, which a large depot's search has no time to hit on.
 import ./allocation { Allocation }
-import ./depot { Depot, Span, runnable }
+import ./depot { Depot, Span }
+import ./flat_out
 import ./rota { Booking, Rota }
 
 // A van has to go from having drawn `from` to `to`, at some time within `window`.
@@ -174,8 +175,7 @@ fn Queue.serve(self, depot: Depot, take lineup: Lineup, turn: Turn, pause: Int? 
   quarter = max(quarter, van.chargeable.start)
   while drawn < turn.to and quarter < (pause else Int.max_value()) {
     if quarter >= min(turn.window.end, van.chargeable.end) { return none }
-    most = min(min(charger.max_watts_in(quarter), @supply[quarter]), curve.intake(drawn))
-    drawn += runnable(most, charger.min_watts)
+    drawn += flat_out.setting(curve, drawn, charger.rating_in(quarter), @supply[quarter])
     quarter += 1
   }
 

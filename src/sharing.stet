@@ -1,8 +1,9 @@
 // Decides in what order a draft's vans get power, and how much. The plugs stay as they are, and
 // allocation.stet finds the quarters.
 import ./aim { Aim }
-import ./depot { Depot, runnable }
+import ./depot { Depot }
 import ./draft { Draft }
+import ./flat_out
 
 // Gives out all the power that's still of use, first to the vans that lack the least. It repeats
 // because a battery that fills sooner frees power later on.
@@ -36,9 +37,7 @@ fn is_crowded_out(depot: Depot, draft: Draft, position: Int) -> Bool {
   if not (van.has_priority and van.is_short(load.drawn)) { return false }
   var drawn = 0
   for quarter, rating in load.ratings {
-    supply = runnable(min(rating.max_watts, depot.headroom(quarter)), rating.min_watts)
-    reached = drawn + min(supply, load.curve.intake(drawn))
-    drawn = max(drawn, min(reached, load.curve.ceiling(rating.min_watts)))
+    drawn += flat_out.up_to_ceiling(load.curve, drawn, rating, depot.headroom(quarter))
   }
 
   not van.is_short(drawn)
