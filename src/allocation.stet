@@ -39,24 +39,24 @@ pub fn Allocation.add(edit self, van: Int, settings: [Watts]) {
   })
 }
 
-// Takes back all that the vans draw beyond their routes.
-pub fn Allocation.drop_reserves(edit self, depot: Depot) {
+// Takes back the reserves, the latest quarters first, even where that stops a charger.
+pub fn Allocation.turn_down_to_routes(edit self, depot: Depot) {
   for position, van in depot.vans {
-    @change_load(position, load => load.cut_back(van.route_draw()))
+    @change_load(position, load => load.turn_down_latest_first(van.route_draw()))
   }
 }
 
-// The same, as far as it can without stopping a charger that has a minimum.
-pub fn Allocation.ease_reserves(edit self, depot: Depot) {
+// Takes back as much of the reserves as it can with each charger that has a minimum still running.
+pub fn Allocation.turn_down_to_routes_without_stopping(edit self, depot: Depot) {
   for position, van in depot.vans {
-    @change_load(position, load => load.ease_back(van.route_draw()))
+    @change_load(position, load => load.turn_down_without_stopping(van.route_draw()))
   }
 }
 
-// Takes back all that the vans draw beyond their routes and reserves, the dearest first.
-pub fn Allocation.drop_surplus(edit self, depot: Depot, prices: [Int]) {
+// Takes back what the vans draw beyond their routes and reserves, the dearest quarters first.
+pub fn Allocation.turn_down_to_goals(edit self, depot: Depot, prices: [Int]) {
   for position, van in depot.vans {
-    @change_load(position, load => load.trim(van.goal_draw(), prices))
+    @change_load(position, load => load.turn_down_dearest_first(van.goal_draw(), prices))
   }
 }
 
@@ -88,6 +88,19 @@ pub fn Allocation.charge(edit self, van: Int, target: Int, prices: [Int]) {
   }
 }
 
+// Charges a van as if the site had `held` watts less to spare in each quarter.
+pub fn Allocation.charge_holding_back(
+  edit self,
+  held: [Watts],
+  van: Int,
+  target: Int,
+  prices: [Int],
+) {
+  for quarter, watts in held { @spare[quarter] -= watts }
+  @charge(van, target, prices)
+  for quarter, watts in held { @spare[quarter] += watts }
+}
+
 // `may_switch` lets the path start or stop a charger that has a minimum. Returns false if there's
 // no path.
 fn Allocation.take_path(edit self, van: Int, target: Int, prices: [Int], may_switch: Bool) -> Bool {
@@ -96,13 +109,6 @@ fn Allocation.take_path(edit self, van: Int, target: Int, prices: [Int], may_swi
   end = @cheapest_end(reaches, prices) else return false
   @augment(van, target, prices, reaches, end)
   true
-}
-
-// The same, as if the site had this much less to spare in each quarter.
-pub fn Allocation.charge_without(edit self, held: [Watts], van: Int, target: Int, prices: [Int]) {
-  for quarter, watts in held { @spare[quarter] -= watts }
-  @charge(van, target, prices)
-  for quarter, watts in held { @spare[quarter] += watts }
 }
 
 // Brings a van to `target` at the cost of others, which keep their `floors`, and returns those that
@@ -125,7 +131,7 @@ pub fn Allocation.preempt(
       return []
     }
 
-    trial.change_load(donor, load => load.cut_back(floors[donor]))
+    trial.change_load(donor, load => load.turn_down_latest_first(floors[donor]))
     trial.charge(van, target, prices)
     donors.push(donor)
   }
@@ -189,7 +195,7 @@ fn Allocation.explore(self, van: Int, prices: [Int], may_switch: Bool) -> List<R
   var waiting = Deque<Int>(), is_used = List.filled(@loads.size, false)
   is_used[van] = true
   @loads[van].each_opening(prices, (quarter, leeway, margin) => {
-    if leeway.least > 1 and not may_switch { return }
+    if leeway.needs_a_switch() and not may_switch { return }
     reaches[quarter] = Reach { leeway, margin, shift: none }
     if leeway.least > @spare[quarter] { waiting.push_back(quarter) }
   })
@@ -204,7 +210,7 @@ fn Allocation.explore(self, van: Int, prices: [Int], may_switch: Bool) -> List<R
       load.each_shift(from, (to, room) => {
         if reaches[to] is not none { return }
         leeway = load.shift_leeway(from, to, lacking, room) else return
-        if leeway.least > 1 and not may_switch { return }
+        if leeway.needs_a_switch() and not may_switch { return }
         reaches[to] = Reach { ..reach, leeway, shift: Shift { van: other, from } }
         if leeway.least > @spare[to] { waiting.push_back(to) }
       })

@@ -39,7 +39,8 @@ pub fn Van.needs_more(self, drawn: Int) -> Bool {
 // The watt-quarters that cover the route, or that fill the battery if it's too small for that.
 pub fn Van.route_draw(self) -> Int { @battery.draw_to_reach(min(@route_wh, @battery.capacity_wh)) }
 
-// The same for the route and the reserve together.
+// A van's goal is its route and its reserve together. These watt-quarters cover that, or else fill
+// the battery.
 pub fn Van.goal_draw(self) -> Int {
   claim @battery.holds(result) >= min(@route_wh + @reserve_wh, @battery.capacity_wh)
   claim every less in 0..result { @battery.holds(less) < @route_wh + @reserve_wh }

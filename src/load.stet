@@ -15,7 +15,7 @@ pub type Load {
 pub data Slot {
   watts: Watts = 0,
   room: Int = 0,  // how many more watts the van could take here
-  room_to_delay: Int = 0,  // the same, if it drew that much less earlier
+  room_to_delay: Int = 0,  // how many more, if it drew that much less earlier
   slack: Int = 0,  // how much more it could draw earlier, before the battery would refuse `watts`
 }
 
@@ -49,26 +49,30 @@ pub fn Load.raise(edit self, quarter: Int, watts: Int, target: Int, prices: [Int
   @slots[quarter].watts += watts
   if @has_minimum {
     while @outcome(@slots.size).overfull_at is some(at) {
-      @turn_down(at + 1, Int.max_value(), prices)
+      @turn_down_before(at + 1, Int.max_value(), prices)
     }
 
-    @turn_down(@slots.size, target, prices)
+    @turn_down_before(@slots.size, target, prices)
   }
 
   @refresh()
 }
 
-// Stops drawing once it has `total`, or as little more as the minimums allow.
-pub fn Load.cut_back(edit self, total: Int) { @trim(total, List.filled(@slots.size, 0)) }
-
-// The same, but it gives up its dearest quarters, and not its last.
-pub fn Load.trim(edit self, total: Int, prices: [Int]) {
-  @turn_down(@slots.size, total, prices)
+// Comes down to `total`, or as little more as the minimums allow, and may stop the charger in some
+// quarters. The dearest go first, and of those at one price, the latest.
+pub fn Load.turn_down_dearest_first(edit self, total: Int, prices: [Int]) {
+  @turn_down_before(@slots.size, total, prices)
   @refresh()
 }
 
-// Comes down toward `total`, the last quarters first, with none going below its minimum.
-pub fn Load.ease_back(edit self, total: Int) {
+// Comes down to `total`, or as little more as the minimums allow, whatever the prices.
+pub fn Load.turn_down_latest_first(edit self, total: Int) {
+  @turn_down_dearest_first(total, List.filled(@slots.size, 0))
+}
+
+// Comes down toward `total`, the latest quarters first, but never stops a charger that has a
+// minimum. So the van may be left well above `total`.
+pub fn Load.turn_down_without_stopping(edit self, total: Int) {
   var surplus = max(@drawn - total, 0)
   for quarter, edit slot in reverse @slots {
     if slot.watts == 0 { continue }
@@ -82,19 +86,19 @@ pub fn Load.ease_back(edit self, total: Int) {
 
 // Turns down the quarters before `end`, as far as they still give `total`, or all that the battery
 // would take of them. The dearest go first, and of those at one price, the latest.
-fn Load.turn_down(edit self, end: Int, total: Int, prices: [Int]) {
+fn Load.turn_down_before(edit self, end: Int, total: Int, prices: [Int]) {
   start = @outcome(end)
   exact = Outcome { drawn: min(total, start.drawn) }
   if start == exact { return }
   quarters = List.filled_by(end, quarter => quarter).filter(quarter => @slots[quarter].watts > 0)
   for quarter in quarters.sorted_by(quarter => (-prices[quarter], -quarter)) {
-    @lower(quarter, end, exact.drawn)
+    @turn_down_quarter(quarter, end, exact.drawn)
     if @outcome(end) == exact { return }
   }
 }
 
 // Gives a quarter the lowest setting with which those before `end` still give `total`.
-fn Load.lower(edit self, quarter: Int, end: Int, total: Int) {
+fn Load.turn_down_quarter(edit self, quarter: Int, end: Int, total: Int) {
   var low: Int = @ratings[quarter].min_watts, high: Int = @slots[quarter].watts
   @slots[quarter].watts = 0
   if @outcome(end).drawn >= total { return }
@@ -193,6 +197,11 @@ pub fn Margin.net_price(self, price: Int) -> F64 {
 
 // A change to a setting of at least `least` watts, and at most `most`.
 pub data Leeway { least: Watts, most: Watts }
+
+// A charger that keeps running can change by a single watt, as can one with no minimum. So only
+// starting or stopping a charger that has one, at this step of a path or an earlier one, can force
+// a larger change.
+pub fn Leeway.needs_a_switch(self) -> Bool { @least > 1 }
 
 // A charger that's off has to start at its minimum.
 fn Load.least_rise(self, quarter: Int) -> Int {

@@ -29,7 +29,7 @@ pub fn Part.new(whole: Depot) -> Part {
   Part { depot: Depot { ..whole, vans, chargers }, positions }
 }
 
-// The same plan for the whole depot, with nothing for the vans that were left out.
+// Turns the part's plan into a draft for the whole depot, with nothing for the other vans.
 pub fn Part.widen(self, whole: Depot, planned: Schedule) -> Draft {
   holders = planned.plugs.vans.map(row => row.map(holder => holder.map(van => @positions[van])))
   var draft = Draft(whole, Rota.from_plugs(whole, Plugs { vans: holders }))

@@ -31,11 +31,11 @@ fn give_up_reserves(depot: Depot, prices: [Int], edit draft: Draft) {
   // A charger that's running for a reserve can take on part of its van's route, but once it has
   // stopped there may be no path that starts it again.
   if depot.has_minimums() {
-    draft.allocation.ease_reserves(depot)
+    draft.allocation.turn_down_to_routes_without_stopping(depot)
     sharing.top_up(depot, aim, edit draft)
   }
 
-  draft.allocation.drop_reserves(depot)
+  draft.allocation.turn_down_to_routes(depot)
   sharing.top_up(depot, aim, edit draft)
 }
 

@@ -181,7 +181,7 @@ pub spec fn Schedule.buys_only_what_is_forced(self, depot: Depot) -> Bool {
   }
 }
 
-pub fn Schedule.could_be_trimmed(self, depot: Depot) -> Bool {
+pub fn Schedule.could_be_turned_down(self, depot: Depot) -> Bool {
   proved require @is_safe(depot) and @adds_up(depot)
   claim result != @buys_only_what_is_forced(depot)
 

@@ -107,7 +107,7 @@ fn neighbor(depot: Depot, aim: Aim, draft: Draft, edit rng: Rng) -> Draft? {
         vans[position + 1..],
         edit rng,
       )
-      next.allocation.charge_without(held, van, aim.targets[van], aim.prices)
+      next.allocation.charge_holding_back(held, van, aim.targets[van], aim.prices)
     }
   }
 

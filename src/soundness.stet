@@ -23,29 +23,29 @@ pub fn carry_out(depot: Depot, prices: [Int], draft: Draft) -> Schedule {
 
   var plugs = draft.rota.plugs(depot), settings = draft.allocation.settings()
 
-  // This ends, since each offer gives one route more and no route less. Trimming only has to be
-  // done again if a route has gained since.
+  // This ends, since each offer gives one route more and no route less. A surplus only has to be
+  // turned down again if a route has gained since.
   loop {
     if not plugs.are_workable(depot) { panic("the plan has plug changes that nobody can make") }
     planned = settle(depot, plugs, settings)
     if idle.find_offer(depot, planned) is some(offer) {
       plugs = offer.plugs(depot, planned)
       settings = offer.settings(depot, planned)
-    } else if depot.has_minimums() and planned.could_be_trimmed(depot) {
-      settings = trimmed_settings(depot, prices, draft, planned)
+    } else if depot.has_minimums() and planned.could_be_turned_down(depot) {
+      settings = settings_without_surplus(depot, prices, draft, planned)
     } else {
       return planned
     }
   }
 }
 
-fn trimmed_settings(
+fn settings_without_surplus(
   depot: Depot,
   prices: [Int],
   take draft: Draft,
   planned: Schedule,
 ) -> List<List<Watts>> {
   draft.adopt(depot, planned)
-  draft.allocation.drop_surplus(depot, prices)
+  draft.allocation.turn_down_to_goals(depot, prices)
   draft.allocation.settings()
 }
