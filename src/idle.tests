@@ -1,5 +1,6 @@
 import random
 import ./depot { Van }
+import ./plugs { Plugs }
 import ./rota { Booking, Rota }
 import ./samples {
   add_minimums, blur_return, drawn_plugs, find_back, plain_depot, plain_van, random_depot,
@@ -142,7 +143,7 @@ test "an offer gives its van more, takes from no other, and adds at most its own
   after = settle(depot, offer.plugs(depot, before), offer.settings(depot, before))
   expect after.plugs.are_workable(depot)
   added = after.plugs.swaps(depot).size - before.plugs.swaps(depot).size
-  expect added <= if is_idle(depot, before, offer.van, offer.charger) { 0 } else { 1 }
+  expect added <= if stands_idle(depot, before, offer.van, offer.charger) { 0 } else { 1 }
   expect after.drawn[offer.van] > before.drawn[offer.van]
   for van, drawn in before.drawn { expect after.drawn[van] >= drawn }
 }

@@ -3,6 +3,7 @@ import ./battery { Watts }
 import ./depot { Depot }
 import ./draft { Draft }
 import ./idle
+import ./idle_rule { wastes_no_charger }
 import ./schedule { Schedule, settle }
 
 pub spec fn is_sound(depot: Depot, planned: Schedule) -> Bool {
@@ -10,7 +11,7 @@ pub spec fn is_sound(depot: Depot, planned: Schedule) -> Bool {
     and planned.adds_up(depot)
     and planned.holds_nothing_back(depot)
     and (not depot.has_minimums() or planned.buys_only_what_is_forced(depot))
-    and idle.wastes_no_charger(depot, planned)
+    and wastes_no_charger(depot, planned)
     and planned.plugs.hold_parked_vans_once(depot)
     and planned.plugs.move_only_by_hand(depot)
     and planned.plugs.wait_for_returns(depot)
