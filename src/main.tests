@@ -1,9 +1,37 @@
-// These tests run the real main on a simulated machine.
+// These tests run the real main on a simulated machine. Each night is a NightFile, and those that
+// several tests vary are given just before the first of them.
+import json
 import server/scenarios { CommandResult, run_command, start_command }
+import ./night_file {
+  Attendant, Charger, NightFile, Now, Parked, Period, Rate, Use, Van, small_model,
+}
 import ./samples { small_night }
 
 fn with_tool(scene: fn()) {
   scenarios.run(main, autostart: false, files: [("night.json", small_night)], scene)
+}
+
+fn run_on(night: NightFile) -> CommandResult {
+  var run = CommandResult {}
+  with_tool(() => run = run_command("-", input: json.encode(night)))
+  run
+}
+
+// All that the command gives when it prints this plan.
+fn printed(plan: Str, short_vans: Int = 0) -> CommandResult {
+  if short_vans == 0 { return CommandResult { stdout: plan } }
+  stderr = "vancharge: {short_vans.with_noun("van", "vans")} will be short\n"
+  CommandResult { exit_code: 1, stdout: plan, stderr }
+}
+
+fn is_refusal(run: CommandResult, field: Str) -> Bool {
+  run.exit_code == 2 and run.stdout.is_empty() and run.stderr.contains(field)
+}
+
+// The command, its messages and its exit codes.
+
+fn small_file() -> NightFile {
+  json.decode_strict<NightFile>(small_night) catch _ { panic("the sample is valid") }
 }
 
 // Ash needs 2.5 kWh and Elm 7 kWh, which at 90% are 11,112 and 31,112 watt-quarters. The last
@@ -63,55 +91,51 @@ test "a plan made without prices is printed, with a warning" with scenarios {
 }
 
 test "a short van is named, and the plan is still printed" with scenarios {
-  with_tool(() => {
-    unattended =
-      run_command("-", input: small_night.replace(`"max_changes": 2`, `"max_changes": 0`))
-    expect (unattended.exit_code, unattended.stderr) == (1, "vancharge: 1 van will be short\n")
-    expect unattended.stdout.contains("1 of 2, with 1 SHORT\n")
-    expect unattended.stdout.contains("SWAP LIST\nNone\n")
-    expect unattended.stdout.contains(
-      "Ash  01:40       10%   5.00 kWh   7.50 kWh  SHORT by 2.50 kWh\n"
-    )
+  var night = small_file()
+  night.attendant = Attendant { hours: [Period { from: "00:10", to: "00:45" }], max_changes: 0 }
+  unattended = run_on(night)
+  expect (unattended.exit_code, unattended.stderr) == (1, "vancharge: 1 van will be short\n")
+  expect unattended.stdout.contains("1 of 2, with 1 SHORT\n")
+  expect unattended.stdout.contains("SWAP LIST\nNone\n")
+  expect unattended.stdout.contains(
+    "Ash  01:40       10%   5.00 kWh   7.50 kWh  SHORT by 2.50 kWh\n"
+  )
 
-    too_far = run_command("-", input: small_night.replace(`"route_km": 68`, `"route_km": 201`))
-    expect too_far.exit_code == 1 and too_far.stdout.contains("kWh (battery too small)\n")
+  night = small_file()
+  night.vans[1].route_km = 201
+  too_far = run_on(night)
+  expect too_far.exit_code == 1 and too_far.stdout.contains("kWh (battery too small)\n")
 
-    urgent = run_command("-", input: small_night.replace(": 68", `: 201, "priority": true`))
-    expect urgent.stdout.contains("kWh (battery too small) (priority)\n")
-  })
+  night.vans[1].priority = true
+  expect run_on(night).stdout.contains("kWh (battery too small) (priority)\n")
 }
 
 test "a van that only misses its reserve isn't short" with scenarios {
-  with_tool(() => {
-    run = run_command("-", input: small_night.replace(`"start"`, `"reserve_percent": 50, "start"`))
-    expect run.exit_code == 0 and run.stdout.count("ready (reserve not met)\n") == 2
-  })
+  run = run_on(NightFile { ..small_file(), reserve_percent: 50 })
+  expect run.exit_code == 0 and run.stdout.count("ready (reserve not met)\n") == 2
 }
 
 test "when the clocks go back, no driver is sent to a charger that's still taken" with scenarios {
   // Elm returns at 01:10, and Ash leaves at 01:40. Both times come twice.
-  overlapping = small_night
-    .replace("01-08", "10-30")
-    .replace(`"max_changes": 2`, `"max_changes": 0`)
-    .replace("00:00", "01:10")
-    .replace("01:30", "04:00")
-  with_tool(() => {
-    expect run_command("-", input: overlapping).stdout.contains("1 of 2, with 1 SHORT\n")
-  })
+  var night = NightFile { ..small_file(), start: "2027-10-30T23:30" }
+  night.attendant = Attendant { hours: [Period { from: "00:10", to: "00:45" }], max_changes: 0 }
+  night.vans[1].returns = "01:10"
+  night.vans[1].leaves = "04:00"
+  expect run_on(night).stdout.contains("1 of 2, with 1 SHORT\n")
 }
 
 test "a night with no vans needs nothing" with scenarios {
-  with_tool(() => {
-    empty = run_command("-", input: small_night.cut_text(`"vans"`).0 + `"vans": []}`)
-    expect empty.exit_code == 0 and empty.stdout.count("None\n") == 4
-  })
+  empty = run_on(NightFile { ..small_file(), vans: [] })
+  expect empty.exit_code == 0 and empty.stdout.count("None\n") == 4
 }
 
 test "input that can't be used gets no plan" with scenarios {
+  var twins = small_file()
+  twins.vans[1].name = "Ash"
   with_tool(() => {
     expect run_command("x")
       == CommandResult { exit_code: 2, stderr: "vancharge: \"x\": no such file or folder\n" }
-    expect run_command("-", input: small_night.replace("Elm", "Ash"))
+    expect run_command("-", input: json.encode(twins))
       == CommandResult { exit_code: 2, stderr: "vancharge: \"vans[1].name\": is used twice\n" }
     expect run_command("").exit_code == 2
     expect run_command("--help").stdout.contains("usage")
@@ -126,36 +150,88 @@ test "a reader that goes away ends the tool with 141" with scenarios {
   })
 }
 
-// The nights below share these fields.
-const evening = `
-  "start": "2027-01-08T18:00", "time_zone": "Europe/London",
-  "building": [{"from": "18:00", "watts": 16000}, {"from": "22:00", "watts": 4000}],
-  "prices": [{"from": "18:00", "per_kwh": 0.3}, {"from": "00:30", "per_kwh": 0.1},
-    {"from": "03:00", "per_kwh": 0.2}],
-  "models": [{"name": "Van", "battery_kwh": 50, "wh_per_km": 200, "max_watts": 10000,
-    "slows_at_percent": 100, "efficiency_percent": 100}],
-  `
+// Names.
 
-fn expect_plan(fields: Str, exit_code: Int, expected: Str) {
-  with_tool(() => {
-    run = run_command("-", input: `{` + evening + fields + `}`)
-    expect run.stdout == expected
-    expect run.exit_code == exit_code and not run.stderr.contains("warning")
-  })
+// One van that needs an hour on one charger.
+const one_hour = NightFile {
+  vans: [
+    Van { name: "Elm", returns: "18:00", battery_percent: 20, leaves: "20:00", route_km: 120 },
+  ],
+}
+
+test "a charger or a van whose name is just a dash gets no plan" with scenarios {
+  (charger, van, field) = each(("-", "Elm", `"chargers[0].name"`), ("A", "-", `"vans[0].name"`))
+  var night = one_hour
+  night.chargers[0].name = charger
+  night.vans[0].name = van
+  expect is_refusal(run_on(night), field)
+}
+
+test "any other name may have a dash" with scenarios {
+  var night = one_hour
+  night.chargers[0].name = "A-1"
+  night.vans[0].name = "-Elm"
+
+  expected = """
+    CHARGING PLAN FOR FRI 8 JAN 2027
+    Vans ready     1 of 1
+    Energy bought  10.00 kWh
+    Cost           2.00
+    Peak draw      10000 W of 30000 W, counting the building
+
+    CHARGER SETTINGS
+    Charger  From   To     Watts  Van
+    A-1      17:00  18:00      0  -
+    A-1      18:00  19:00  10000  -Elm
+    A-1      19:00  20:00      0  -Elm
+
+    DRIVERS ON RETURN
+    Van   Returns  Plug into
+    -Elm  18:00    A-1
+
+    ATTENDANT'S SWAP LIST
+    None
+
+    CHARGE AT DEPARTURE
+    Van   Leaves  Battery     Charge      Route  Status
+    -Elm  20:00       30%  30.00 kWh  30.00 kWh  ready
+
+    """
+  expect run_on(night) == printed(expected)
+}
+
+// Chargers out of service, replans and priority.
+
+// The building is busy until 22:00, and power is cheapest from 00:30 to 03:00.
+const evening = NightFile {
+  start: "2027-01-08T18:00",
+  site_limit_watts: 20_000,
+  building: [Use { from: "18:00", watts: 16_000 }, Use { from: "22:00", watts: 4_000 }],
+  prices: [
+    Rate { from: "18:00", per_kwh: 0.3 },
+    Rate { from: "00:30", per_kwh: 0.1 },
+    Rate { from: "03:00", per_kwh: 0.2 },
+  ],
+  models: [small_model],
 }
 
 test "a van is plugged in to wait, and stays on a charger that goes out of service" with scenarios {
-  fields = `
-    "site_limit_watts": 20000,
-    "chargers": [
-      {"name": "A", "max_watts": 10000,
-        "out_of_service": [{"from": "23:00", "to": "00:00"}, {"from": "01:10", "to": "01:50"}]}
+  night = NightFile {
+    ..evening,
+    chargers: [
+      Charger {
+        name: "A",
+        out_of_service: [
+          Period { from: "23:00", to: "00:00" },
+          Period { from: "01:10", to: "01:50" },
+        ],
+      },
     ],
-    "vans": [
-      {"name": "Elm", "model": "Van", "returns": "23:30", "battery_percent": 10,
-        "leaves": "03:00", "route_km": 150}
-    ]
-    `
+    vans: [
+      Van { name: "Elm", returns: "23:30", battery_percent: 10, leaves: "03:00", route_km: 150 },
+    ],
+  }
+
   expected = """
     CHARGING PLAN FOR FRI 8 JAN 2027
     Vans ready     0 of 1, with 1 SHORT
@@ -183,27 +259,28 @@ test "a van is plugged in to wait, and stays on a charger that goes out of servi
     Elm  03:00       50%  25.00 kWh  30.00 kWh  SHORT by 5.00 kWh
 
     """
-  expect_plan(fields, 1, expected)
+  expect run_on(night) == printed(expected, short_vans: 1)
 }
 
 test "a replan starts from how things stand, without the vans that have left" with scenarios {
-  fields = `
-    "site_limit_watts": 20000,
-    "attendant": {"hours": [{"from": "21:00", "to": "03:00"}], "max_changes": 3},
-    "chargers": [{"name": "A", "max_watts": 10000}],
-    "vans": [
-      {"name": "Oak", "model": "Van", "returns": "18:00", "battery_percent": 80,
-        "leaves": "00:30", "route_km": 100},
-      {"name": "Elm", "model": "Van", "returns": "18:30", "battery_percent": 10,
-        "leaves": "04:00", "route_km": 200},
-      {"name": "Birch", "model": "Van", "returns": "19:00", "battery_percent": 22,
-        "leaves": "04:00", "route_km": 150}
+  night = NightFile {
+    ..evening,
+    attendant: Attendant { hours: [Period { from: "21:00", to: "03:00" }], max_changes: 3 },
+    vans: [
+      Van { name: "Oak", returns: "18:00", battery_percent: 80, leaves: "00:30", route_km: 100 },
+      Van { name: "Elm", returns: "18:30", battery_percent: 10, leaves: "04:00", route_km: 200 },
+      Van { name: "Birch", returns: "19:00", battery_percent: 22, leaves: "04:00", route_km: 150 },
     ],
-    "now": {"time": "01:00", "changes_made": 2, "vans": [
-      {"name": "Elm", "battery_percent": 60, "charger": "A"},
-      {"name": "Birch", "battery_percent": 20}
-    ]}
-    `
+    now: Now {
+      time: "01:00",
+      changes_made: 2,
+      vans: [
+        Parked { name: "Elm", battery_percent: 60, charger: "A" },
+        Parked { name: "Birch", battery_percent: 20 },
+      ],
+    },
+  }
+
   expected = """
     CHARGING PLAN FOR FRI 8 JAN 2027, FROM 01:00
     Vans ready     2 of 2
@@ -229,27 +306,29 @@ test "a replan starts from how things stand, without the vans that have left" wi
     Birch  04:00       60%  30.00 kWh  30.00 kWh  ready
 
     """
-  expect_plan(fields, 0, expected)
+  expect run_on(night) == printed(expected)
 }
 
 test "with no changes left, only a returning driver plugs in" with scenarios {
-  fields = `
-    "site_limit_watts": 20000,
-    "attendant": {"hours": [{"from": "21:00", "to": "03:00"}], "max_changes": 3},
-    "chargers": [{"name": "A", "max_watts": 10000}, {"name": "B", "max_watts": 10000}],
-    "vans": [
-      {"name": "Elm", "model": "Van", "returns": "18:30", "battery_percent": 10,
-        "leaves": "04:00", "route_km": 200},
-      {"name": "Birch", "model": "Van", "returns": "19:00", "battery_percent": 20,
-        "leaves": "04:00", "route_km": 150},
-      {"name": "Maple", "model": "Van", "returns": "01:20", "battery_percent": 10,
-        "leaves": "04:00", "route_km": 150}
+  night = NightFile {
+    ..evening,
+    attendant: Attendant { hours: [Period { from: "21:00", to: "03:00" }], max_changes: 3 },
+    chargers: [Charger { name: "A" }, Charger { name: "B" }],
+    vans: [
+      Van { name: "Elm", returns: "18:30", battery_percent: 10, leaves: "04:00", route_km: 200 },
+      Van { name: "Birch", returns: "19:00", battery_percent: 20, leaves: "04:00", route_km: 150 },
+      Van { name: "Maple", returns: "01:20", battery_percent: 10, leaves: "04:00", route_km: 150 },
     ],
-    "now": {"time": "01:00", "changes_made": 4, "vans": [
-      {"name": "Elm", "battery_percent": 80, "charger": "A"},
-      {"name": "Birch", "battery_percent": 20}
-    ]}
-    `
+    now: Now {
+      time: "01:00",
+      changes_made: 4,
+      vans: [
+        Parked { name: "Elm", battery_percent: 80, charger: "A" },
+        Parked { name: "Birch", battery_percent: 20 },
+      ],
+    },
+  }
+
   expected = """
     CHARGING PLAN FOR FRI 8 JAN 2027, FROM 01:00
     Vans ready     2 of 3, with 1 SHORT
@@ -278,26 +357,27 @@ test "with no changes left, only a returning driver plugs in" with scenarios {
     Maple  04:00       60%  30.00 kWh  30.00 kWh  ready
 
     """
-  expect_plan(fields, 1, expected)
+  expect run_on(night) == printed(expected, short_vans: 1)
 }
 
 test "a van is moved off a failed charger as the replan starts" with scenarios {
-  fields = `
-    "site_limit_watts": 20000,
-    "attendant": {"hours": [{"from": "21:00", "to": "03:00"}], "max_changes": 3},
-    "chargers": [
-      {"name": "A", "max_watts": 10000,
-        "out_of_service": [{"from": "00:40", "to": "06:00"}]},
-      {"name": "B", "max_watts": 10000}
+  night = NightFile {
+    ..evening,
+    attendant: Attendant { hours: [Period { from: "21:00", to: "03:00" }], max_changes: 3 },
+    chargers: [
+      Charger { name: "A", out_of_service: [Period { from: "00:40", to: "06:00" }] },
+      Charger { name: "B" },
     ],
-    "vans": [
-      {"name": "Elm", "model": "Van", "returns": "18:30", "battery_percent": 10,
-        "leaves": "04:00", "route_km": 200}
+    vans: [
+      Van { name: "Elm", returns: "18:30", battery_percent: 10, leaves: "04:00", route_km: 200 },
     ],
-    "now": {"time": "01:00", "changes_made": 1, "vans": [
-      {"name": "Elm", "battery_percent": 20, "charger": "A"}
-    ]}
-    `
+    now: Now {
+      time: "01:00",
+      changes_made: 1,
+      vans: [Parked { name: "Elm", battery_percent: 20, charger: "A" }],
+    },
+  }
+
   expected = """
     CHARGING PLAN FOR FRI 8 JAN 2027, FROM 01:00
     Vans ready     1 of 1
@@ -323,31 +403,36 @@ test "a van is moved off a failed charger as the replan starts" with scenarios {
     Elm  04:00       80%  40.00 kWh  40.00 kWh  ready
 
     """
-  expect_plan(fields, 0, expected)
+  expect run_on(night) == printed(expected)
 }
 
 test "a priority van is made ready, though two others go short" with scenarios {
-  fields = `
-    "site_limit_watts": 14000,
-    "chargers": [
-      {"name": "A", "max_watts": 10000},
-      {"name": "B", "max_watts": 10000},
-      {"name": "C", "max_watts": 10000}
+  night = NightFile {
+    ..evening,
+    site_limit_watts: 14_000,
+    chargers: [Charger { name: "A" }, Charger { name: "B" }, Charger { name: "C" }],
+    vans: [
+      Van { name: "Oak", returns: "18:00", battery_percent: 10, leaves: "04:00", route_km: 100 },
+      Van {
+        name: "Elm",
+        returns: "18:30",
+        battery_percent: 10,
+        leaves: "04:00",
+        route_km: 150,
+        priority: true,
+      },
+      Van { name: "Birch", returns: "19:00", battery_percent: 10, leaves: "04:00", route_km: 100 },
     ],
-    "vans": [
-      {"name": "Oak", "model": "Van", "returns": "18:00", "battery_percent": 10,
-        "leaves": "04:00", "route_km": 100},
-      {"name": "Elm", "model": "Van", "returns": "18:30", "battery_percent": 10,
-        "leaves": "04:00", "route_km": 150, "priority": true},
-      {"name": "Birch", "model": "Van", "returns": "19:00", "battery_percent": 10,
-        "leaves": "04:00", "route_km": 100}
-    ],
-    "now": {"time": "02:00", "vans": [
-      {"name": "Oak", "battery_percent": 20, "charger": "A"},
-      {"name": "Elm", "battery_percent": 20, "charger": "B"},
-      {"name": "Birch", "battery_percent": 20, "charger": "C"}
-    ]}
-    `
+    now: Now {
+      time: "02:00",
+      vans: [
+        Parked { name: "Oak", battery_percent: 20, charger: "A" },
+        Parked { name: "Elm", battery_percent: 20, charger: "B" },
+        Parked { name: "Birch", battery_percent: 20, charger: "C" },
+      ],
+    },
+  }
+
   expected = """
     CHARGING PLAN FOR FRI 8 JAN 2027, FROM 02:00
     Vans ready     1 of 3, with 2 SHORT
@@ -374,32 +459,44 @@ test "a priority van is made ready, though two others go short" with scenarios {
     Birch  04:00       20%  10.00 kWh  20.00 kWh  SHORT by 10.00 kWh
 
     """
-  expect_plan(fields, 1, expected)
+  expect run_on(night) == printed(expected, short_vans: 2)
 }
 
 test "priority gives nothing to a reserve, or to a van that can't be made ready" with scenarios {
-  fields = `
-    "site_limit_watts": 14000,
-    "reserve_percent": 10,
-    "chargers": [
-      {"name": "A", "max_watts": 10000},
-      {"name": "B", "max_watts": 10000},
-      {"name": "C", "max_watts": 10000}
+  night = NightFile {
+    ..evening,
+    site_limit_watts: 14_000,
+    reserve_percent: 10,
+    chargers: [Charger { name: "A" }, Charger { name: "B" }, Charger { name: "C" }],
+    vans: [
+      Van {
+        name: "Oak",
+        returns: "18:00",
+        battery_percent: 10,
+        leaves: "04:00",
+        route_km: 100,
+        priority: true,
+      },
+      Van {
+        name: "Elm",
+        returns: "18:30",
+        battery_percent: 10,
+        leaves: "04:00",
+        route_km: 200,
+        priority: true,
+      },
+      Van { name: "Birch", returns: "19:00", battery_percent: 10, leaves: "04:00", route_km: 150 },
     ],
-    "vans": [
-      {"name": "Oak", "model": "Van", "returns": "18:00", "battery_percent": 10,
-        "leaves": "04:00", "route_km": 100, "priority": true},
-      {"name": "Elm", "model": "Van", "returns": "18:30", "battery_percent": 10,
-        "leaves": "04:00", "route_km": 200, "priority": true},
-      {"name": "Birch", "model": "Van", "returns": "19:00", "battery_percent": 10,
-        "leaves": "04:00", "route_km": 150}
-    ],
-    "now": {"time": "02:00", "vans": [
-      {"name": "Oak", "battery_percent": 40, "charger": "A"},
-      {"name": "Elm", "battery_percent": 20, "charger": "B"},
-      {"name": "Birch", "battery_percent": 20, "charger": "C"}
-    ]}
-    `
+    now: Now {
+      time: "02:00",
+      vans: [
+        Parked { name: "Oak", battery_percent: 40, charger: "A" },
+        Parked { name: "Elm", battery_percent: 20, charger: "B" },
+        Parked { name: "Birch", battery_percent: 20, charger: "C" },
+      ],
+    },
+  }
+
   expected = """
     CHARGING PLAN FOR FRI 8 JAN 2027, FROM 02:00
     Vans ready     2 of 3, with 1 SHORT
@@ -426,29 +523,103 @@ test "priority gives nothing to a reserve, or to a van that can't be made ready"
     Birch  04:00       60%  30.00 kWh  30.00 kWh  ready (reserve not met)
 
     """
-  expect_plan(fields, 1, expected)
+  expect run_on(night) == printed(expected, short_vans: 1)
 }
 
-// One van on a charger of 10,000 W, with a cheap hour from 01:00. Its route takes 40%.
-fn one_van_night(min_watts: Int, battery_percent: Int) -> Text {
-  night = `
-    {"start": "2027-01-08T18:00", "time_zone": "Europe/London", "site_limit_watts": 40000,
-    "building": [{"from": "18:00", "watts": 4000}],
-    "prices": [{"from": "18:00", "per_kwh": 0.3}, {"from": "01:00", "per_kwh": 0.1},
-      {"from": "02:00", "per_kwh": 0.2}],
-    "chargers": [{"name": "A", "max_watts": 10000, "min_watts": LEAST}],
-    "models": [{"name": "Van", "battery_kwh": 50, "wh_per_km": 200, "max_watts": 10000,
-      "slows_at_percent": 100, "efficiency_percent": 100}],
-    "vans": [{"name": "Elm", "model": "Van", "returns": "18:00", "battery_percent": PERCENT,
-      "leaves": "04:00", "route_km": 100}]}
-    `
-  night.replace("LEAST", "{min_watts}").replace("PERCENT", "{battery_percent}")
+// The charger can ready Oak and Ash, if Oak has a turn before Ash and another after.
+const three_on_one_charger = NightFile {
+  attendant: Attendant { hours: [Period { from: "22:00", to: "03:00" }], max_changes: 2 },
+  vans: [
+    Van { name: "Elm", returns: "19:00", battery_percent: 20, leaves: "04:00", route_km: 280 },
+    Van {
+      name: "Oak",
+      returns: "19:00",
+      battery_percent: 20,
+      leaves: "04:00",
+      route_km: 280,
+      priority: true,
+    },
+    Van {
+      name: "Ash",
+      returns: "21:00",
+      battery_percent: 20,
+      leaves: "02:00",
+      route_km: 240,
+      priority: true,
+    },
+  ],
 }
 
-fn expect_ready(night: Str, expected: Str) {
-  with_tool(() => {
-    expect run_command("-", input: night) == CommandResult { stdout: expected }
-  })
+test "a van without priority gets nothing, if two priority vans need all of the charger"
+    with scenarios {
+  (km, route, shortfall) = each((280, "70.00", "50.00"), (200, "50.00", "30.00"))
+  var night = three_on_one_charger
+  night.vans[0].route_km = km
+
+  expected = """
+    CHARGING PLAN FOR FRI 8 JAN 2027
+    Vans ready     2 of 3, with 1 SHORT
+    Energy bought  90.00 kWh
+    Cost           18.00
+    Peak draw      10000 W of 30000 W, counting the building
+
+    CHARGER SETTINGS
+    Charger  From   To     Watts  Van
+    A        17:00  19:00      0  -
+    A        19:00  22:00  10000  Oak
+    A        22:00  02:00  10000  Ash
+    A        02:00  04:00  10000  Oak
+
+    DRIVERS ON RETURN
+    Van  Returns  Plug into
+    Elm  19:00    -
+    Oak  19:00    A
+    Ash  21:00    -
+
+    ATTENDANT'S SWAP LIST
+    Time   Charger  Unplug  Plug in
+    22:00  A        Oak     Ash
+    02:00  A        -       Oak
+
+    CHARGE AT DEPARTURE
+    Van  Leaves  Battery     Charge      Route  Status
+    Elm  04:00       20%  20.00 kWh  {route} kWh  SHORT by {shortfall} kWh
+    Oak  04:00       70%  70.00 kWh  70.00 kWh  ready
+    Ash  02:00       60%  60.00 kWh  60.00 kWh  ready
+
+    """
+  expect run_on(night) == printed(expected, short_vans: 1)
+}
+
+test "nor does it have the time that they leave, if that takes a change that they need"
+    with scenarios {
+  var night = three_on_one_charger
+  night.chargers[0].max_watts = 11_000
+  night.models[0].efficiency_percent = 90
+  night.vans[1].route_km = 230
+  night.vans[2].route_km = 220
+  run = run_on(night)
+  expect run.stdout.contains("2 of 3, with 1 SHORT\n") and not run.stdout.contains("(priority)")
+}
+
+// Chargers' minimums.
+
+// Elm's route takes 40%, so it needs half of a quarter hour at the minimum. 01:00 is the cheap
+// hour.
+const nearly_ready = NightFile {
+  start: "2027-01-08T18:00",
+  site_limit_watts: 40_000,
+  building: [Use { from: "18:00", watts: 4_000 }],
+  prices: [
+    Rate { from: "18:00", per_kwh: 0.3 },
+    Rate { from: "01:00", per_kwh: 0.1 },
+    Rate { from: "02:00", per_kwh: 0.2 },
+  ],
+  chargers: [Charger { name: "A", min_watts: 4_000 }],
+  models: [small_model],
+  vans: [
+    Van { name: "Elm", returns: "18:00", battery_percent: 39, leaves: "04:00", route_km: 100 },
+  ],
 }
 
 test "a van that needs less than its charger's minimum gets the minimum" with scenarios {
@@ -477,10 +648,14 @@ test "a van that needs less than its charger's minimum gets the minimum" with sc
     Elm  04:00       41%  20.50 kWh  20.00 kWh  ready
 
     """
-  expect_ready(one_van_night(4_000, 39), expected)
+  expect run_on(nearly_ready) == printed(expected)
 }
 
 test "a charger whose minimum is its rating is on or off" with scenarios {
+  var night = nearly_ready
+  night.chargers[0].min_watts = 10_000
+  night.vans[0].battery_percent = 18
+
   expected = """
     CHARGING PLAN FOR FRI 8 JAN 2027
     Vans ready     1 of 1
@@ -506,11 +681,15 @@ test "a charger whose minimum is its rating is on or off" with scenarios {
     Elm  04:00       43%  21.50 kWh  20.00 kWh  ready
 
     """
-  expect_ready(one_van_night(10_000, 18), expected)
+  expect run_on(night) == printed(expected)
 }
 
 test "a reserve is finished at the minimum too, once the other quarters are down to it"
     with scenarios {
+  var night = NightFile { ..nearly_ready, reserve_percent: 10 }
+  night.chargers[0].min_watts = 8_000
+  night.vans[0].battery_percent = 44
+
   expected = """
     CHARGING PLAN FOR FRI 8 JAN 2027
     Vans ready     1 of 1
@@ -536,13 +715,13 @@ test "a reserve is finished at the minimum too, once the other quarters are down
     Elm  04:00       52%  26.00 kWh  20.00 kWh  ready
 
     """
-  expect_ready(
-    one_van_night(8_000, 44).replace(`"start"`, `"reserve_percent": 10, "start"`),
-    expected,
-  )
+  expect run_on(night) == printed(expected)
 }
 
 test "the latest of the other quarters is turned down to make up for the minimum" with scenarios {
+  var night = nearly_ready
+  night.vans[0].battery_percent = 19
+
   expected = """
     CHARGING PLAN FOR FRI 8 JAN 2027
     Vans ready     1 of 1
@@ -570,32 +749,32 @@ test "the latest of the other quarters is turned down to make up for the minimum
     Elm  04:00       40%  20.00 kWh  20.00 kWh  ready
 
     """
-  expect_ready(one_van_night(4_000, 19), expected)
+  expect run_on(night) == printed(expected)
 }
 
 test "a replan keeps each charger's own minimum" with scenarios {
-  chargers_and_vans = `
-    "chargers": [
-      {"name": "A", "max_watts": 10000, "min_watts": 4000},
-      {"name": "B", "max_watts": 10000},
-      {"name": "C", "max_watts": 10000, "min_watts": 4000}
+  night = NightFile {
+    ..nearly_ready,
+    chargers: [
+      Charger { name: "A", min_watts: 4_000 },
+      Charger { name: "B" },
+      Charger { name: "C", min_watts: 4_000 },
     ],
-    "models": [{"name": "Van", "battery_kwh": 50, "wh_per_km": 200, "max_watts": 10000,
-      "slows_at_percent": 100, "efficiency_percent": 100}],
-    "vans": [
-      {"name": "Elm", "model": "Van", "returns": "18:00", "battery_percent": 10,
-        "leaves": "04:00", "route_km": 100},
-      {"name": "Birch", "model": "Van", "returns": "18:00", "battery_percent": 10,
-        "leaves": "04:00", "route_km": 100},
-      {"name": "Oak", "model": "Van", "returns": "18:00", "battery_percent": 10,
-        "leaves": "04:00", "route_km": 100}
+    vans: [
+      Van { name: "Elm", returns: "18:00", battery_percent: 10, leaves: "04:00", route_km: 100 },
+      Van { name: "Birch", returns: "18:00", battery_percent: 10, leaves: "04:00", route_km: 100 },
+      Van { name: "Oak", returns: "18:00", battery_percent: 10, leaves: "04:00", route_km: 100 },
     ],
-    "now": {"time": "00:00", "vans": [
-      {"name": "Elm", "battery_percent": 39, "charger": "A"},
-      {"name": "Birch", "battery_percent": 39, "charger": "B"},
-      {"name": "Oak", "battery_percent": 40, "charger": "C"}
-    ]}
-    `
+    now: Now {
+      time: "00:00",
+      vans: [
+        Parked { name: "Elm", battery_percent: 39, charger: "A" },
+        Parked { name: "Birch", battery_percent: 39, charger: "B" },
+        Parked { name: "Oak", battery_percent: 40, charger: "C" },
+      ],
+    },
+  }
+
   expected = """
     CHARGING PLAN FOR FRI 8 JAN 2027, FROM 00:00
     Vans ready     3 of 3
@@ -626,156 +805,88 @@ test "a replan keeps each charger's own minimum" with scenarios {
     Oak    04:00       40%  20.00 kWh  20.00 kWh  ready
 
     """
-  site = one_van_night(0, 0).cut_text(`"chargers"`).0
-  expect_ready(site + chargers_and_vans + `}`, expected)
+  expect run_on(night) == printed(expected)
 }
 
 test "a minimum that's negative or above the rating gets no plan" with scenarios {
-  with_tool(() => {
-    run = run_command("-", input: one_van_night(each(-1, 10_001), 39))
-    expect run.exit_code == 2 and run.stdout.is_empty() and run.stderr.contains("min_watts")
-  })
+  var night = nearly_ready
+  night.chargers[0].min_watts = each(-1, 10_001)
+  expect is_refusal(run_on(night), "min_watts")
 }
 
 test "a van is named as short if the site or its battery can't take the minimum" with scenarios {
-  night = each(
-    one_van_night(4_000, 39).replace("40000", "7999"),
-    one_van_night(4_000, 39).replace(`200, "max_watts": 10000`, `200, "max_watts": 3999`),
-    one_van_night(4_000, 99).replace(`"route_km": 100`, `"route_km": 250`),
-  )
+  var weak_site = nearly_ready, slow_van = nearly_ready, nearly_full = nearly_ready
+  weak_site.site_limit_watts = 7_999
+  slow_van.models[0].max_watts = 3_999
+  nearly_full.vans[0].battery_percent = 99
+  nearly_full.vans[0].route_km = 250
 
-  with_tool(() => {
-    run = run_command("-", input: night)
-    expect run.exit_code == 1 and run.stdout.contains("Energy bought  0.00 kWh\n")
-    expect run.stdout.contains("SHORT by 0.50 kWh\n")
-  })
+  run = run_on(each(weak_site, slow_van, nearly_full))
+  expect run.exit_code == 1 and run.stdout.contains("Energy bought  0.00 kWh\n")
+  expect run.stdout.contains("SHORT by 0.50 kWh\n")
 }
 
-// One van that needs an hour on one charger.
-fn named_night(charger: Str, van: Str) -> Text {
-  night = `
-    {"start": "2027-01-08T17:00", "time_zone": "Europe/London", "site_limit_watts": 30000,
-    "building": [{"from": "17:00", "watts": 0}], "prices": [{"from": "17:00", "per_kwh": 0.2}],
-    "chargers": [{"name": "CHARGER", "max_watts": 10000}],
-    "models": [{"name": "M", "battery_kwh": 100, "wh_per_km": 250, "max_watts": 11000,
-      "efficiency_percent": 100}],
-    "vans": [{"name": "VAN", "model": "M", "returns": "18:00", "battery_percent": 20,
-      "leaves": "20:00", "route_km": 120}]}
-    `
-  night.replace("CHARGER", charger).replace("VAN", van)
-}
+// Sharing the power between chargers that have minimums.
 
-test "a charger or a van whose name is just a dash gets no plan" with scenarios {
-  (night, field) =
-    each((named_night("-", "Elm"), `"chargers[0].name"`), (named_night("A", "-"), `"vans[0].name"`))
-
-  with_tool(() => {
-    run = run_command("-", input: night)
-    expect run.exit_code == 2 and run.stdout.is_empty() and run.stderr.contains(field)
-  })
-}
-
-test "any other name may have a dash" with scenarios {
-  expected = """
-    CHARGING PLAN FOR FRI 8 JAN 2027
-    Vans ready     1 of 1
-    Energy bought  10.00 kWh
-    Cost           2.00
-    Peak draw      10000 W of 30000 W, counting the building
-
-    CHARGER SETTINGS
-    Charger  From   To     Watts  Van
-    A-1      17:00  18:00      0  -
-    A-1      18:00  19:00  10000  -Elm
-    A-1      19:00  20:00      0  -Elm
-
-    DRIVERS ON RETURN
-    Van   Returns  Plug into
-    -Elm  18:00    A-1
-
-    ATTENDANT'S SWAP LIST
-    None
-
-    CHARGE AT DEPARTURE
-    Van   Leaves  Battery     Charge      Route  Status
-    -Elm  20:00       30%  30.00 kWh  30.00 kWh  ready
-
-    """
-  expect_ready(named_night("A-1", "-Elm"), expected)
-}
-
-// Elm and Oak share 13,000 W, on chargers that need 4,100 W to run.
-const two_vans = `
-  {"start": "2027-01-08T17:00", "time_zone": "Europe/London", "site_limit_watts": 13000,
-  "building": [{"from": "17:00", "watts": 0}], "prices": [{"from": "17:00", "per_kwh": 0.2}],
-  "chargers": [{"name": "A", "max_watts": 11000, "min_watts": 4100},
-    {"name": "B", "max_watts": 11000, "min_watts": 4100}],
-  "models": [{"name": "M", "battery_kwh": 100, "wh_per_km": 250, "max_watts": 11000,
-    "efficiency_percent": 100}],
-  "vans": [
-    {"name": "Elm", "model": "M", "returns": "22:00", "battery_percent": 10,
-      "leaves": "04:00", "route_km": 160},
-    {"name": "Oak", "model": "M", "returns": "22:00", "battery_percent": 10,
-      "leaves": "06:00", "route_km": 316}
-  ]}
-  `
-
-fn expect_all_ready(night: Str) {
-  with_tool(() => {
-    run = run_command("-", input: night)
-    expect (run.exit_code, run.stderr) == (0, "")
-  })
+const two_sharing = NightFile {
+  site_limit_watts: 13_000,
+  chargers: [
+    Charger { name: "A", max_watts: 11_000, min_watts: 4_100 },
+    Charger { name: "B", max_watts: 11_000, min_watts: 4_100 },
+  ],
+  vans: [
+    Van { name: "Elm", returns: "22:00", battery_percent: 10, leaves: "04:00", route_km: 160 },
+    Van { name: "Oak", returns: "22:00", battery_percent: 10, leaves: "06:00", route_km: 316 },
+  ],
 }
 
 test "two vans that share the power are ready, with a dear hour or a reserve too" with scenarios {
-  expect_all_ready(
-    each(
-      two_vans.replace("0.2}", `0.2}, {"from": "04:00", "per_kwh": 0.5}`),
-      two_vans.replace(`"start"`, `"reserve_percent": 10, "start"`),
-      two_vans.replace("0.2}", "0.3}"),
-    )
+  dear_hour = Rate { from: "04:00", per_kwh: 0.5 }
+  night = each(
+    NightFile { ..two_sharing, prices: two_sharing.prices + [dear_hour] },
+    NightFile { ..two_sharing, reserve_percent: 10 },
+    NightFile { ..two_sharing, prices: [Rate { from: "17:00", per_kwh: 0.3 }] },
   )
+
+  run = run_on(night)
+  expect (run.exit_code, run.stderr) == (0, "")
 }
 
 test "two vans that each need half of the power are both ready" with scenarios {
-  expect_all_ready(
-    two_vans
-      .replace("13000", "15000")
-      .replace("04:00", "06:00")
-      .replace("160", "272")
-      .replace("316", "272")
-  )
+  var night = NightFile { ..two_sharing, site_limit_watts: 15_000 }
+  for edit van in night.vans {
+    van.leaves = "06:00"
+    van.route_km = 272
+  }
+
+  run = run_on(night)
+  expect (run.exit_code, run.stderr) == (0, "")
 }
 
-// A replan from 02:00, which finds Elm on A and Oak on B. Each has when it leaves, and its km.
-fn late_night(site: Str, elm: (Str, Int), oak: (Str, Int)) -> Text {
-  night = `
-    {"start": "2027-01-08T17:00", "time_zone": "Europe/London", SITE,
-    "models": [{"name": "M", "battery_kwh": 100, "wh_per_km": 250, "max_watts": 11000,
-      "efficiency_percent": 100}],
-    "vans": [
-      {"name": "Elm", "model": "M", "returns": "22:00", "battery_percent": 10, ELM},
-      {"name": "Oak", "model": "M", "returns": "22:00", "battery_percent": 10, OAK}
-    ],
-    "now": {"time": "02:00", "vans": [
-      {"name": "Elm", "battery_percent": 10, "charger": "A"},
-      {"name": "Oak", "battery_percent": 10, "charger": "B"}
-    ]}}
-    `
-  night
-    .replace("SITE", site)
-    .replace("ELM", "\"leaves\": \"{elm.0}\", \"route_km\": {elm.1}")
-    .replace("OAK", "\"leaves\": \"{oak.0}\", \"route_km\": {oak.1}")
+const both_plugged_in = Now {
+  time: "02:00",
+  vans: [
+    Parked { name: "Elm", battery_percent: 10, charger: "A" },
+    Parked { name: "Oak", battery_percent: 10, charger: "B" },
+  ],
 }
 
 test "a van waits for a dear hour, if only that lets both be ready" with scenarios {
-  site = `
-    "site_limit_watts": 12000,
-    "building": [{"from": "17:00", "watts": 3000}, {"from": "02:45", "watts": 0}],
-    "prices": [{"from": "17:00", "per_kwh": 0.2}, {"from": "02:15", "per_kwh": 0.5}],
-    "chargers": [{"name": "A", "max_watts": 11000, "min_watts": 6000},
-      {"name": "B", "max_watts": 11000, "min_watts": 4000}]
-    `
+  night = NightFile {
+    site_limit_watts: 12_000,
+    building: [Use { from: "17:00", watts: 3_000 }, Use { from: "02:45", watts: 0 }],
+    prices: [Rate { from: "17:00", per_kwh: 0.2 }, Rate { from: "02:15", per_kwh: 0.5 }],
+    chargers: [
+      Charger { name: "A", max_watts: 11_000, min_watts: 6_000 },
+      Charger { name: "B", max_watts: 11_000, min_watts: 4_000 },
+    ],
+    vans: [
+      Van { name: "Elm", returns: "22:00", battery_percent: 10, leaves: "03:30", route_km: 64 },
+      Van { name: "Oak", returns: "22:00", battery_percent: 10, leaves: "04:00", route_km: 101 },
+    ],
+    now: both_plugged_in,
+  }
+
   expected = """
     CHARGING PLAN FOR FRI 8 JAN 2027, FROM 02:00
     Vans ready     2 of 2
@@ -804,17 +915,24 @@ test "a van waits for a dear hour, if only that lets both be ready" with scenari
     Oak  04:00       25%  25.25 kWh  25.25 kWh  ready
 
     """
-  expect_ready(late_night(site, elm: ("03:30", 64), oak: ("04:00", 101)), expected)
+  expect run_on(night) == printed(expected)
 }
 
 test "the one way to share the power that readies both vans is found" with scenarios {
-  site = `
-    "site_limit_watts": 15000,
-    "building": [{"from": "17:00", "watts": 4000}, {"from": "02:15", "watts": 0}],
-    "prices": [{"from": "17:00", "per_kwh": 0.2}],
-    "chargers": [{"name": "A", "max_watts": 10000, "min_watts": 6000},
-      {"name": "B", "max_watts": 11000, "min_watts": 6000}]
-    `
+  night = NightFile {
+    site_limit_watts: 15_000,
+    building: [Use { from: "17:00", watts: 4_000 }, Use { from: "02:15", watts: 0 }],
+    chargers: [
+      Charger { name: "A", max_watts: 10_000, min_watts: 6_000 },
+      Charger { name: "B", max_watts: 11_000, min_watts: 6_000 },
+    ],
+    vans: [
+      Van { name: "Elm", returns: "22:00", battery_percent: 10, leaves: "03:00", route_km: 67 },
+      Van { name: "Oak", returns: "22:00", battery_percent: 10, leaves: "03:00", route_km: 69 },
+    ],
+    now: both_plugged_in,
+  }
+
   expected = """
     CHARGING PLAN FOR FRI 8 JAN 2027, FROM 02:00
     Vans ready     2 of 2
@@ -841,17 +959,25 @@ test "the one way to share the power that readies both vans is found" with scena
     Oak  03:00       17%  17.25 kWh  17.25 kWh  ready
 
     """
-  expect_ready(late_night(site, elm: ("03:00", 67), oak: ("03:00", 69)), expected)
+  expect run_on(night) == printed(expected)
 }
 
 test "a reserve gets just the power that sharing leaves over from both routes" with scenarios {
-  site = `
-    "site_limit_watts": 15000, "reserve_percent": 10,
-    "building": [{"from": "17:00", "watts": 4000}, {"from": "03:00", "watts": 0}],
-    "prices": [{"from": "17:00", "per_kwh": 0.2}],
-    "chargers": [{"name": "A", "max_watts": 10000, "min_watts": 6000},
-      {"name": "B", "max_watts": 11000, "min_watts": 6000}]
-    `
+  night = NightFile {
+    site_limit_watts: 15_000,
+    reserve_percent: 10,
+    building: [Use { from: "17:00", watts: 4_000 }, Use { from: "03:00", watts: 0 }],
+    chargers: [
+      Charger { name: "A", max_watts: 10_000, min_watts: 6_000 },
+      Charger { name: "B", max_watts: 11_000, min_watts: 6_000 },
+    ],
+    vans: [
+      Van { name: "Elm", returns: "22:00", battery_percent: 10, leaves: "04:45", route_km: 103 },
+      Van { name: "Oak", returns: "22:00", battery_percent: 10, leaves: "05:00", route_km: 135 },
+    ],
+    now: both_plugged_in,
+  }
+
   expected = """
     CHARGING PLAN FOR FRI 8 JAN 2027, FROM 02:00
     Vans ready     2 of 2
@@ -880,86 +1006,5 @@ test "a reserve gets just the power that sharing leaves over from both routes" w
     Oak  05:00       34%  34.25 kWh  33.75 kWh  ready (reserve not met)
 
     """
-  expect_ready(late_night(site, elm: ("04:45", 103), oak: ("05:00", 135)), expected)
-}
-
-// The charger can ready Oak and Ash, if Oak has a turn before Ash and another after.
-const one_charger_night = `
-  {"start": "2027-01-08T17:00", "time_zone": "Europe/London", "site_limit_watts": 30000,
-  "building": [{"from": "17:00", "watts": 0}], "prices": [{"from": "17:00", "per_kwh": 0.2}],
-  "attendant": {"hours": [{"from": "22:00", "to": "03:00"}], "max_changes": 2},
-  "chargers": [{"name": "A", "max_watts": 10000}],
-  "models": [{"name": "M", "battery_kwh": 100, "wh_per_km": 250, "max_watts": 11000,
-    "efficiency_percent": 100}],
-  "vans": [
-    {"name": "Elm", "model": "M", "returns": "19:00", "battery_percent": 20,
-      "leaves": "04:00", "route_km": ELM},
-    {"name": "Oak", "model": "M", "returns": "19:00", "battery_percent": 20,
-      "leaves": "04:00", "route_km": 280, "priority": true},
-    {"name": "Ash", "model": "M", "returns": "21:00", "battery_percent": 20,
-      "leaves": "02:00", "route_km": 240, "priority": true}
-  ]}
-  `
-
-const one_charger_plan = """
-  CHARGING PLAN FOR FRI 8 JAN 2027
-  Vans ready     2 of 3, with 1 SHORT
-  Energy bought  90.00 kWh
-  Cost           18.00
-  Peak draw      10000 W of 30000 W, counting the building
-
-  CHARGER SETTINGS
-  Charger  From   To     Watts  Van
-  A        17:00  19:00      0  -
-  A        19:00  22:00  10000  Oak
-  A        22:00  02:00  10000  Ash
-  A        02:00  04:00  10000  Oak
-
-  DRIVERS ON RETURN
-  Van  Returns  Plug into
-  Elm  19:00    -
-  Oak  19:00    A
-  Ash  21:00    -
-
-  ATTENDANT'S SWAP LIST
-  Time   Charger  Unplug  Plug in
-  22:00  A        Oak     Ash
-  02:00  A        -       Oak
-
-  CHARGE AT DEPARTURE
-  Van  Leaves  Battery     Charge      Route  Status
-  Elm  04:00       20%  20.00 kWh  70.00 kWh  SHORT by 50.00 kWh
-  Oak  04:00       70%  70.00 kWh  70.00 kWh  ready
-  Ash  02:00       60%  60.00 kWh  60.00 kWh  ready
-
-  """
-
-test "a van without priority gets nothing, if two priority vans need all of the charger"
-    with scenarios {
-  (km, expected) = each(
-    ("280", "{one_charger_plan}"),
-    ("200", one_charger_plan.replace("70.00 kWh  SHORT by 50.00", "50.00 kWh  SHORT by 30.00")),
-  )
-
-  with_tool(() => {
-    expect run_command("-", input: one_charger_night.replace("ELM", km)) == CommandResult {
-      exit_code: 1,
-      stdout: expected,
-      stderr: "vancharge: 1 van will be short\n",
-    }
-  })
-}
-
-test "nor does it have the time that they leave, if that takes a change that they need"
-    with scenarios {
-  night = one_charger_night
-    .replace("10000", "11000")
-    .replace(`"efficiency_percent": 100`, `"efficiency_percent": 90`)
-    .replace("280", "230")
-    .replace("240", "220")
-    .replace("ELM", "280")
-  with_tool(() => {
-    run = run_command("-", input: night)
-    expect run.stdout.contains("2 of 3, with 1 SHORT\n") and not run.stdout.contains("(priority)")
-  })
+  expect run_on(night) == printed(expected)
 }
