@@ -3,7 +3,7 @@
 import json
 import server/scenarios { CommandResult, run_command, start_command }
 import ./night_file {
-  Attendant, Charger, NightFile, Now, Parked, Period, Rate, Use, Van, small_model,
+  Attendant, Charger, Model, NightFile, Now, Parked, Period, Rate, Use, Van, small_model,
 }
 import ./samples { small_night }
 
@@ -150,6 +150,245 @@ test "a reader that goes away ends the tool with 141" with scenarios {
   })
 }
 
+// Times, prices and batteries.
+
+// Elm needs 10 kWh, which is an hour on its charger.
+const quiet_night = NightFile {
+  start: "2027-01-08T18:00",
+  site_limit_watts: 20_000,
+  building: [Use { from: "18:00", watts: 2_000 }],
+  prices: [Rate { from: "18:00", per_kwh: 0.2 }],
+  models: [small_model],
+  vans: [
+    Van { name: "Elm", returns: "18:00", battery_percent: 20, leaves: "06:00", route_km: 100 },
+  ],
+}
+
+test "the building counts at its highest in each quarter, and a van charges only in whole ones"
+    with scenarios {
+  night = NightFile {
+    ..quiet_night,
+    building: [
+      Use { from: "18:00", watts: 2_000 },
+      Use { from: "18:44", watts: 16_000 },
+      Use { from: "18:46", watts: 2_000 },
+    ],
+    vans: [
+      Van { name: "Elm", returns: "18:05", battery_percent: 20, leaves: "19:40", route_km: 100 },
+    ],
+  }
+
+  expected = """
+    CHARGING PLAN FOR FRI 8 JAN 2027
+    Vans ready     0 of 1, with 1 SHORT
+    Energy bought  9.50 kWh
+    Cost           1.90
+    Peak draw      20000 W of 20000 W, counting the building
+
+    CHARGER SETTINGS
+    Charger  From   To     Watts  Van
+    A        18:00  18:15      0  Elm
+    A        18:15  18:30  10000  Elm
+    A        18:30  19:00   4000  Elm
+    A        19:00  19:30  10000  Elm
+    A        19:30  19:45      0  Elm
+
+    DRIVERS ON RETURN
+    Van  Returns  Plug into
+    Elm  18:05    A
+
+    ATTENDANT'S SWAP LIST
+    None
+
+    CHARGE AT DEPARTURE
+    Van  Leaves  Battery     Charge      Route  Status
+    Elm  19:40       39%  19.50 kWh  20.00 kWh  SHORT by 0.50 kWh
+
+    """
+  expect run_on(night) == printed(expected, short_vans: 1)
+}
+
+test "a night whose building alone is over the limit gets no plan" with scenarios {
+  var night = quiet_night
+  night.building.push(Use { from: "05:00", watts: 20_001 })
+  expect is_refusal(run_on(night), "building")
+}
+
+test "a night with a misspelled field gets no plan" with scenarios {
+  correct = json.encode(NightFile { ..quiet_night, reserve_percent: 10 })
+  with_tool(() => {
+    run = run_command("-", input: correct.replace("reserve_percent", "reserve_pecent"))
+    expect is_refusal(run, "reserve_pecent")
+  })
+}
+
+test "when the clocks go back, the cheap rate starts at the first 01:30, and both are named"
+    with scenarios {
+  night = NightFile {
+    start: "2027-10-30T23:00",
+    site_limit_watts: 20_000,
+    building: [Use { from: "23:00", watts: 2_000 }],
+    prices: [Rate { from: "23:00", per_kwh: 0.3 }, Rate { from: "01:30", per_kwh: 0.1 }],
+    models: [small_model],
+    vans: [
+      Van { name: "Elm", returns: "23:00", battery_percent: 20, leaves: "03:00", route_km: 100 },
+    ],
+  }
+
+  expected = """
+    CHARGING PLAN FOR SAT 30 OCT 2027
+    Vans ready     1 of 1
+    Energy bought  10.00 kWh
+    Cost           1.00
+    Peak draw      12000 W of 20000 W, counting the building
+
+    CHARGER SETTINGS
+    Charger  From       To         Watts  Van
+    A        23:00      01:30 BST      0  Elm
+    A        01:30 BST  01:30 GMT  10000  Elm
+    A        01:30 GMT  03:00          0  Elm
+
+    DRIVERS ON RETURN
+    Van  Returns  Plug into
+    Elm  23:00    A
+
+    ATTENDANT'S SWAP LIST
+    None
+
+    CHARGE AT DEPARTURE
+    Van  Leaves  Battery     Charge      Route  Status
+    Elm  03:00       40%  20.00 kWh  20.00 kWh  ready
+
+    """
+  expect run_on(night) == printed(expected)
+}
+
+test "when the clocks go forward, a van has an hour less to charge" with scenarios {
+  night = NightFile {
+    start: "2027-03-27T23:00",
+    site_limit_watts: 20_000,
+    building: [Use { from: "23:00", watts: 2_000 }],
+    prices: [Rate { from: "23:00", per_kwh: 0.2 }],
+    models: [small_model],
+    vans: [
+      Van { name: "Elm", returns: "00:00", battery_percent: 10, leaves: "03:00", route_km: 150 },
+    ],
+  }
+
+  expected = """
+    CHARGING PLAN FOR SAT 27 MAR 2027
+    Vans ready     0 of 1, with 1 SHORT
+    Energy bought  20.00 kWh
+    Cost           4.00
+    Peak draw      12000 W of 20000 W, counting the building
+
+    CHARGER SETTINGS
+    Charger  From   To     Watts  Van
+    A        23:00  00:00      0  -
+    A        00:00  03:00  10000  Elm
+
+    DRIVERS ON RETURN
+    Van  Returns  Plug into
+    Elm  00:00    A
+
+    ATTENDANT'S SWAP LIST
+    None
+
+    CHARGE AT DEPARTURE
+    Van  Leaves  Battery     Charge      Route  Status
+    Elm  03:00       50%  25.00 kWh  30.00 kWh  SHORT by 5.00 kWh
+
+    """
+  expect run_on(night) == printed(expected, short_vans: 1)
+}
+
+test "a negative price is used first, but buys no more than the route needs" with scenarios {
+  night = NightFile {
+    start: "2027-01-08T22:00",
+    site_limit_watts: 20_000,
+    building: [Use { from: "22:00", watts: 2_000 }],
+    prices: [
+      Rate { from: "22:00", per_kwh: 0.2 },
+      Rate { from: "01:00", per_kwh: -0.05 },
+      Rate { from: "03:00", per_kwh: 0.2 },
+    ],
+    models: [small_model],
+    vans: [
+      Van { name: "Elm", returns: "22:00", battery_percent: 28, leaves: "04:00", route_km: 100 },
+    ],
+  }
+
+  expected = """
+    CHARGING PLAN FOR FRI 8 JAN 2027
+    Vans ready     1 of 1
+    Energy bought  6.00 kWh
+    Cost           -0.30
+    Peak draw      12000 W of 20000 W, counting the building
+
+    CHARGER SETTINGS
+    Charger  From   To     Watts  Van
+    A        22:00  01:00      0  Elm
+    A        01:00  01:30  10000  Elm
+    A        01:30  01:45   4000  Elm
+    A        01:45  04:00      0  Elm
+
+    DRIVERS ON RETURN
+    Van  Returns  Plug into
+    Elm  22:00    A
+
+    ATTENDANT'S SWAP LIST
+    None
+
+    CHARGE AT DEPARTURE
+    Van  Leaves  Battery     Charge      Route  Status
+    Elm  04:00       40%  20.00 kWh  20.00 kWh  ready
+
+    """
+  expect run_on(night) == printed(expected)
+}
+
+test "a battery that slows is given less in each quarter hour" with scenarios {
+  night = NightFile {
+    start: "2027-01-08T22:00",
+    site_limit_watts: 20_000,
+    building: [Use { from: "22:00", watts: 2_000 }],
+    prices: [Rate { from: "22:00", per_kwh: 0.2 }],
+    models: [Model { battery_kwh: 45, wh_per_km: 200, max_watts: 10_000 }],
+    vans: [
+      Van { name: "Elm", returns: "22:00", battery_percent: 70, leaves: "23:30", route_km: 250 },
+    ],
+  }
+
+  expected = """
+    CHARGING PLAN FOR FRI 8 JAN 2027
+    Vans ready     0 of 1, with 1 SHORT
+    Energy bought  11.17 kWh
+    Cost           2.24
+    Peak draw      12000 W of 20000 W, counting the building
+
+    CHARGER SETTINGS
+    Charger  From   To     Watts  Van
+    A        22:00  22:30  10000  Elm
+    A        22:30  22:45   8163  Elm
+    A        22:45  23:00   6663  Elm
+    A        23:00  23:15   5440  Elm
+    A        23:15  23:30   4440  Elm
+
+    DRIVERS ON RETURN
+    Van  Returns  Plug into
+    Elm  22:00    A
+
+    ATTENDANT'S SWAP LIST
+    None
+
+    CHARGE AT DEPARTURE
+    Van  Leaves  Battery     Charge      Route  Status
+    Elm  23:30       92%  41.55 kWh  50.00 kWh  SHORT by 8.45 kWh (battery too small)
+
+    """
+  expect run_on(night) == printed(expected, short_vans: 1)
+}
+
 // Names.
 
 // One van that needs an hour on one charger.
@@ -200,7 +439,67 @@ test "any other name may have a dash" with scenarios {
   expect run_on(night) == printed(expected)
 }
 
-// Chargers out of service, replans and priority.
+// The attendant, chargers out of service, replans and priority.
+
+test "an attendant who makes one change in a quarter hour swaps the chargers in turn"
+    with scenarios {
+  night = NightFile {
+    start: "2027-01-08T20:00",
+    site_limit_watts: 20_000,
+    building: [Use { from: "20:00", watts: 2_000 }],
+    prices: [Rate { from: "20:00", per_kwh: 0.2 }],
+    models: [small_model],
+    attendant: Attendant {
+      hours: [Period { from: "22:00", to: "22:30" }],
+      max_changes: 2,
+      max_changes_per_quarter: 1,
+    },
+    chargers: [Charger { name: "A" }, Charger { name: "B", max_watts: 6_000 }],
+    vans: [
+      Van { name: "Elm", returns: "20:00", battery_percent: 20, leaves: "23:00", route_km: 150 },
+      Van { name: "Oak", returns: "20:00", battery_percent: 20, leaves: "23:00", route_km: 110 },
+      Van { name: "Ash", returns: "21:00", battery_percent: 20, leaves: "01:00", route_km: 200 },
+      Van { name: "Birch", returns: "21:00", battery_percent: 20, leaves: "01:00", route_km: 140 },
+    ],
+  }
+
+  expected = """
+    CHARGING PLAN FOR FRI 8 JAN 2027
+    Vans ready     3 of 4, with 1 SHORT
+    Energy bought  78.50 kWh
+    Cost           15.70
+    Peak draw      18000 W of 20000 W, counting the building
+
+    CHARGER SETTINGS
+    Charger  From   To     Watts  Van
+    A        20:00  22:00  10000  Elm
+    A        22:00  01:00  10000  Ash
+    B        20:00  22:00   6000  Oak
+    B        22:00  22:15      0  Oak
+    B        22:15  01:00   6000  Birch
+
+    DRIVERS ON RETURN
+    Van    Returns  Plug into
+    Elm    20:00    A
+    Oak    20:00    B
+    Ash    21:00    -
+    Birch  21:00    -
+
+    ATTENDANT'S SWAP LIST
+    Time   Charger  Unplug  Plug in
+    22:00  A        Elm     Ash
+    22:15  B        Oak     Birch
+
+    CHARGE AT DEPARTURE
+    Van    Leaves  Battery     Charge      Route  Status
+    Elm    23:00       60%  30.00 kWh  30.00 kWh  ready
+    Oak    23:00       44%  22.00 kWh  22.00 kWh  ready
+    Ash    01:00       80%  40.00 kWh  40.00 kWh  ready
+    Birch  01:00       53%  26.50 kWh  28.00 kWh  SHORT by 1.50 kWh
+
+    """
+  expect run_on(night) == printed(expected, short_vans: 1)
+}
 
 // The building is busy until 22:00, and power is cheapest from 00:30 to 03:00.
 const evening = NightFile {
@@ -600,6 +899,24 @@ test "nor does it have the time that they leave, if that takes a change that the
   night.vans[2].route_km = 220
   run = run_on(night)
   expect run.stdout.contains("2 of 3, with 1 SHORT\n") and not run.stdout.contains("(priority)")
+}
+
+test "three vans that one charger can just serve are all ready, in either order in the file"
+    with scenarios {
+  var night = NightFile {
+    attendant: Attendant { hours: [Period { from: "22:00", to: "05:00" }], max_changes: 2 },
+    chargers: [Charger { name: "A", max_watts: 11_000 }],
+    vans: [
+      Van { name: "Elm", returns: "19:00", battery_percent: 20, leaves: "02:00", route_km: 190 },
+      Van { name: "Oak", returns: "18:00", battery_percent: 20, leaves: "07:00", route_km: 280 },
+      Van { name: "Ash", returns: "21:00", battery_percent: 20, leaves: "05:00", route_km: 170 },
+    ],
+  }
+
+  night.models[0].efficiency_percent = 90
+  if each(false, true) { night.vans.reverse() }
+  run = run_on(night)
+  expect (run.exit_code, run.stderr) == (0, "")
 }
 
 // Chargers' minimums.
