@@ -130,6 +130,15 @@ pub fn add_minimums(edit rng: random.Rng, edit depot: Depot) {
   for edit charger in depot.chargers { charger.min_watts = charger.max_watts * rng.below(5) / 4 }
 }
 
+pub fn add_some_power(edit rng: random.Rng, edit depot: Depot) {
+  depot.limit_watts += rng.below(8_000)
+}
+
+// About half of the vans get a reserve.
+pub fn add_some_reserves(edit rng: random.Rng, edit depot: Depot) {
+  for edit van in depot.vans { van.reserve_wh = rng.below(2) * 1_000 }
+}
+
 // An ordinary night in miniature, of 12 quarters. Each van has to charge into the slow part of its
 // curve, and the site can't run its three chargers at once.
 pub fn ordinary_depot(edit rng: random.Rng) -> Depot {
