@@ -134,40 +134,40 @@ fn random_schedule(depot: Depot, edit rng: random.Rng) -> Schedule {
   settled(depot, (Rota.from_bookings(depot, bookings) else Rota.untouched(depot)).plugs(depot))
 }
 
+data TakenOffer { offer: Offer, before: Schedule, after: Schedule }
+
+// Takes the offer for a drawn schedule, if it has one. Whatever the night, that has to be workable,
+// give its van more and take from no other.
+fn take_checked_offer(depot: Depot, edit rng: random.Rng) -> TakenOffer? {
+  before = random_schedule(depot, edit rng)
+  offer = try find_offer(depot, before)
+  after = settle(depot, offer.plugs(depot, before), offer.settings(depot, before))
+  expect after.plugs.are_workable(depot)
+  expect after.drawn[offer.van] > before.drawn[offer.van]
+  for van, drawn in before.drawn { expect after.drawn[van] >= drawn }
+  TakenOffer { offer, before, after }
+}
+
 test "an offer gives its van more, takes from no other, and adds at most its own change" {
   var rng = random.new(each(0..1_000))
   var depot = random_depot(edit rng, vans: 4, chargers: 3, quarters: 8)
   blur_return(edit depot.vans[0], rng.below(3))
-  before = random_schedule(depot, edit rng)
-  offer = find_offer(depot, before) else return
-  after = settle(depot, offer.plugs(depot, before), offer.settings(depot, before))
-  expect after.plugs.are_workable(depot)
+  TakenOffer { offer, before, after } = take_checked_offer(depot, edit rng) else return
   added = after.plugs.swaps(depot).size - before.plugs.swaps(depot).size
   expect added <= if stands_idle(depot, before, offer.van, offer.charger) { 0 } else { 1 }
-  expect after.drawn[offer.van] > before.drawn[offer.van]
-  for van, drawn in before.drawn { expect after.drawn[van] >= drawn }
 }
 
 test "in a replan too, an offer is workable, gives its van more and takes from no other" {
   var rng = random.new(each(0..5_000))
   var depot = random_replan(edit rng, vans: 4, chargers: 3, quarters: 8)
   if not depot.vans[0].is_already_back { blur_return(edit depot.vans[0], rng.below(3)) }
-  before = random_schedule(depot, edit rng)
-  offer = find_offer(depot, before) else return
-  after = settle(depot, offer.plugs(depot, before), offer.settings(depot, before))
-  expect after.plugs.are_workable(depot)
-  expect before.drawn[offer.van] < after.drawn[offer.van] <= depot.vans[offer.van].route_draw()
-  for van, drawn in before.drawn { expect after.drawn[van] >= drawn }
+  TakenOffer { offer, after, .. } = take_checked_offer(depot, edit rng) else return
+  expect after.drawn[offer.van] <= depot.vans[offer.van].route_draw()
 }
 
 test "with minimums too, an offer gives its van more and takes from no other" {
   var rng = random.new(each(0..5_000))
   var depot = random_replan(edit rng, vans: 4, chargers: 3, quarters: 8)
   add_minimums(edit rng, edit depot)
-  before = random_schedule(depot, edit rng)
-  offer = find_offer(depot, before) else return
-  after = settle(depot, offer.plugs(depot, before), offer.settings(depot, before))
-  expect after.plugs.are_workable(depot)
-  expect after.drawn[offer.van] > before.drawn[offer.van]
-  for van, drawn in before.drawn { expect after.drawn[van] >= drawn }
+  _ = take_checked_offer(depot, edit rng)
 }
