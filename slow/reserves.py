@@ -8,7 +8,8 @@ import sys
 from pathlib import Path
 
 sys.path.insert(0, str(Path(__file__).resolve().parent.parent / "test"))
-from audit import audit, clock, minute_of
+from audit import audit
+from clock import clock, minute_of
 from nights import make_chargers, ordinary_night
 
 night = ordinary_night(1, 300, 0, 1_200_000)

@@ -5,13 +5,13 @@ On an ordinary night, real chargers' minimums should leave no van short, and add
 """
 import random
 
-from audit import audit, cost_of, make_night
-from nights import gone_wrong, ordinary_night, with_minimums
+from audit import audit, cost_of
+from nights import gone_wrong, ordinary_night, random_night, with_minimums
 
 for seed, size in enumerate(3 * list(range(1, 9))):
     print(f"night {seed}, with {size} vans", flush=True)
     rng = random.Random(seed)
-    night = with_minimums(rng, make_night(rng, size), [0, 1_400, 4_100, 11_000])
+    night = with_minimums(rng, random_night(rng, size), [0, 1_400, 4_100, 11_000])
     audit(gone_wrong(rng, night, rng.randrange(0, 600, 15)) if seed % 2 else night)
 
 for seed, depot in enumerate([(3, 2, 12_000), (5, 3, 18_000), (7, 4, 24_000)]):

@@ -1,13 +1,66 @@
-"""Ordinary nights of any size, for the scripts here and in slow/."""
+"""Nights of any size, for the scripts here and in slow/."""
 import random
 
-from audit import clock, minute_of
+from clock import clock, minute_of
 
 MODELS = [
     {"name": "Large", "battery_kwh": 89, "wh_per_km": 350, "max_watts": 11_000},
     {"name": "Medium", "battery_kwh": 68, "wh_per_km": 300, "max_watts": 11_000},
     {"name": "Small", "battery_kwh": 45, "wh_per_km": 210, "max_watts": 7_400},
 ]
+
+
+def random_night(rng, van_count):
+    """Almost every field is drawn, so it often has short vans, odd batteries or negative prices."""
+    charger_count = max(1, van_count * 2 // 5)
+    limit = charger_count * rng.randrange(5_000, 16_000)
+    shift = rng.randrange(400)
+    return {
+        "start": "2027-01-08T17:00",
+        "time_zone": "Europe/London",
+        "site_limit_watts": limit,
+        "reserve_percent": rng.choice([0, 10]),
+        "building": [
+            {"from": clock(minute), "watts": rng.randrange(limit // 2)}
+            for minute in [0] + sorted(rng.sample(range(1, 900), 3))
+        ],
+        "prices": [
+            {"from": clock(minute), "per_kwh": rng.randrange(-5, 60) / 100}
+            for minute in range(0, 900, rng.choice([30, 240]))
+        ],
+        "attendant": {
+            "hours": [{"from": clock(shift), "to": clock(shift + rng.randrange(60, 480))}],
+            "max_changes": rng.randint(van_count // 3, van_count),
+            "max_changes_per_quarter": rng.randint(1, charger_count),
+        },
+        "chargers": [
+            {"name": f"C{number}", "max_watts": rng.choice([7_400, 11_000, 50_000])}
+            for number in range(charger_count)
+        ],
+        "models": [
+            {
+                "name": name,
+                "battery_kwh": rng.randrange(40, 90),
+                "wh_per_km": 250,
+                "max_watts": rng.choice([7_400, 11_000, 40_000]),
+                "slows_at_percent": rng.choice([50, 80, 100]),
+                "watts_when_full": rng.choice([0, 1_000, 3_000]),
+                "efficiency_percent": rng.randint(85, 100),
+            }
+            for name in "XY"
+        ],
+        "vans": [
+            {
+                "name": f"V{number}",
+                "model": rng.choice("XY"),
+                "returns": clock(rng.randrange(420)),
+                "battery_percent": rng.randrange(60),
+                "leaves": clock(rng.randrange(420, 900)),
+                "route_km": rng.randrange(60, 200),
+            }
+            for number in range(van_count)
+        ],
+    }
 
 
 def ordinary_van(rng, number):

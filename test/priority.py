@@ -5,7 +5,8 @@ Hundreds of vans go short, but there's room for every one that has priority.
 """
 import random
 
-from audit import audit, minute_of
+from audit import audit
+from clock import minute_of
 from nights import gone_wrong, ordinary_night
 
 night = gone_wrong(random.Random(1), ordinary_night(0, 1_000, 200, 10_000_000), minute_of("00:00"))

@@ -6,7 +6,8 @@ that it delivers. So no tariff or reserve may leave a van short.
 """
 import random
 
-from audit import audit, clock
+from audit import audit
+from clock import clock
 from nights import ordinary_night, with_minimums
 
 

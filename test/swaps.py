@@ -4,7 +4,8 @@
 While any van is never plugged in and goes short, no charger may be done for the night by the time
 of the attendant's last change.
 """
-from audit import audit, minute_of
+from audit import audit
+from clock import minute_of
 from nights import ordinary_night
 
 night = ordinary_night(3, 800, 168, 7_520_000)
