@@ -22,6 +22,7 @@ pub fn ignoring_minimum(curve: Curve, drawn: Int, max_watts: Watts, supply: Int)
 // one at the minimum, so a battery that's slowing fills right up to its ceiling, where `setting`
 // may stop short. The site still has to supply the minimum.
 pub fn up_to_ceiling(curve: Curve, drawn: Int, rating: Rating, supply: Int) -> Watts {
-  watts = ignoring_minimum(curve, drawn, rating.max_watts, runnable(supply, rating.min_watts))
+  if rating.max_watts == 0 or supply < rating.min_watts { return 0 }
+  watts = ignoring_minimum(curve, drawn, rating.max_watts, supply)
   min(watts, max(curve.ceiling(rating.min_watts) - drawn, 0))
 }

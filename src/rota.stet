@@ -160,8 +160,12 @@ pub fn Rota.change_count(self) -> Int { @changed_chargers.sum(chargers => charge
 pub fn Rota.ratings(self, depot: Depot) -> List<List<Rating>> {
   var ratings = List.filled(depot.vans.size, List.filled(depot.quarters.size, Rating {}))
   @each_held_quarter((booking, quarter) => {
-    if depot.vans[booking.van].chargeable.has(quarter) {
-      ratings[booking.van][quarter] = depot.chargers[booking.charger].rating_in(quarter)
+    charger = depot.chargers[booking.charger]
+    if depot.vans[booking.van].chargeable.has(quarter) and not charger.is_out(quarter) {
+      ratings[booking.van][quarter] = Rating {
+        min_watts: charger.min_watts,
+        max_watts: charger.max_watts,
+      }
     }
   })
 
