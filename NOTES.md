@@ -19,18 +19,17 @@ These are the rules that neither SPEC.md nor README.md gives.
 - When not every van can be ready, as few priority vans as possible go short, then as few others, and then by as little energy as possible. So one van may be far short, where all could have been a little short.
 - A priority van that can't be made ready has no more right to power than any other. It may get nothing, even if it could have come very close.
 - A short van may be left unplugged beside a free charger, if there's no power to spare for it.
-- A van whose route is beyond its battery is charged toward full, and reported as short.
-- A van that covers its route but not its reserve is marked, and counts as ready.
 - A few minutes' more planning is better than a short van, but a small depot should stay quick.
 
 ### Plugs
-- A plug change is taken to be done as its quarter hour starts, so the attendant can't make one at the very end of a shift.
+- A plug change is taken to be done as its quarter hour starts. The attendant can make one in any quarter hour that starts within a shift, so not at the shift's end.
 - A van holds its plug through any quarter hour that it's partly there for. So if one van leaves at 22:05, another that's back at 22:10 needs the attendant to get that charger. With no attendant, the charger may stand empty all night.
 - If the attendant can't change both plugs in one quarter hour, a van moves between chargers in two steps. The search looks for that move only on a night with a van already back or a charger out of service.
 
 ### Cost
 - Of quarter hours at the same price, earlier ones are preferred. A negative price doesn't buy more than is needed.
 - A plan may buy a little too much at a charger's minimum in cheap quarter hours, where the exact amount would cost more.
+- Each search stops after a fixed effort, so a large depot's plan may cost far more than the best.
 
 ### Times
 - The plan ends with the quarter hour in which the last van leaves. If the building alone is over the limit during the plan, the night is refused. Its use after the plan, or before a replan's `time`, isn't looked at.
@@ -42,5 +41,4 @@ These are the rules that neither SPEC.md nor README.md gives.
 - Names are compared without regard to case, and unknown fields are refused.
 - To keep the arithmetic exact, the input is limited to 100 MW, batteries of 10,000 kWh, and a million for a route's km, a model's Wh per km and a price.
 - Printed charges and routes are rounded down, and shortfalls up.
-- The warning that a plan was made without prices doesn't change the exit code.
 - The same input always gives the same plan.

@@ -28,11 +28,13 @@ mv out first
 expect_exit 0 "$PROGRAM" - < "$example"
 diff first out
 
-# The replan prints each line that README.md shows of it.
-expect_exit 0 "$PROGRAM" "$project/examples/replan.json"
-sed -n '/^    CHARGING PLAN.*FROM/,/^## /s/^    \([^.]\)/\1/p' "$project/README.md" > shown
-expect_text shown 'CHARGE AT DEPARTURE'
-while IFS= read -r line; do expect_text out "$line"; done < shown
+# Each example prints every line that README.md shows of it.
+for name in depot replan; do
+  expect_exit 0 "$PROGRAM" "$project/examples/$name.json"
+  sed -n "/^    tmp.vancharge examples.$name.json/,/^## /s/^    \([A-Z]\)/\1/p" "$project/README.md" > shown
+  expect_text shown 'CHARGE AT DEPARTURE'
+  while IFS= read -r line; do expect_text out "$line"; done < shown
+done
 
 expect_exit 2 "$PROGRAM" missing
 expect_text err 'no such file or folder'
